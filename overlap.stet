@@ -1,0 +1,1 @@
+// Reads a conversation transcript as it streams in, and makes a timeline for each speaker.
