@@ -1,0 +1,46 @@
+// Reads and prints the times that timestamps hold.
+
+// Milliseconds since the recording began.
+pub type Millis = Int where it >= 0
+
+// The characters that a time is written with.
+pub const characters = ascii_set("0123456789:.,")
+
+const digits = ascii_set("0123456789")
+const decimal_marks = ascii_set(".,")
+
+// Reads h:mm:ss or m:ss, with or without a fraction, or else seconds with a fraction. Digits alone
+// are never a time, since "3" and "7" are also letters.
+pub fn parse(text: [u8]) -> Millis? {
+  point = text.find_in(decimal_marks)
+  fields = text[..(point else text.size)].split(':').list()
+  if fields.size > 3 or (fields.size == 1 and point is none) { return none }
+
+  var seconds = 0
+  for index, field in fields {
+    value = try field.parse_digits(10)
+    if index > 0 and (field.size != 2 or value >= 60) { return none }
+    seconds = try (try seconds.checked_mul(60)).checked_add(value)
+  }
+
+  fraction = if point is some(at) { try parse_fraction(text[at + 1..]) } else { 0 }
+  Millis.of(try (try seconds.checked_mul(1000)).checked_add(fraction))
+}
+
+// Reads the digits after a decimal mark as milliseconds, and drops any after the third.
+fn parse_fraction(text: [u8]) -> Int? {
+  if text.skip(0, digits) < text.size { return none }
+  kept = text.first_items(3)
+  (try kept.parse_digits(10)) * 10.pow(3 - kept.size)
+}
+
+// Whether the text begins as a time does, with digits, a separator and another digit.
+pub fn begins_like_time(text: [u8]) -> Bool {
+  end = text.skip(0, digits)
+  end > 0 and text[end..] is [':' | '.' | ',', '0'..='9', ..]
+}
+
+// Prints a time as m:ss.fff.
+pub fn format(time: Millis) -> Text {
+  "{time / 60_000}:{(time / 1000 % 60).zero_pad(2)}.{(time % 1000).zero_pad(3)}"
+}
