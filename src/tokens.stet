@@ -1,0 +1,99 @@
+// Splits a line of speech into letters, white space and the notation's marks.
+
+import ./notation { Notation }
+import ./times { Millis }
+
+// The number in `opens` and `closes` is the bracket's position in the notation's `overlaps`.
+pub type Kind =
+  | letters
+  | space
+  | invisible
+  | timestamp(Millis)
+  | opens(Size)
+  | closes(Size)
+  | resumes
+  | breaks
+
+// A token only points into its line, so nothing here can respell a word.
+pub data Token { kind: Kind, start: Size, end: Size }
+
+// Editors add direction marks to lines that mix Arabic and Latin script, and a byte order mark to
+// a file. They mustn't hide a mark or a name.
+pub fn is_invisible(c: Char) -> Bool { c is '\u{200e}' | '\u{200f}' | '\u{61c}' | '\u{feff}' }
+
+// Splits the part of the line that begins at the byte `start`.
+pub fn split(line: [u8], start: Size, notation: Notation) -> List<Token> {
+  require start <= line.size
+
+  var tokens = List<Token>(), at = start
+  while at < line.size {
+    (kind, size) = first_token(line[at..], notation)
+    add(edit tokens, Token { kind, start: at, end: at + size })
+    at += size
+  }
+
+  settle(tokens, line, notation)
+}
+
+// A timestamp comes first, then the longest mark, and then a single character.
+fn first_token(text: [u8], notation: Notation) -> (Kind, Size) {
+  if notation.timestamp_at(text) is some((time, size)) { return (:timestamp(time), size) }
+  if longest_mark(text, notation) is some(mark) { return mark }
+
+  (c, size) = text.decode_char(0) else panic("tokens end between characters")
+  (if c.is_space() { :space } else if is_invisible(c) { :invisible } else { :letters }, size)
+}
+
+fn longest_mark(text: [u8], notation: Notation) -> (Kind, Size)? {
+  var kind = Kind.letters, size: Size = 0
+  for index, brackets in notation.overlaps {
+    if beats(text, brackets.open, size) { (kind, size) = (:opens(index), brackets.open.size) }
+    if beats(text, brackets.close, size) { (kind, size) = (:closes(index), brackets.close.size) }
+  }
+
+  resumes = notation.turn_resumes
+  breaks = notation.turn_breaks
+  if beats(text, resumes, size) { (kind, size) = (:resumes, resumes.size) }
+  if beats(text, breaks, size) { (kind, size) = (:breaks, breaks.size) }
+  if size > 0 { (kind, size) } else { none }
+}
+
+fn beats(text: [u8], mark: Str, size: Size) -> Bool { mark.size > size and text.starts_with(mark) }
+
+// Decides the tokens that depend on their neighbors. A continuation mark only counts before the
+// first letter or after the last, and an invisible character stays with the letters that it
+// follows.
+fn settle(tokens: [Token], line: [u8], notation: Notation) -> List<Token> {
+  first = tokens.find_where(may_be_letters)
+  last = tokens.find_last_where(may_be_letters)
+  var settled = List<Token>()
+  for index, token in tokens {
+    text = line[token.start..token.end]
+    kind: Kind = match token.kind {
+      :resumes | :breaks if index == first and text == notation.turn_resumes.bytes => :resumes
+      :resumes | :breaks if index == last and text == notation.turn_breaks.bytes => :breaks
+      :resumes | :breaks => :letters
+      :invisible if ends_in_letters(settled) => :letters
+      else => token.kind
+    }
+
+    add(edit settled, Token { ..token, kind })
+  }
+
+  settled
+}
+
+fn may_be_letters(token: Token) -> Bool { token.kind is :letters | :resumes | :breaks }
+
+fn ends_in_letters(tokens: [Token]) -> Bool {
+  tokens.last() is some(last) and last.kind is :letters
+}
+
+// Letters that follow letters make one token.
+fn add(edit tokens: List<Token>, token: Token) {
+  if token.kind is :letters and ends_in_letters(tokens) {
+    tokens[tokens.size - 1].end = token.end
+  } else {
+    tokens.push(token)
+  }
+}

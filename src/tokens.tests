@@ -1,0 +1,52 @@
+import ./samples { survey, with_overlap, with_timestamp }
+
+// Shows letters as they are, and marks by their kinds.
+fn shown(line: Str, notation: Notation = survey()) -> Text {
+  tokens = split(line, 0, notation).filter(token => token.kind is not :space)
+  tokens
+    .map(token => match token.kind {
+      :letters => "{line[token.start..token.end]}"
+      else => "{token.kind}"
+    })
+    .join(" ")
+}
+
+test "digits and punctuation are letters" {
+  line = "3afak 9ul-li wa::h l'7aj? l=dar <3 >> شْنُو"
+  expect shown(line) == line
+}
+
+test "a bracket takes no digit from its word, and may fall inside one" {
+  expect shown("[3afak] sa⌈la7⌉") == "opens(0) 3afak closes(0) sa opens(1) la7 closes(1)"
+}
+
+test "the longest mark wins" {
+  expect shown("[[a]] [b]", with_overlap("[[", "]]")) == "opens(2) a closes(2) opens(0) b closes(0)"
+}
+
+test "a bracket that the notation doesn't name is a letter" {
+  expect shown("[a]", Notation { ..survey(), overlaps: [] }) == "[a]"
+}
+
+test "a timestamp can share its marks with an overlap" {
+  expect shown("[0:05] [3]", with_timestamp("[", "]")) == "timestamp(5000) opens(0) 3 closes(0)"
+}
+
+test "a continuation mark only counts at the edge of the speech" {
+  expect shown("=a = b=") == "resumes a = b breaks"
+  expect shown("==a==") == "resumes =a= breaks"
+  expect shown("[=a=] <0:01>") == "opens(0) resumes a breaks closes(0) timestamp(1000)"
+  expect shown("=") == "resumes"
+
+  notation = Notation { ..survey(), turn_breaks: "+", turn_resumes: "&" }
+  expect shown("&a+", notation) == "resumes a breaks"
+  expect shown("+a&", notation) == "+a&"
+}
+
+test "an invisible character stays in its word, and hides no mark" {
+  expect shown("\u{200f}=wa\u{200f}h=\u{200f}") == "invisible resumes wa\u{200f}h breaks invisible"
+}
+
+test "the tokens of any line spell that line" (line: Text) {
+  expect split(line, 0, survey()).map(token => line[token.start..token.end]).join("") == line
+}
