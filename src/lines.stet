@@ -1,0 +1,61 @@
+// Works out whose speech a line holds.
+
+import unicode
+import ./notation { Notation }
+import ./tokens { Token }
+
+pub type Opening =
+  // The line begins with this speaker's name.
+  | named(Text)
+  // The line goes on from the one above.
+  | indented
+  // The line should have had a name.
+  | nameless
+  // The line is blank, or has only timestamps.
+  | silent
+
+// `tokens` covers all but the name and its mark.
+pub data Line { opening: Opening, tokens: List<Token> }
+
+// `known_names` are those that earlier lines began with.
+pub fn read(text: Str, notation: Notation, known_names: Set<Text>) -> Line {
+  is_indented = text.char_list().first_where(c => not tokens.is_invisible(c)) is some(first)
+    and first.is_space()
+
+  // Timestamps may come before the name.
+  whole = tokens.split(text, 0, notation)
+  lead = whole.find_where(token => token.kind is not :space | :invisible | :timestamp(_))
+    else return Line { opening: :silent, tokens: whole }
+
+  (typed_name, rest) = text[whole[lead].start..].cut_text(notation.speaker_end)
+  name = unicode.trim_where(typed_name, is_blank)
+  if rest is some(speech) and is_plain(name, notation) {
+    is_spaced = has_space_at_join(notation.speaker_end, speech)
+    if is_name(is_indented, is_spaced, known_names.has(name)) {
+      spoken = tokens.split(text, text.size - speech.size, notation)
+      return Line { opening: :named(name), tokens: whole[..lead] + spoken }
+    }
+  }
+
+  Line { opening: if is_indented { :indented } else { :nameless }, tokens: whole }
+}
+
+// The mark after a name may be a letter too, as in "wa:h", so it takes two of three signs.
+table is_name(is_indented: Bool, is_spaced: Bool, is_known: Bool) -> Bool {
+  false | true  | _    => true
+  false | false | true => true
+  true  | true  | true => true
+  _     | _     | _    => false
+}
+
+fn is_plain(name: Str, notation: Notation) -> Bool {
+  not name.is_empty()
+    and tokens.split(name, 0, notation).all(token => token.kind is :letters | :space | :invisible)
+}
+
+fn has_space_at_join(mark: Str, speech: Str) -> Bool {
+  (mark.char_list().last() is some(last) and last.is_space())
+    or (speech.bytes.decode_char(0).map(((first, _)) => is_blank(first)) else true)
+}
+
+fn is_blank(c: Char) -> Bool { c.is_space() or tokens.is_invisible(c) }

@@ -1,0 +1,35 @@
+import ./samples { survey }
+
+// Amina has spoken before.
+fn opening(text: Str, notation: Notation = survey()) -> Opening {
+  var known_names = Set<Text>()
+  known_names.add("Amina")
+  read(text, notation, known_names).opening
+}
+
+test "a name comes before the first speaker mark" {
+  expect opening("Si Driss : wa::h 3lash: hakka") == :named("Si Driss")
+  expect opening("3ziz:") == :named("3ziz")
+  expect opening("3ziz\twah", Notation { ..survey(), speaker_end: "\t" }) == :named("3ziz")
+  expect opening("\u{feff}\u{200f}أمينة\u{200f}: واه") == :named("أمينة")
+}
+
+test "a timestamp may come before the name" {
+  line = read("<0:05> B: wah", survey(), Set())
+  expect line.opening == :named("B")
+  expect line.tokens.map(token => token.kind) == [:timestamp(5000), :space, :space, :letters]
+}
+
+test "a lengthened word isn't taken for a name" {
+  expect opening(each("wa:h safi", "wa:: safi", "[wa: safi]", "wa <1.5> la: safi", ": wah"))
+    == :nameless
+  expect opening(each("  wa: safi", "\tsafi", "\u{200f} safi", "  Amina::")) == :indented
+}
+
+test "a known name may be indented, or have no space after it" {
+  expect opening(each("  Amina: wah", "Amina:wah")) == :named("Amina")
+}
+
+test "a line without speech is silent" {
+  expect opening(each("", " \r", "<0:05>", "  <0:05> <0:06>")) == :silent
+}
