@@ -1,1 +1,88 @@
 // Reads a conversation transcript as it streams in, and makes a timeline for each speaker.
+
+import ./src/lines { Line }
+import ./src/notation { BadNotation, Notation }
+import ./src/stretches { Draft, Stretch }
+import ./src/timelines { TurnId, Word }
+import ./src/times { Millis }
+import ./src/warnings { Place, Warning }
+
+// Reads one transcript. It holds the open stretch, and forgets each one that it releases.
+pub unique type Reader {
+  notation: Notation,
+  unfinished_line: Text = "",
+  line_number: Int = 0,
+  names: Set<Text> = Set(),
+  turn: TurnId? = none,
+  draft: Draft = Draft(none),
+  closed: List<Stretch> = [],
+}
+
+export fn Reader.new(notation: Notation) -> Reader fails BadNotation {
+  notation.validate()
+  Reader { notation }
+}
+
+// Reads the next part of the transcript, which may end anywhere in a line. Returns the stretches
+// that were closed by the lines that it completes.
+export fn Reader.push(edit self, chunk: Str) -> List<Stretch> {
+  for part in chunk.split_inclusive('\n') {
+    @unfinished_line.add(part)
+    if part.ends_with("\n") { @end_line() }
+  }
+
+  replace(edit @closed, [])
+}
+
+// Ends the transcript, and returns the stretches that are left.
+export fn Reader.finish(take self) -> List<Stretch> {
+  @end_line()
+  @close_stretch(none)
+  @closed
+}
+
+fn Reader.end_line(edit self) {
+  text = replace(edit @unfinished_line, "")
+  @line_number += 1
+  line = lines.read(text, @line_number, @notation, @names)
+  if line.opening is :silent {
+    for piece in line.pieces {
+      if piece.kind is :timestamp(time) { @close_stretch(time) }
+    }
+  } else {
+    @read_speech(line)
+  }
+}
+
+fn Reader.read_speech(edit self, line: Line) {
+  if line.opening is :named(name) { @names.add(name) }
+  turn = @turn_of(line)
+  @turn = turn
+  for place in line.bad_timestamps { @draft.warn(Warning { place, problem: :bad_timestamp }) }
+
+  var is_in_word = false
+  for piece in line.pieces {
+    match piece.kind {
+      :letters => {
+        word = Word { text: piece.text, place: piece.place, continues_word: is_in_word }
+        @draft.add_word(turn, word)
+        is_in_word = true
+      }
+      :space => is_in_word = false
+      :timestamp(time) => @close_stretch(time)
+      :opens(_) | :closes(_) | :resumes | :breaks | :invisible => {}
+    }
+  }
+}
+
+fn Reader.turn_of(edit self, line: Line) -> TurnId {
+  if line.opening is :named(name) { return TurnId { speaker: name, first_line: @line_number } }
+  if line.opening is :indented and @turn is some(turn) { return turn }
+  @draft.warn(Warning { place: Place { line: @line_number, column: 1 }, problem: :no_speaker })
+  TurnId { speaker: none, first_line: @line_number }
+}
+
+fn Reader.close_stretch(edit self, end: Millis?) {
+  stretch = replace(edit @draft, Draft(end)).close(end)
+  if not stretch.is_empty() { @closed.push(stretch) }
+}

@@ -1,8 +1,9 @@
-// Works out whose speech a line holds.
+// Works out whose speech a line holds, and where each part of it is.
 
 import unicode
 import ./notation { Notation }
-import ./tokens { Token }
+import ./tokens { Kind, Token }
+import ./warnings { Place }
 
 pub type Opening =
   // The line begins with this speaker's name.
@@ -14,18 +15,50 @@ pub type Opening =
   // The line is blank, or has only timestamps.
   | silent
 
-// `tokens` covers all but the name and its mark.
-pub data Line { opening: Opening, tokens: List<Token> }
+// A token, with what was typed for it.
+pub data Piece { kind: Kind, text: Str, place: Place }
+
+pub data Line {
+  opening: Opening,
+  // These cover all but the name and its mark.
+  pieces: List<Piece>,
+  bad_timestamps: List<Place>,
+}
 
 // `known_names` are those that earlier lines began with.
-pub fn read(text: Str, notation: Notation, known_names: Set<Text>) -> Line {
+pub fn read(text: Str, number: Int, notation: Notation, known_names: Set<Text>) -> Line {
+  from text
+
+  (opening, found) = split_off_name(text, notation, known_names)
+  var line = Line { opening, pieces: [], bad_timestamps: [] }, column = 1, counted = 0
+  for token in found {
+    column += text[counted..token.start].char_count()
+    counted = token.start
+    place = Place { line: number, column }
+    line.pieces.push(Piece { kind: token.kind, text: text[token.start..token.end], place })
+    if has_bad_timestamp(text, token, notation) { line.bad_timestamps.push(place) }
+  }
+
+  line
+}
+
+fn has_bad_timestamp(line: [u8], token: Token, notation: Notation) -> Bool {
+  if token.kind is :timestamp(_) { return false }
+  for at in token.start..token.end {
+    if notation.begins_like_timestamp(line[at..]) { return true }
+  }
+
+  false
+}
+
+fn split_off_name(text: Str, notation: Notation, known_names: Set<Text>) -> (Opening, List<Token>) {
   is_indented = text.char_list().first_where(c => not tokens.is_invisible(c)) is some(first)
     and first.is_space()
 
   // Timestamps may come before the name.
   whole = tokens.split(text, 0, notation)
   lead = whole.find_where(token => token.kind is not :space | :invisible | :timestamp(_))
-    else return Line { opening: :silent, tokens: whole }
+    else return (:silent, whole)
 
   (typed_name, rest) = text[whole[lead].start..].cut_text(notation.speaker_end)
   name = unicode.trim_where(typed_name, is_blank)
@@ -33,11 +66,11 @@ pub fn read(text: Str, notation: Notation, known_names: Set<Text>) -> Line {
     is_spaced = has_space_at_join(notation.speaker_end, speech)
     if is_name(is_indented, is_spaced, known_names.has(name)) {
       spoken = tokens.split(text, text.size - speech.size, notation)
-      return Line { opening: :named(name), tokens: whole[..lead] + spoken }
+      return (:named(name), whole[..lead] + spoken)
     }
   }
 
-  Line { opening: if is_indented { :indented } else { :nameless }, tokens: whole }
+  (if is_indented { :indented } else { :nameless }, whole)
 }
 
 // The mark after a name may be a letter too, as in "wa:h", so it takes two of three signs.

@@ -4,7 +4,7 @@ import ./samples { survey }
 fn opening(text: Str, notation: Notation = survey()) -> Opening {
   var known_names = Set<Text>()
   known_names.add("Amina")
-  read(text, notation, known_names).opening
+  read(text, 1, notation, known_names).opening
 }
 
 test "a name comes before the first speaker mark" {
@@ -15,9 +15,9 @@ test "a name comes before the first speaker mark" {
 }
 
 test "a timestamp may come before the name" {
-  line = read("<0:05> B: wah", survey(), Set())
+  line = read("<0:05> B: wah", 1, survey(), Set())
   expect line.opening == :named("B")
-  expect line.tokens.map(token => token.kind) == [:timestamp(5000), :space, :space, :letters]
+  expect line.pieces.map(piece => piece.kind) == [:timestamp(5000), :space, :space, :letters]
 }
 
 test "a lengthened word isn't taken for a name" {
@@ -32,4 +32,10 @@ test "a known name may be indented, or have no space after it" {
 
 test "a line without speech is silent" {
   expect opening(each("", " \r", "<0:05>", "  <0:05> <0:06>")) == :silent
+}
+
+test "columns count characters, and not bytes" {
+  line = read("أمينة: ⌈واه⌉", 7, survey(), Set())
+  expect line.pieces.map(piece => piece.place.column) == [7, 8, 9, 12]
+  expect line.pieces.all(piece => piece.place.line == 7)
 }

@@ -1,0 +1,55 @@
+import ./src/samples { survey }
+
+fn read(text: Str) -> List<Stretch> {
+  var reader = Reader(survey())
+  released = reader.push(text)
+  released + reader.finish()
+}
+
+// Shows each turn with its speaker and its first line, as in "A1 salam".
+fn turns(stretch: Stretch) -> List<Text> {
+  stretch.timelines.flat_map(timeline => timeline.turns.map(turn => {
+    "{timeline.speaker else "?"}{turn.first_line} {turn.spelling()}"
+  }))
+}
+
+// Shows each warning with its line, as in "2 no_speaker".
+fn problems(text: Str) -> List<Text> {
+  found = read(text).flat_map(stretch => stretch.warnings)
+  found.map(warning => "{warning.place.line} {warning.problem}")
+}
+
+test "each speaker gets a timeline of their own turns" {
+  expect read("A: salam 3likom\r\nB: w 3likom\r\n\r\n   ssalam\r\nA: labas?").map(turns)
+    == [["A1 salam 3likom", "A5 labas?", "B2 w 3likom ssalam"]]
+}
+
+test "a word that a mark cuts in two is put back together" {
+  expect read("A: sa[la]m [3li]kom").map(turns) == [["A1 salam 3likom"]]
+}
+
+test "a stretch is released when the line with its timestamp ends" {
+  var reader = Reader(survey())
+  expect reader.push("<0:01>\nA: wa7ed\n<0:02>").is_empty()
+
+  released = reader.push("\nA: jouj <0:03> tlata\n")
+  expect released.map(turns) == [["A2 wa7ed"], ["A4 jouj"]]
+  expect released.map(stretch => (stretch.start, stretch.end)) == [(1000, 2000), (2000, 3000)]
+  expect reader.finish().map(turns) == [["A4 tlata"]]
+}
+
+test "an empty transcript has no stretches" {
+  expect read(each("", "\n\n", "<0:01>\n<0:02>")).is_empty()
+}
+
+test "words with no speaker are kept, and given to nobody" {
+  text = "  wah\nA: la\nsafi"
+  expect read(text).map(turns) == [["?1 wah", "?3 safi", "A2 la"]]
+  expect problems(text) == ["1 no_speaker", "3 no_speaker"]
+}
+
+test "a damaged timestamp is reported, and kept as it was typed" {
+  text = "A: wah <3\nA: <0:75> la<1:2O>"
+  expect read(text).map(turns) == [["A1 wah <3", "A2 <0:75> la<1:2O>"]]
+  expect problems(text) == ["2 bad_timestamp", "2 bad_timestamp"]
+}

@@ -1,0 +1,63 @@
+// Sorts the words of a stretch into a timeline for each speaker.
+
+import ./warnings { Place }
+
+// A name as it was typed, or none for lines that have no name.
+pub type Speaker = Text?
+
+// A word, or the piece of one that a bracket or a timestamp cuts off.
+pub data Word {
+  // Exactly what was typed at `place`.
+  text: Text,
+  place: Place,
+  // Whether this is a later piece of the word before it, as "lam" is in "sa[lam]".
+  continues_word: Bool,
+}
+
+// The part of a turn that's in one stretch.
+pub data Turn {
+  // The line where the turn began. Its parts in other stretches have the same one.
+  first_line: Int,
+  words: List<Word>,
+}
+
+pub data Timeline { speaker: Speaker, turns: List<Turn> }
+
+// Says which turn a word belongs to.
+pub data TurnId { speaker: Speaker, first_line: Int }
+
+pub data Spoken { turn: TurnId, word: Word }
+
+// The timelines are in the order of their speakers' first words.
+pub fn arrange(spoken: [Spoken]) -> List<Timeline> {
+  var timelines = List<Timeline>()
+  for speaker, own in spoken.group_by(each => each.turn.speaker) {
+    timelines.push(Timeline { speaker, turns: into_turns(own) })
+  }
+
+  timelines
+}
+
+fn into_turns(spoken: [Spoken]) -> List<Turn> {
+  var turns = List<Turn>()
+  for each in spoken {
+    if turns.last() is some(last) and last.first_line == each.turn.first_line {
+      turns[turns.size - 1].words.push(each.word)
+    } else {
+      turns.push(Turn { first_line: each.turn.first_line, words: [each.word] })
+    }
+  }
+
+  turns
+}
+
+// Returns the words with a space between each two, and the pieces of a word put back together.
+export fn Turn.spelling(self) -> Text {
+  var text = ""
+  for index, word in @words {
+    if index > 0 and not word.continues_word { text.push(' ') }
+    text.add(word.text)
+  }
+
+  text
+}

@@ -1,0 +1,23 @@
+// What a reader reports about a transcript. No warning stops it, or costs a word.
+
+// Both count from 1, and a column is one Unicode code point.
+pub data Place { line: Int, column: Int }
+
+pub type Problem =
+  // This line has no speaker's name, and doesn't go on from a line above it.
+  | no_speaker
+  // Something here begins like a timestamp but isn't one, so it wasn't read as a time.
+  | bad_timestamp
+
+pub data Warning { place: Place, problem: Problem }
+
+pub Warning is Shown {
+  fn text(self) -> Text { "{@place.line}:{@place.column}: {describe(@problem)}" }
+}
+
+fn describe(problem: Problem) -> Text {
+  match problem {
+    :no_speaker => "this line has no speaker"
+    :bad_timestamp => "this looks like a timestamp, but can't be read as one"
+  }
+}
