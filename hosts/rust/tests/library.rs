@@ -1,0 +1,48 @@
+//! Calls the library as an importer would.
+
+use importer::{import, survey_notation};
+use stet_overlap::{stet, BadNotation, Reader, Stretch};
+
+fn read(text: &str) -> Vec<Stretch> {
+    let mut stretches = Vec::new();
+    import(text.as_bytes(), &survey_notation(), |stretch| {
+        stretches.push(stretch);
+        Ok(())
+    })
+    .unwrap();
+    stretches
+}
+
+#[test]
+fn spelling_survives_in_both_scripts() {
+    let stretches = read("أمينة: شْنُو كاين؟\n3ziz: wa::lo, l7am[dullah]");
+    let [amina, aziz] = &stretches[0].timelines[..] else { panic!("{stretches:?}") };
+    assert_eq!(amina.speaker.as_deref(), Some("أمينة"));
+    assert_eq!(amina.turns[0].spelling().unwrap(), "شْنُو كاين؟");
+    assert_eq!(aziz.turns[0].spelling().unwrap(), "wa::lo, l7amdullah");
+}
+
+#[test]
+fn a_stretch_is_released_before_the_transcript_ends() {
+    let mut reader = Reader::new(&survey_notation()).unwrap();
+    assert!(reader.push("<0:01>\nA: wah\n<0:").unwrap().is_empty());
+
+    let released = reader.push("02>\nB: la").unwrap();
+    assert_eq!(released.len(), 1);
+    assert_eq!((released[0].start, released[0].end), (Some(1000), Some(2000)));
+    assert_eq!(reader.finish().unwrap().len(), 1);
+}
+
+#[test]
+fn an_ambiguous_notation_is_refused() {
+    let mut notation = survey_notation();
+    notation.turn_breaks = "]".into();
+    let Err(stet::Error::Failed(why)) = Reader::new(&notation) else { panic!("it was accepted") };
+    assert_eq!(why, BadNotation::RepeatedMark("]".into()));
+}
+
+#[test]
+fn text_that_is_not_utf8_is_refused_at_its_line() {
+    let error = import(&b"A: wah\nB: caf\xe9\n"[..], &survey_notation(), |_| Ok(())).unwrap_err();
+    assert!(error.to_string().starts_with("line 2: "), "{error}");
+}
