@@ -5,6 +5,7 @@ import ./src/notation { BadNotation, Notation }
 import ./src/stretches { Draft, Stretch }
 import ./src/timelines { TurnId, Word }
 import ./src/times { Millis }
+import ./src/turns { Turns }
 import ./src/warnings { Place, Warning }
 
 // Reads one transcript. It holds the open stretch, and forgets each one that it releases.
@@ -13,7 +14,7 @@ pub unique type Reader {
   unfinished_line: Text = "",
   line_number: Int = 0,
   names: Set<Text> = Set(),
-  turn: TurnId? = none,
+  turns: Turns = Turns(),
   draft: Draft = Draft(none),
   closed: List<Stretch> = [],
 }
@@ -37,6 +38,7 @@ export fn Reader.push(edit self, chunk: Str) -> List<Stretch> {
 // Ends the transcript, and returns the stretches that are left.
 export fn Reader.finish(take self) -> List<Stretch> {
   @end_line()
+  @draft.warn(@turns.unfinished())
   @close_stretch(none)
   @closed
 }
@@ -56,9 +58,9 @@ fn Reader.end_line(edit self) {
 
 fn Reader.read_speech(edit self, line: Line) {
   if line.opening is :named(name) { @names.add(name) }
-  turn = @turn_of(line)
-  @turn = turn
-  for place in line.bad_timestamps { @draft.warn(Warning { place, problem: :bad_timestamp }) }
+  var warnings = line.bad_timestamps.map(place => Warning { place, problem: :bad_timestamp })
+  turn = @turns.follow(line, edit warnings)
+  @draft.warn(warnings)
 
   var is_in_word = false
   for piece in line.pieces {
@@ -73,13 +75,6 @@ fn Reader.read_speech(edit self, line: Line) {
       :opens(_) | :closes(_) | :resumes | :breaks | :invisible => {}
     }
   }
-}
-
-fn Reader.turn_of(edit self, line: Line) -> TurnId {
-  if line.opening is :named(name) { return TurnId { speaker: name, first_line: @line_number } }
-  if line.opening is :indented and @turn is some(turn) { return turn }
-  @draft.warn(Warning { place: Place { line: @line_number, column: 1 }, problem: :no_speaker })
-  TurnId { speaker: none, first_line: @line_number }
 }
 
 fn Reader.close_stretch(edit self, end: Millis?) {

@@ -53,3 +53,28 @@ test "a damaged timestamp is reported, and kept as it was typed" {
   expect read(text).map(turns) == [["A1 wah <3", "A2 <0:75> la<1:2O>"]]
   expect problems(text) == ["2 bad_timestamp", "2 bad_timestamp"]
 }
+
+test "an interrupted turn is joined" {
+  text = "A: mshit l=\nB: fin?=\nA: =ssou9=\nB: =ah\nA: =lbare7\nA: safi"
+  expect read(text).map(turns) == [["A1 mshit l ssou9 lbare7", "A6 safi", "B2 fin? ah"]]
+  expect problems(text).is_empty()
+}
+
+test "a turn that goes on after a timestamp keeps its first line" {
+  text = "A: mshit=\n<0:05>\nB: ah\nA: =lbare7"
+  expect read(text).map(turns) == [["A1 mshit"], ["B3 ah", "A1 lbare7"]]
+  expect problems(text).is_empty()
+}
+
+test "an indented line resumes its turn with or without a mark" {
+  text = "A: mshit=\n  {each("", "=")}lbare7\nA: safi"
+  expect read(text).map(turns) == [["A1 mshit lbare7", "A3 safi"]]
+  expect problems(text).is_empty()
+}
+
+test "a continuation mark without its partner is reported, and joins nothing" {
+  text = "A: wa7ed=\nB: =jouj\nA: tlata\nA: =rb3a="
+  expect read(text).map(turns) == [["A1 wa7ed", "A3 tlata", "A4 rb3a", "B2 jouj"]]
+  expect problems(text)
+    == ["1 never_resumed", "2 nothing_to_resume", "4 nothing_to_resume", "4 never_resumed"]
+}

@@ -19,10 +19,15 @@ pub type Opening =
 pub data Piece { kind: Kind, text: Str, place: Place }
 
 pub data Line {
+  number: Int,
   opening: Opening,
   // These cover all but the name and its mark.
   pieces: List<Piece>,
   bad_timestamps: List<Place>,
+}
+
+pub fn Line.place_of(self, kind: Kind) -> Place? {
+  @pieces.first_where(piece => piece.kind == kind)?.place
 }
 
 // `known_names` are those that earlier lines began with.
@@ -30,7 +35,7 @@ pub fn read(text: Str, number: Int, notation: Notation, known_names: Set<Text>) 
   from text
 
   (opening, found) = split_off_name(text, notation, known_names)
-  var line = Line { opening, pieces: [], bad_timestamps: [] }, column = 1, counted = 0
+  var line = Line { number, opening, pieces: [], bad_timestamps: [] }, column = 1, counted = 0
   for token in found {
     column += text[counted..token.start].char_count()
     counted = token.start

@@ -27,7 +27,7 @@ pub fn Draft.add_word(edit self, turn: TurnId, take word: Word) {
   @spoken.push(Spoken { turn, word })
 }
 
-pub fn Draft.warn(edit self, warning: Warning) { @warnings.push(warning) }
+pub fn Draft.warn(edit self, warnings: [Warning]) { @warnings.extend(warnings) }
 
 pub fn Draft.close(take self, end: Millis?) -> Stretch {
   Stretch {

@@ -8,6 +8,10 @@ pub type Problem =
   | no_speaker
   // Something here begins like a timestamp but isn't one, so it wasn't read as a time.
   | bad_timestamp
+  // A turn broke off here, and its speaker's next line, if any, doesn't resume it.
+  | never_resumed
+  // This mark resumes a turn, but its speaker had broken none off.
+  | nothing_to_resume
 
 pub data Warning { place: Place, problem: Problem }
 
@@ -19,5 +23,7 @@ fn describe(problem: Problem) -> Text {
   match problem {
     :no_speaker => "this line has no speaker"
     :bad_timestamp => "this looks like a timestamp, but can't be read as one"
+    :never_resumed => "this turn breaks off, and is never resumed"
+    :nothing_to_resume => "this speaker has no broken turn to resume"
   }
 }
