@@ -1,9 +1,25 @@
 // Sorts the words of a stretch into a timeline for each speaker.
 
+import ./times { Millis }
 import ./warnings { Place }
 
 // A name as it was typed, or none for lines that have no name.
 pub type Speaker = Text?
+
+// `earliest` and `latest` are the nearest written timestamps that a word has to lie between.
+// `start` and `end` are a guess, from how many letters had to be said in that time.
+pub data Estimate { earliest: Millis, start: Millis, end: Millis, latest: Millis }
+
+pub type Timing =
+  | estimated(Estimate)
+  // The word follows this timestamp, and none follows the word.
+  | after(Millis)
+  // The word comes before this timestamp, and none comes before the word.
+  | before(Millis)
+  // No timestamp bounds the word.
+  | unknown
+  // The word's order contradicts itself. One of the stretch's warnings says where.
+  | impossible
 
 // A word, or the piece of one that a bracket or a timestamp cuts off.
 pub data Word {

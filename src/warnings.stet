@@ -3,6 +3,10 @@
 // Both count from 1, and a column is one Unicode code point.
 pub data Place { line: Int, column: Int }
 
+pub Place is Shown {
+  fn text(self) -> Text { "{@line}:{@column}" }
+}
+
 pub type Problem =
   // This line has no speaker's name, and doesn't go on from a line above it.
   | no_speaker
@@ -12,11 +16,13 @@ pub type Problem =
   | never_resumed
   // This mark resumes a turn, but its speaker had broken none off.
   | nothing_to_resume
+  // This timestamp is earlier than the one at that place, which it has to follow.
+  | time_runs_backward(Place)
 
 pub data Warning { place: Place, problem: Problem }
 
 pub Warning is Shown {
-  fn text(self) -> Text { "{@place.line}:{@place.column}: {describe(@problem)}" }
+  fn text(self) -> Text { "{@place}: {describe(@problem)}" }
 }
 
 fn describe(problem: Problem) -> Text {
@@ -25,5 +31,7 @@ fn describe(problem: Problem) -> Text {
     :bad_timestamp => "this looks like a timestamp, but can't be read as one"
     :never_resumed => "this turn breaks off, and is never resumed"
     :nothing_to_resume => "this speaker has no broken turn to resume"
+    :time_runs_backward(other) =>
+      "this time is earlier than the one at {other}, which it has to follow"
   }
 }

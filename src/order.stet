@@ -1,0 +1,141 @@
+// Records what a stretch says about the order of its words and marks, and turns that into times.
+//
+// Each speaker's events follow one another, and so do the exchanges. Within an exchange, two
+// speakers are only related where their events are tied together.
+
+import graph
+import ./bounds { Link, Pin, Slot, Stamp }
+import ./timelines { Estimate, Speaker, Timing }
+import ./warnings { Warning }
+
+// A word or an instant, by its number.
+pub type Event = Size
+
+type Mark = bracket | timestamp
+
+pub type Order {
+  // The length of each event. The first is the instant that the stretch begins.
+  letters: List<Size> = [0],
+  pins: List<Pin> = [],
+  links: List<Link> = [],
+  exchange_start: Event = 0,
+  // Each speaker's last event in this exchange.
+  last_events: Map<Speaker, Event> = Map(),
+  // The last event's mark, if it's on this line and has no other mark beside it.
+  lone_mark: Mark? = none,
+}
+
+pub data Solution {
+  // One for each event.
+  timings: List<Timing>,
+  // For each event, whether it's in a loop that would have a word end before it began.
+  is_tangled: List<Bool>,
+  // One for each timestamp that's earlier than one that it has to follow.
+  warnings: List<Warning>,
+}
+
+pub fn Order.new(start: Stamp?) -> Order {
+  Order { pins: if start is some(stamp) { [Pin { event: 0, stamp }] } else { [] } }
+}
+
+pub fn Order.begin_line(edit self) { @lone_mark = none }
+
+// Makes all that's added later follow all that has been added so far.
+pub fn Order.end_exchange(edit self) {
+  end = @letters.size
+  @letters.push(0)
+  @links.push(Link { before: @exchange_start, after: end })
+  for _, last in @last_events { @links.push(Link { before: last, after: end }) }
+  (@exchange_start, @last_events, @lone_mark) = (end, Map(), none)
+}
+
+pub fn Order.add_word(edit self, speaker: Speaker, letters: Size) -> Event {
+  @lone_mark = none
+  @add_event(speaker, letters)
+}
+
+pub fn Order.add_bracket(edit self, speaker: Speaker) -> Event { @add_mark(speaker, :bracket) }
+
+pub fn Order.add_timestamp(edit self, speaker: Speaker, stamp: Stamp) {
+  event = @add_mark(speaker, :timestamp)
+  @pins.push(Pin { event, stamp })
+}
+
+// Says that two instants are the same.
+pub fn Order.tie(edit self, a: Event, b: Event) {
+  @links.extend([Link { before: a, after: b }, Link { before: b, after: a }])
+}
+
+// A timestamp beside a bracket gives that bracket's time, so the two are one event.
+fn Order.add_mark(edit self, speaker: Speaker, mark: Mark) -> Event {
+  if @lone_mark is some(beside) and beside != mark {
+    @lone_mark = none
+    return @letters.size - 1
+  }
+
+  @lone_mark = mark
+  @add_event(speaker, 0)
+}
+
+fn Order.add_event(edit self, speaker: Speaker, letters: Size) -> Event {
+  event = @letters.size
+  @letters.push(letters)
+  @links.push(Link { before: @last_events.get(speaker) else @exchange_start, after: event })
+  @last_events[speaker] = event
+  event
+}
+
+// Ends the stretch at `end`, and works out the times of its events.
+pub fn Order.solve(take self, end: Stamp?) -> Solution {
+  @end_exchange()
+  if end is some(stamp) { @pins.push(Pin { event: @exchange_start, stamp }) }
+
+  // Events that lead to each other are merged into a group, which leaves no loops.
+  (groups, group_count) = group_events(@letters.size, @links)
+  var letters = List<Size>.filled(group_count, 0), sizes = List.filled(group_count, 0)
+  for event, group in groups {
+    letters[group] += @letters[event]
+    sizes[group] += 1
+  }
+
+  pins = @pins.map(pin => Pin { ..pin, event: groups[pin.event] })
+  var links = @links.map(link => Link { before: groups[link.before], after: groups[link.after] })
+  links.retain(link => link.before != link.after)
+  links.sort_by_int(link => link.after)
+
+  slots = bounds.solve(letters, pins, links)
+  is_tangled = groups.map(group => sizes[group] > 1 and letters[group] > 0)
+  Solution {
+    timings: List.filled_by(groups.size, event => {
+      if is_tangled[event] { :impossible } else { timing_of(slots[groups[event]]) }
+    }),
+    is_tangled,
+    warnings: pins.filter_map(pin => running_backward(pin.stamp, slots[pin.event])),
+  }
+}
+
+// Returns each event's group, and how many groups there are. No link leads to a lower group.
+fn group_events(event_count: Size, links: [Link]) -> (List<Size>, Size) {
+  edges = links.map(link => (Int(link.after), Int(link.before)))
+  depends_on = graph.Graph.from_edges(event_count, edges)
+    else panic("a stretch has fewer than 2^30 words and marks")
+  components = depends_on.strongly_connected_components()
+  (components.labels.map(label => Size(label)), components.count)
+}
+
+fn timing_of(slot: Slot) -> Timing {
+  match (slot.earliest?.time, slot.estimate, slot.latest?.time) {
+    (some(earliest), some(span), some(latest)) =>
+      :estimated(Estimate { earliest, start: span.start, end: span.end, latest })
+    (some(_), none, some(_)) => :impossible
+    (some(earliest), _, none) => :after(earliest)
+    (none, _, some(latest)) => :before(latest)
+    (none, _, none) => :unknown
+  }
+}
+
+fn running_backward(stamp: Stamp, slot: Slot) -> Warning? {
+  earlier = try slot.earliest
+  if earlier.time <= stamp.time { return none }
+  Warning { place: stamp.place, problem: :time_runs_backward(earlier.place) }
+}

@@ -1,0 +1,56 @@
+import ./warnings { Place }
+
+fn stamp(time: Size, line: Int = 1) -> Stamp { Stamp { time, place: Place { line, column: 1 } } }
+
+fn estimated(earliest: Size, start: Size, end: Size, latest: Size) -> Timing {
+  :estimated(Estimate { earliest, start, end, latest })
+}
+
+test "one exchange follows another" {
+  var order = Order(stamp(0))
+  first = order.add_word("A", 3)
+  order.end_exchange()
+  second = order.add_word("B", 1)
+  timings = order.solve(stamp(100)).timings
+  expect timings[first] == estimated(0, 0, 75, 100)
+    and timings[second] == estimated(0, 75, 100, 100)
+}
+
+test "a timestamp beside a bracket bounds the other speaker too" {
+  var order = Order(none)
+  before = order.add_word("A", 3)
+  bracket = order.add_bracket("A")
+  after = order.add_word("A", 3)
+  order.begin_line()
+  order.add_timestamp("B", stamp(40))
+  order.tie(bracket, order.add_bracket("B"))
+  timings = order.solve(none).timings
+  expect timings[before] == :before(40) and timings[after] == :after(40)
+}
+
+test "speakers in one exchange don't bound each other without a tie" {
+  var order = Order(none)
+  word = order.add_word("A", 3)
+  order.add_timestamp("B", stamp(40))
+  expect order.solve(none).timings[word] == :unknown
+}
+
+test "a timestamp that runs backward is reported with the one that it contradicts" {
+  var order = Order(stamp(90, line: 1))
+  word = order.add_word("A", 3)
+  solution = order.solve(stamp(50, line: 3))
+  expect solution.timings[word] == :impossible
+  expect solution.warnings.map(warning => "{warning}")
+    == ["3:1: this time is earlier than the one at 1:1, which it has to follow"]
+}
+
+test "a word can't lie between two instants that are the same" {
+  var order = Order(stamp(0))
+  first = order.add_bracket("A")
+  inside = order.add_word("A", 3)
+  order.tie(first, order.add_bracket("A"))
+  outside = order.add_word("A", 3)
+  solution = order.solve(stamp(100))
+  expect solution.is_tangled[first] and solution.timings[inside] == :impossible
+  expect solution.timings[outside] == estimated(0, 50, 100, 100)
+}
