@@ -1,10 +1,10 @@
 // Reads a conversation transcript as it streams in, and makes a timeline for each speaker.
 
+import ./src/bounds { Stamp }
 import ./src/lines { Line }
 import ./src/notation { BadNotation, Notation }
 import ./src/stretches { Draft, Stretch }
 import ./src/timelines { TurnId, Word }
-import ./src/times { Millis }
 import ./src/turns { Turns }
 import ./src/warnings { Place, Warning }
 
@@ -49,7 +49,7 @@ fn Reader.end_line(edit self) {
   line = lines.read(text, @line_number, @notation, @names)
   if line.opening is :silent {
     for piece in line.pieces {
-      if piece.kind is :timestamp(time) { @close_stretch(time) }
+      if piece.kind is :timestamp(time) { @close_stretch(Stamp { time, place: piece.place }) }
     }
   } else {
     @read_speech(line)
@@ -61,23 +61,23 @@ fn Reader.read_speech(edit self, line: Line) {
   var warnings = line.bad_timestamps.map(place => Warning { place, problem: :bad_timestamp })
   turn = @turns.follow(line, edit warnings)
   @draft.warn(warnings)
+  @draft.begin_line(line)
 
   var is_in_word = false
   for piece in line.pieces {
     match piece.kind {
       :letters => {
-        word = Word { text: piece.text, place: piece.place, continues_word: is_in_word }
-        @draft.add_word(turn, word)
+        @draft.add_word(turn, piece, continues_word: is_in_word)
         is_in_word = true
       }
       :space => is_in_word = false
-      :timestamp(time) => @close_stretch(time)
+      :timestamp(time) => @close_stretch(Stamp { time, place: piece.place })
       :opens(_) | :closes(_) | :resumes | :breaks | :invisible => {}
     }
   }
 }
 
-fn Reader.close_stretch(edit self, end: Millis?) {
+fn Reader.close_stretch(edit self, end: Stamp?) {
   stretch = replace(edit @draft, Draft(end)).close(end)
   if not stretch.is_empty() { @closed.push(stretch) }
 }

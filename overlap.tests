@@ -19,6 +19,15 @@ fn problems(text: Str) -> List<Text> {
   found.map(warning => "{warning.place.line} {warning.problem}")
 }
 
+// Shows each word with its times in seconds, as in "salam 1-3".
+fn timings(text: Str) -> List<Text> {
+  all_turns = read(text).flat_map(stretch => stretch.timelines.flat_map(timeline => timeline.turns))
+  all_turns.flat_map(turn => turn.words.map(word => match word.timing {
+    :estimated(time) => "{word.text} {time.start / 1000}-{time.end / 1000}"
+    else => "{word.text} {word.timing}"
+  }))
+}
+
 test "each speaker gets a timeline of their own turns" {
   expect read("A: salam 3likom\r\nB: w 3likom\r\n\r\n   ssalam\r\nA: labas?").map(turns)
     == [["A1 salam 3likom", "A5 labas?", "B2 w 3likom ssalam"]]
@@ -77,4 +86,29 @@ test "a continuation mark without its partner is reported, and joins nothing" {
   expect read(text).map(turns) == [["A1 wa7ed", "A3 tlata", "A4 rb3a", "B2 jouj"]]
   expect problems(text)
     == ["1 never_resumed", "2 nothing_to_resume", "4 nothing_to_resume", "4 never_resumed"]
+}
+
+test "turns follow one another, and share the time by their letters" {
+  expect timings("<0:10>\nA: wa=\nB: شنو\nA: =salam\n<0:20>")
+    == ["wa 10-12", "salam 15-20", "شنو 12-15"]
+}
+
+test "words beyond the first or the last timestamp get a bound, and no estimate" {
+  expect timings("A: wah <0:05> la") == ["wah before(5000)", "la after(5000)"]
+  expect timings("A: wah") == ["wah unknown"]
+}
+
+test "equal timestamps are taken to be rounded, and aren't reported" {
+  text = "<0:05> A: wah <0:05>"
+  expect timings(text) == ["wah 5-5"] and problems(text).is_empty()
+}
+
+test "a mistyped timestamp spoils only the stretches beside it" {
+  text = "<0:01>\nA: wa7ed\n<20:00>\nA: jouj\n<0:03>\nA: tlata\n<0:04>"
+  expect timings(text) == ["wa7ed 1-1200", "jouj impossible", "tlata 3-4"]
+  expect problems(text) == ["5 time_runs_backward(3:1)"]
+}
+
+test "timestamps that run backward are reported even with no words between them" {
+  expect problems("<0:09>\n<0:08>") == ["2 time_runs_backward(1:1)"]
 }

@@ -1,8 +1,11 @@
 // Gathers what's said between one closing timestamp and the next.
 
+import ./bounds { Stamp }
+import ./lines { Line, Piece }
+import ./order { Event, Order }
 import ./timelines { Spoken, Timeline, TurnId, Word }
 import ./times { Millis }
-import ./warnings { Warning }
+import ./warnings { Place, Warning }
 
 // A finished part of the conversation, which nothing later in the transcript can change.
 pub data Stretch {
@@ -18,22 +21,44 @@ pub data Stretch {
 
 pub fn Stretch.is_empty(self) -> Bool { @timelines.is_empty() and @warnings.is_empty() }
 
+// A word that has no time yet.
+type Heard { turn: TurnId, text: Text, place: Place, continues_word: Bool, event: Event }
+
 // The stretch that's still open.
-pub type Draft { start: Millis?, spoken: List<Spoken> = [], warnings: List<Warning> = [] }
+pub type Draft {
+  start: Millis?,
+  order: Order,
+  heard: List<Heard> = [],
+  warnings: List<Warning> = [],
+}
 
-pub fn Draft.new(start: Millis?) -> Draft { Draft { start } }
+pub fn Draft.new(start: Stamp?) -> Draft { Draft { start: start?.time, order: Order(start) } }
 
-pub fn Draft.add_word(edit self, turn: TurnId, take word: Word) {
-  @spoken.push(Spoken { turn, word })
+// Each line that isn't indented follows all that came before it.
+pub fn Draft.begin_line(edit self, line: Line) {
+  if line.opening is not :indented { @order.end_exchange() }
+  @order.begin_line()
+}
+
+pub fn Draft.add_word(edit self, turn: TurnId, piece: Piece, continues_word: Bool) {
+  event = @order.add_word(turn.speaker, piece.text.char_count())
+  @heard.push(Heard { turn, text: piece.text, place: piece.place, continues_word, event })
 }
 
 pub fn Draft.warn(edit self, warnings: [Warning]) { @warnings.extend(warnings) }
 
-pub fn Draft.close(take self, end: Millis?) -> Stretch {
+pub fn Draft.close(take self, end: Stamp?) -> Stretch {
+  solution = @order.solve(end)
+  spoken = @heard.map(heard => {
+    Heard { turn, text, place, continues_word, event } = heard
+    Spoken { turn, word: Word { text, place, continues_word, timing: solution.timings[event] } }
+  })
+
+  warnings = @warnings + solution.warnings
   Stretch {
     start: @start,
-    end,
-    timelines: timelines.arrange(@spoken),
-    warnings: @warnings.sorted_by(warning => (warning.place.line, warning.place.column)),
+    end: end?.time,
+    timelines: timelines.arrange(spoken),
+    warnings: warnings.sorted_by(warning => (warning.place.line, warning.place.column)),
   }
 }

@@ -28,6 +28,7 @@ pub data Word {
   place: Place,
   // Whether this is a later piece of the word before it, as "lam" is in "sa[lam]".
   continues_word: Bool,
+  timing: Timing,
 }
 
 // The part of a turn that's in one stretch.
