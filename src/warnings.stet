@@ -16,6 +16,12 @@ pub type Problem =
   | never_resumed
   // This mark resumes a turn, but its speaker had broken none off.
   | nothing_to_resume
+  // No other speaker has a bracket to go with this one.
+  | unpaired_bracket
+  // This opening bracket has no closing one.
+  | unclosed_bracket
+  // This closing bracket has no opening one.
+  | unopened_bracket
   // This timestamp is earlier than the one at that place, which it has to follow.
   | time_runs_backward(Place)
 
@@ -31,6 +37,9 @@ fn describe(problem: Problem) -> Text {
     :bad_timestamp => "this looks like a timestamp, but can't be read as one"
     :never_resumed => "this turn breaks off, and is never resumed"
     :nothing_to_resume => "this speaker has no broken turn to resume"
+    :unpaired_bracket => "no other speaker has a bracket to go with this one"
+    :unclosed_bracket => "this bracket is never closed"
+    :unopened_bracket => "this bracket was never opened"
     :time_runs_backward(other) =>
       "this time is earlier than the one at {other}, which it has to follow"
   }

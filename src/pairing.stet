@@ -1,0 +1,97 @@
+// Pairs the overlap brackets of one stretch. Each stretch has its own Pairing, so no bracket can
+// find a partner in another.
+
+import ./order { Event }
+import ./timelines { Speaker }
+import ./warnings { Place, Warning }
+
+// An opening bracket, with its closing one if that has been found.
+pub data Bracket {
+  kind: Size,
+  speaker: Speaker,
+  place: Place,
+  opens_at: Event,
+  closes_at: Event? = none,
+  partner: Size? = none,
+}
+
+// A bracket is known by its position in `brackets`.
+pub type Pairing {
+  pub readonly brackets: List<Bracket> = [],
+  // The closing brackets that closed nothing.
+  pub readonly unopened: List<Place> = [],
+  first_in_exchange: Size = 0,
+  // For each kind, the first bracket in this exchange that has no partner. Any others that are
+  // waiting have the same speaker, or they would have paired with it.
+  waiting: Map<Size, Size> = Map(),
+  // For each speaker and kind, the bracket that's open.
+  unclosed: Map<Speaker, Map<Size, Size>> = Map(),
+}
+
+pub fn Pairing.new() -> Pairing { Pairing {} }
+
+// Gives up on the brackets that are still waiting or open.
+pub fn Pairing.end_exchange(edit self) {
+  (@first_in_exchange, @waiting, @unclosed) = (@brackets.size, Map(), Map())
+}
+
+pub fn Pairing.exchange_has_brackets(self) -> Bool { @brackets.size > @first_in_exchange }
+
+// Returns the bracket that one of this kind, from this speaker, would pair with.
+pub fn Pairing.partner_for(self, kind: Size, speaker: Speaker) -> Size? {
+  first = try @waiting.get(kind)
+  if @brackets[first].speaker != speaker { first } else { none }
+}
+
+// Returns the brackets that the speaker's next word would be inside.
+pub fn Pairing.open_for(self, speaker: Speaker) -> List<Size> {
+  if @unclosed.get(speaker) is some(by_kind) { by_kind.values() } else { [] }
+}
+
+// If the speaker has a bracket of this kind open already, that one is left unclosed.
+pub fn Pairing.open(edit self, kind: Size, speaker: Speaker, place: Place, event: Event) {
+  added = @brackets.size
+  partner = @partner_for(kind, speaker)
+  @brackets.push(Bracket { kind, speaker, place, opens_at: event, partner })
+  @unclosed.get_or_insert(speaker, Map())[kind] = added
+  if partner is some(first) {
+    @brackets[first].partner = added
+    match @brackets[first..].find_where(
+      bracket => bracket.kind == kind and bracket.partner is none
+    ) {
+      some(offset) => @waiting[kind] = first + offset
+      none => _ = @waiting.swap_remove(kind)
+    }
+  } else if not @waiting.has(kind) {
+    @waiting[kind] = added
+  }
+}
+
+pub fn Pairing.close(edit self, kind: Size, speaker: Speaker, place: Place, event: Event) {
+  match @unclosed.get_or_insert(speaker, Map()).swap_remove(kind) {
+    some(opened) => @brackets[opened].closes_at = event
+    none => @unopened.push(place)
+  }
+}
+
+// Returns each two partners, in the order of the first one's place.
+pub fn Pairing.pairs(self) -> List<(Size, Size)> {
+  var pairs = List<(Size, Size)>()
+  for first, bracket in @brackets {
+    if bracket.partner is some(second) and first < second { pairs.push((first, second)) }
+  }
+
+  pairs
+}
+
+// Returns a warning for each bracket that's unmatched.
+pub fn Pairing.unmatched(self) -> List<Warning> {
+  var warnings = @unopened.map(place => Warning { place, problem: :unopened_bracket })
+  for bracket in @brackets {
+    place = bracket.place
+    if bracket.closes_at is none { warnings.push(Warning { place, problem: :unclosed_bracket }) }
+    if bracket.partner is none { warnings.push(Warning { place, problem: :unpaired_bracket }) }
+  }
+
+  warnings
+}
