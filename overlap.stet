@@ -61,7 +61,7 @@ fn Reader.read_speech(edit self, line: Line) {
   var warnings = line.bad_timestamps.map(place => Warning { place, problem: :bad_timestamp })
   turn = @turns.follow(line, edit warnings)
   @draft.warn(warnings)
-  @draft.begin_line(line)
+  @draft.begin_line(turn.speaker, line)
 
   var is_in_word = false
   for piece in line.pieces {
@@ -71,8 +71,17 @@ fn Reader.read_speech(edit self, line: Line) {
         is_in_word = true
       }
       :space => is_in_word = false
-      :timestamp(time) => @close_stretch(Stamp { time, place: piece.place })
-      :opens(_) | :closes(_) | :resumes | :breaks | :invisible => {}
+      :opens(kind) => @draft.open_bracket(turn.speaker, kind, piece.place)
+      :closes(kind) => @draft.close_bracket(turn.speaker, kind, piece.place)
+      :timestamp(time) => {
+        stamp = Stamp { time, place: piece.place }
+        if @draft.is_amid_overlap() {
+          @draft.add_timestamp(turn.speaker, stamp)
+        } else {
+          @close_stretch(stamp)
+        }
+      }
+      :resumes | :breaks | :invisible => {}
     }
   }
 }

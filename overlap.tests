@@ -28,6 +28,14 @@ fn timings(text: Str) -> List<Text> {
   }))
 }
 
+// Shows the words of each overlap, as in "wah|la".
+fn overlaps(text: Str) -> List<Text> {
+  read(text).flat_map(stretch => List.filled_by(stretch.overlaps.size, overlap => {
+    words = stretch.timelines.flat_map(timeline => timeline.turns.flat_map(turn => turn.words))
+    words.filter(word => word.overlaps.has(overlap)).map(word => word.text).join("|")
+  }))
+}
+
 test "each speaker gets a timeline of their own turns" {
   expect read("A: salam 3likom\r\nB: w 3likom\r\n\r\n   ssalam\r\nA: labas?").map(turns)
     == [["A1 salam 3likom", "A5 labas?", "B2 w 3likom ssalam"]]
@@ -111,4 +119,64 @@ test "a mistyped timestamp spoils only the stretches beside it" {
 
 test "timestamps that run backward are reported even with no words between them" {
   expect problems("<0:09>\n<0:08>") == ["2 time_runs_backward(1:1)"]
+}
+
+test "overlapping words begin and end together" {
+  text = "<0:00>\nA: sa[lam] 3li\nB: [la]\nA: ah\n<0:10>"
+  expect overlaps(text) == ["lam|la"] and problems(text).is_empty()
+  expect timings(text) == ["sa 0-2", "lam 2-5", "3li 5-8", "ah 8-10", "la 2-5"]
+}
+
+test "one turn may be overlapped by several others" {
+  text = "A: [a] b\n  [c] [d]\nB: [e] [f]\nC: [g] [h]\nB: [i]"
+  expect overlaps(text) == ["a|e", "c|f", "d|g", "i|h"] and problems(text).is_empty()
+}
+
+test "a second kind of bracket brings in a third voice" {
+  text = "A: [⌈a⌉]\nB: [b]\nC: ⌈c⌉"
+  expect overlaps(text) == ["a|b", "a|c"] and problems(text).is_empty()
+}
+
+test "an overlap may go on in a resumed turn" {
+  text = "A: [a=\nB: [b c]\nA: =d] e"
+  expect overlaps(text) == ["a|d|b|c"] and problems(text).is_empty()
+}
+
+test "a stray bracket is reported at its own line, and takes no later one's partner" {
+  text = "A: [a]\nB: b\nB: [c]\nA: [d]\nA: e]"
+  expect overlaps(text) == ["d|c"]
+  expect problems(text) == ["1 unpaired_bracket", "5 unopened_bracket"]
+}
+
+test "a forgotten closing bracket doesn't cost its partner the overlap" {
+  text = "A: [a [b]\nB: [c] [d]"
+  expect overlaps(text) == ["a|c", "b|d"] and problems(text) == ["1 unclosed_bracket"]
+}
+
+test "brackets are never paired across a closed stretch" {
+  expect overlaps("A: [a]\n<0:05>\nB: [b]").is_empty()
+  expect problems("A: [a]\n<0:05>\nB: [b]") == ["1 unpaired_bracket", "3 unpaired_bracket"]
+  expect problems("A: [a\n<0:05>\n  b]")
+    == ["1 unclosed_bracket", "1 unpaired_bracket", "3 unopened_bracket"]
+}
+
+test "a timestamp amid an overlap times both speakers, and leaves the stretch open" {
+  text = "<0:00> A: wa7ed [jouj] tlata\n<0:03> B: [ah] <0:04>\n<0:09> A: safi"
+  expect read(text).map(stretch => (stretch.start, stretch.end)) == [(0, 9000), (9000, none)]
+  expect timings(text) == ["wa7ed 0-3", "jouj 3-4", "tlata 4-9", "ah 3-4", "safi after(9000)"]
+  expect problems(text).is_empty()
+}
+
+test "timestamps that contradict each other through an overlap are reported" {
+  text = "<0:00>\nA: [a] b <0:03> c\nB: d <0:05> e [f]\n<0:09>"
+  expect problems(text) == ["2 time_runs_backward(3:6)"]
+  expect timings(text)
+    == ["a impossible", "b impossible", "c 5-9", "d 0-3", "e impossible", "f impossible"]
+}
+
+test "overlaps that cross are reported, and the words around them keep their times" {
+  text = "<0:00>\nA: aaa [b] ⌈c⌉ ddd\nB: ⌈e⌉ [f]\n<0:10>"
+  expect problems(text) == ["3 crossed_overlap(2:12)", "3 crossed_overlap(2:8)"]
+  expect timings(text)
+    == ["aaa 0-3", "b impossible", "c impossible", "ddd 7-10", "e impossible", "f impossible"]
 }

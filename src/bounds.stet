@@ -31,7 +31,11 @@ pub fn solve(letters: [Size], pins: [Pin], links: [Link]) -> List<Slot> {
   earliest = lower_bounds(letters.size, pins, links)
   latest = upper_bounds(letters.size, pins, links)
   windows = List.filled_by(letters.size, event => window(earliest[event], latest[event]))
-  estimates = estimate(letters, windows, links)
+
+  // The first estimate places the instants, by whoever has most to say between them. The second
+  // spreads each speaker's words between those, so that both sides of an overlap end together.
+  rough = estimate(letters, windows, links)
+  estimates = estimate(letters, fix_instants(letters, windows, rough, links), links)
   List.filled_by(letters.size, event => {
     Slot { earliest: earliest[event], latest: latest[event], estimate: estimates[event] }
   })
@@ -99,6 +103,21 @@ fn estimate(letters: [Size], windows: [Span?], links: [Link]) -> List<Span?> {
   }
 
   spans
+}
+
+// Narrows each instant's window to its estimate, and ends each word's window at the next instant.
+fn fix_instants(letters: [Size], windows: [Span?], rough: [Span?], links: [Link]) -> List<Span?> {
+  var narrowed = List.filled_by(letters.size, event => {
+    if letters[event] == 0 { rough[event] } else { windows[event] }
+  })
+
+  for link in reverse links {
+    if narrowed[link.before] is some(first) and narrowed[link.after] is some(second) {
+      narrowed[link.before] = Span { ..first, end: min(first.end, second.end) }
+    }
+  }
+
+  narrowed
 }
 
 // For each event, the most letters that have to be said after it and before its window ends.

@@ -23,10 +23,10 @@ test "each word is bounded by the nearest timestamps" {
   expect estimates(slots) == ["0-0", "0-80", "80-80", "80-100", "100-100"]
 }
 
-test "an event waits for the slower of two speakers" {
+test "two speakers reach a shared instant together, at the pace of the one with more to say" {
   links = [link(0, 1), link(0, 2), link(1, 3), link(2, 3), link(3, 4), link(4, 5)]
   slots = solve([0, 2, 8, 0, 2, 0], [pin(0, 0), pin(5, 100)], links)
-  expect estimates(slots) == ["0-0", "0-50", "0-80", "80-80", "80-100", "100-100"]
+  expect estimates(slots) == ["0-0", "0-80", "0-80", "80-80", "80-100", "100-100"]
 }
 
 test "there's no estimate without a timestamp on each side" {

@@ -2,10 +2,17 @@
 
 import ./bounds { Stamp }
 import ./lines { Line, Piece }
-import ./order { Event, Order }
-import ./timelines { Spoken, Timeline, TurnId, Word }
+import ./order { Event, Order, Solution }
+import ./pairing { Bracket, Pairing }
+import ./timelines { Speaker, Spoken, Timeline, TurnId, Word }
 import ./times { Millis }
-import ./warnings { Place, Warning }
+import ./warnings { Place, Problem, Warning }
+
+// One speaker's opening bracket.
+pub data Side { speaker: Speaker, place: Place }
+
+// Two speakers talking at once. `first` is the one that was typed first.
+pub data Overlap { first: Side, second: Side }
 
 // A finished part of the conversation, which nothing later in the transcript can change.
 pub data Stretch {
@@ -15,50 +22,138 @@ pub data Stretch {
   end: Millis?,
   // One for each speaker who says something here, in the order that they first do.
   timelines: List<Timeline>,
+  // In the order of their first sides.
+  overlaps: List<Overlap>,
   // In the order of their places.
   warnings: List<Warning>,
 }
 
 pub fn Stretch.is_empty(self) -> Bool { @timelines.is_empty() and @warnings.is_empty() }
 
-// A word that has no time yet.
-type Heard { turn: TurnId, text: Text, place: Place, continues_word: Bool, event: Event }
+// A word whose time and overlaps aren't known yet.
+type Heard {
+  turn: TurnId,
+  text: Text,
+  place: Place,
+  continues_word: Bool,
+  event: Event,
+  brackets: List<Size>,
+}
 
 // The stretch that's still open.
 pub type Draft {
   start: Millis?,
   order: Order,
+  pairing: Pairing = Pairing(),
   heard: List<Heard> = [],
   warnings: List<Warning> = [],
 }
 
 pub fn Draft.new(start: Stamp?) -> Draft { Draft { start: start?.time, order: Order(start) } }
 
-// Each line that isn't indented follows all that came before it.
-pub fn Draft.begin_line(edit self, line: Line) {
-  if line.opening is not :indented { @order.end_exchange() }
+// An exchange is a run of lines that may be simultaneous. Any other line begins a new one, and so
+// follows all that came before it.
+pub fn Draft.begin_line(edit self, speaker: Speaker, line: Line) {
+  if not @is_in_exchange(speaker, line) {
+    @order.end_exchange()
+    @pairing.end_exchange()
+  }
+
   @order.begin_line()
 }
 
+fn Draft.is_in_exchange(self, speaker: Speaker, line: Line) -> Bool {
+  answers_bracket = line.pieces.any(piece => {
+    piece.kind is :opens(kind) and @pairing.partner_for(kind, speaker) is not none
+  })
+
+  resumes_bracket =
+    line.place_of(:resumes) is not none and not @pairing.open_for(speaker).is_empty()
+  line.opening is :indented or answers_bracket or resumes_bracket
+}
+
+// Whether another speaker's words may run on past this point, so that a timestamp here says nothing
+// about them, and mustn't close the stretch.
+pub fn Draft.is_amid_overlap(self) -> Bool { @pairing.exchange_has_brackets() }
+
 pub fn Draft.add_word(edit self, turn: TurnId, piece: Piece, continues_word: Bool) {
   event = @order.add_word(turn.speaker, piece.text.char_count())
-  @heard.push(Heard { turn, text: piece.text, place: piece.place, continues_word, event })
+  brackets = @pairing.open_for(turn.speaker)
+  @heard.push(Heard { turn, text: piece.text, place: piece.place, continues_word, event, brackets })
+}
+
+pub fn Draft.open_bracket(edit self, speaker: Speaker, kind: Size, place: Place) {
+  @pairing.open(kind, speaker, place, @order.add_bracket(speaker))
+}
+
+pub fn Draft.close_bracket(edit self, speaker: Speaker, kind: Size, place: Place) {
+  @pairing.close(kind, speaker, place, @order.add_bracket(speaker))
+}
+
+pub fn Draft.add_timestamp(edit self, speaker: Speaker, stamp: Stamp) {
+  @order.add_timestamp(speaker, stamp)
 }
 
 pub fn Draft.warn(edit self, warnings: [Warning]) { @warnings.extend(warnings) }
 
 pub fn Draft.close(take self, end: Stamp?) -> Stretch {
-  solution = @order.solve(end)
-  spoken = @heard.map(heard => {
-    Heard { turn, text, place, continues_word, event } = heard
-    Spoken { turn, word: Word { text, place, continues_word, timing: solution.timings[event] } }
-  })
+  pairs = @pairing.pairs()
+  for (first, second) in pairs {
+    for (a, b) in shared_instants(@pairing.brackets[first], @pairing.brackets[second]) {
+      @order.tie(a, b)
+    }
+  }
 
-  warnings = @warnings + solution.warnings
+  solution = (take @order).solve(end)
+  warnings = @warnings
+    + @pairing.unmatched()
+    + crossings(@pairing.brackets, pairs, solution)
+    + solution.warnings
+
   Stretch {
     start: @start,
     end: end?.time,
-    timelines: timelines.arrange(spoken),
+    timelines: timelines.arrange(finish_words(@heard, pairs, solution)),
+    overlaps: pairs.map(((first, second)) => {
+      Overlap { first: side(@pairing.brackets[first]), second: side(@pairing.brackets[second]) }
+    }),
     warnings: warnings.sorted_by(warning => (warning.place.line, warning.place.column)),
   }
 }
+
+// Partners begin together, and they end together if both were closed.
+fn shared_instants(first: Bracket, second: Bracket) -> List<(Event, Event)> {
+  var instants: List<(Event, Event)> = [(first.opens_at, second.opens_at)]
+  if first.closes_at is some(a) and second.closes_at is some(b) { instants.push((a, b)) }
+  instants
+}
+
+fn crossings(brackets: [Bracket], pairs: [(Size, Size)], solution: Solution) -> List<Warning> {
+  var warnings = List<Warning>()
+  for (first, second) in pairs {
+    instants = shared_instants(brackets[first], brackets[second])
+    if instants.any(((event, _)) => solution.is_tangled[event]) {
+      problem = Problem.crossed_overlap(brackets[first].place)
+      warnings.push(Warning { place: brackets[second].place, problem })
+    }
+  }
+
+  warnings
+}
+
+fn finish_words(words: [Heard], pairs: [(Size, Size)], solution: Solution) -> List<Spoken> {
+  var overlap_of = Map<Size, Size>()
+  for overlap, (first, second) in pairs {
+    overlap_of[first] = overlap
+    overlap_of[second] = overlap
+  }
+
+  words.map(heard => {
+    Heard { turn, text, place, continues_word, event, brackets } = heard
+    overlaps = brackets.filter_map(bracket => overlap_of.get(bracket)).sorted()
+    timing = solution.timings[event]
+    Spoken { turn, word: Word { text, place, continues_word, overlaps, timing } }
+  })
+}
+
+fn side(bracket: Bracket) -> Side { Side { speaker: bracket.speaker, place: bracket.place } }

@@ -28,6 +28,8 @@ pub data Word {
   place: Place,
   // Whether this is a later piece of the word before it, as "lam" is in "sa[lam]".
   continues_word: Bool,
+  // The overlaps that this is said in, by their positions in the stretch's `overlaps`.
+  overlaps: List<Size>,
   timing: Timing,
 }
 

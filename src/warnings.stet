@@ -22,6 +22,8 @@ pub type Problem =
   | unclosed_bracket
   // This closing bracket has no opening one.
   | unopened_bracket
+  // This bracket pairs with the one at that place, but other overlaps put one before the other.
+  | crossed_overlap(Place)
   // This timestamp is earlier than the one at that place, which it has to follow.
   | time_runs_backward(Place)
 
@@ -40,6 +42,7 @@ fn describe(problem: Problem) -> Text {
     :unpaired_bracket => "no other speaker has a bracket to go with this one"
     :unclosed_bracket => "this bracket is never closed"
     :unopened_bracket => "this bracket was never opened"
+    :crossed_overlap(other) => "this overlap with {other} crosses another one"
     :time_runs_backward(other) =>
       "this time is earlier than the one at {other}, which it has to follow"
   }
