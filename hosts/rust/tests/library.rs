@@ -1,7 +1,7 @@
 //! Calls the library as an importer would.
 
 use importer::{import, survey_notation};
-use stet_overlap::{stet, BadNotation, Reader, Stretch};
+use stet_overlap::{stet, BadNotation, Place, Problem, Reader, Stretch, Timing, Warning};
 
 fn read(text: &str) -> Vec<Stretch> {
     let mut stretches = Vec::new();
@@ -45,4 +45,29 @@ fn an_ambiguous_notation_is_refused() {
 fn text_that_is_not_utf8_is_refused_at_its_line() {
     let error = import(&b"A: wah\nB: caf\xe9\n"[..], &survey_notation(), |_| Ok(())).unwrap_err();
     assert!(error.to_string().starts_with("line 2: "), "{error}");
+}
+
+#[test]
+fn a_bracket_is_not_paired_across_a_closed_stretch() {
+    let stretches = read("A: [wah]\n<0:05>\nB: [la]");
+    let unpaired =
+        |line| [Warning { place: Place { line, column: 4 }, problem: Problem::UnpairedBracket }];
+    assert_eq!(stretches[0].warnings, unpaired(1));
+    assert_eq!(stretches[1].warnings, unpaired(3));
+}
+
+// That's days of talk, all held at once.
+#[test]
+fn a_stretch_of_300_000_words_is_timed_in_order() {
+    let talk = "A: mshit [l] ssou9=\nB: [fin?]\nA: =shrit 7out\n".repeat(50_000);
+    let [stretch] = &read(&format!("<0:00>\n{talk}<40:00:00>"))[..] else { panic!("not one") };
+    assert_eq!((stretch.overlaps.len(), stretch.warnings.len()), (50_000, 0));
+
+    let mut now = 0;
+    for word in stretch.timelines[0].turns.iter().flat_map(|turn| &turn.words) {
+        let Timing::Estimated(time) = &word.timing else { panic!("{word:?}") };
+        assert!(now <= time.start && time.start < time.end, "{word:?}");
+        now = time.end;
+    }
+    assert_eq!(now, 40 * 3_600_000);
 }

@@ -1,0 +1,68 @@
+//! Prints the timelines of a transcript, which is the named file or else standard input.
+
+use std::error::Error;
+use std::fs::File;
+use std::io::{self, BufReader, Write};
+use std::path::PathBuf;
+use std::process::ExitCode;
+
+use importer::{import, survey_notation};
+use stet_overlap::{Stretch, Timing, Word};
+
+fn main() -> ExitCode {
+    let paths: Vec<PathBuf> = std::env::args_os().skip(1).map(PathBuf::from).collect();
+    let notation = survey_notation();
+    let outcome = match &paths[..] {
+        [] => import(io::stdin().lock(), &notation, print),
+        [path] => File::open(path)
+            .map_err(|error| format!("{}: {error}", path.display()).into())
+            .and_then(|file| import(BufReader::new(file), &notation, print)),
+        _ => Err("usage: importer [FILE]".into()),
+    };
+    match outcome {
+        Ok(()) => ExitCode::SUCCESS,
+        Err(error) => {
+            eprintln!("{error}");
+            ExitCode::FAILURE
+        }
+    }
+}
+
+fn print(stretch: Stretch) -> Result<(), Box<dyn Error>> {
+    let mut out = io::BufWriter::new(io::stdout().lock());
+    let bound = |time: Option<i64>| time.map_or("?".into(), clock);
+    writeln!(out, "stretch {} to {}", bound(stretch.start), bound(stretch.end))?;
+    for timeline in &stretch.timelines {
+        for turn in &timeline.turns {
+            let speaker = timeline.speaker.as_deref().unwrap_or("?");
+            writeln!(out, "  {speaker}, from line {}: {}", turn.first_line, turn.spelling()?)?;
+            for word in &turn.words {
+                writeln!(out, "    {:<22}{}", timing(&word.timing), with_overlaps(word))?;
+            }
+        }
+    }
+    for warning in &stretch.warnings {
+        writeln!(out, "  warning at {warning}")?;
+    }
+    Ok(out.flush()?)
+}
+
+fn with_overlaps(word: &Word) -> String {
+    let overlaps: String =
+        word.overlaps.iter().map(|at| format!(" (overlap {})", at + 1)).collect();
+    format!("{}{overlaps}", word.text)
+}
+
+fn timing(timing: &Timing) -> String {
+    match timing {
+        Timing::Estimated(time) => format!("{} - {}", clock(time.start), clock(time.end)),
+        Timing::After(time) => format!("after {}", clock(*time)),
+        Timing::Before(time) => format!("before {}", clock(*time)),
+        Timing::Unknown => "unknown".into(),
+        Timing::Impossible => "impossible".into(),
+    }
+}
+
+fn clock(millis: i64) -> String {
+    format!("{}:{:02}.{:03}", millis / 60_000, millis / 1000 % 60, millis % 1000)
+}
