@@ -1,6 +1,8 @@
 // Works out when events can have happened, from their order and the timestamps on some of them.
 // An event is a word or an instant, and is known by its number.
 
+part bounds_proofs
+
 import ./times { Millis }
 import ./warnings { Place }
 
@@ -28,6 +30,32 @@ pub fn solve(letters: [Size], pins: [Pin], links: [Link]) -> List<Slot> {
   require pins.all(pin => pin.event < letters.size)
   require is_in_order(links, letters.size)
 
+  claim result.size == letters.size
+
+  // A timestamp bounds its own event, and all that the links lead to or from.
+  claim every pin in pins {
+    is_at_least(result[pin.event].earliest, pin.stamp)
+      and is_at_most(result[pin.event].latest, pin.stamp)
+  }
+
+  claim every link in links {
+    is_at_least(result[link.after].earliest, result[link.before].earliest)
+      and is_at_most(result[link.before].latest, result[link.after].latest)
+  }
+
+  // There's an estimate exactly when both bounds are known and agree, and it lies between them.
+  claim every slot in result {
+    if slot.earliest is some(low) and slot.latest is some(high) and low.time <= high.time {
+      slot.estimate is some(span) and low.time <= span.start <= span.end <= high.time
+    } else {
+      slot.estimate is none
+    }
+  }
+
+  claim every link in links {
+    ends_before(result[link.before].estimate, result[link.after].estimate)
+  }
+
   earliest = lower_bounds(letters.size, pins, links)
   latest = upper_bounds(letters.size, pins, links)
   windows = List.filled_by(letters.size, event => window(earliest[event], latest[event]))
@@ -41,6 +69,19 @@ pub fn solve(letters: [Size], pins: [Pin], links: [Link]) -> List<Slot> {
   })
 }
 
+// A missing bound is no bound at all.
+spec fn is_at_least(bound: Stamp?, other: Stamp?) -> Bool {
+  if other is some(limit) { bound is some(stamp) and stamp.time >= limit.time } else { true }
+}
+
+spec fn is_at_most(bound: Stamp?, other: Stamp?) -> Bool {
+  if other is some(limit) { bound is some(stamp) and stamp.time <= limit.time } else { true }
+}
+
+spec fn ends_before(a: Span?, b: Span?) -> Bool {
+  if a is some(first) and b is some(second) { first.end <= second.start } else { true }
+}
+
 // Whether the links all lead to higher numbers, and are sorted by where they lead. One pass over
 // such links has finished with an event before it follows a link out of it, in either direction.
 fn is_in_order(links: [Link], event_count: Size) -> Bool {
@@ -49,9 +90,23 @@ fn is_in_order(links: [Link], event_count: Size) -> Bool {
 }
 
 fn lower_bounds(event_count: Size, pins: [Pin], links: [Link]) -> List<Stamp?> {
+  proved require pins.all(pin => pin.event < event_count) and is_in_order(links, event_count)
+
+  claim result.size == event_count
+  claim every pin in pins { is_at_least(result[pin.event], pin.stamp) }
+  claim every link in links { is_at_least(result[link.after], result[link.before]) }
+
   var bounds = List<Stamp?>.filled(event_count, none)
-  for pin in pins { bounds[pin.event] = later(bounds[pin.event], pin.stamp) }
-  for link in links {
+  for at, pin in pins {
+    invariant every done in pins[..at] { is_at_least(bounds[done.event], done.stamp) }
+
+    bounds[pin.event] = later(bounds[pin.event], pin.stamp)
+  }
+
+  for at, link in links {
+    invariant every pin in pins { is_at_least(bounds[pin.event], pin.stamp) }
+    invariant every done in links[..at] { is_at_least(bounds[done.after], bounds[done.before]) }
+
     bounds[link.after] = later(bounds[link.after], bounds[link.before])
   }
 
@@ -59,9 +114,23 @@ fn lower_bounds(event_count: Size, pins: [Pin], links: [Link]) -> List<Stamp?> {
 }
 
 fn upper_bounds(event_count: Size, pins: [Pin], links: [Link]) -> List<Stamp?> {
+  proved require pins.all(pin => pin.event < event_count) and is_in_order(links, event_count)
+
+  claim result.size == event_count
+  claim every pin in pins { is_at_most(result[pin.event], pin.stamp) }
+  claim every link in links { is_at_most(result[link.before], result[link.after]) }
+
   var bounds = List<Stamp?>.filled(event_count, none)
-  for pin in pins { bounds[pin.event] = earlier(bounds[pin.event], pin.stamp) }
-  for link in reverse links {
+  for at, pin in pins {
+    invariant every done in pins[..at] { is_at_most(bounds[done.event], done.stamp) }
+
+    bounds[pin.event] = earlier(bounds[pin.event], pin.stamp)
+  }
+
+  for at, link in reverse links {
+    invariant every pin in pins { is_at_most(bounds[pin.event], pin.stamp) }
+    invariant every done in links[at..] { is_at_most(bounds[done.before], bounds[done.after]) }
+
     bounds[link.before] = earlier(bounds[link.before], bounds[link.after])
   }
 
@@ -87,12 +156,23 @@ fn window(earliest: Stamp?, latest: Stamp?) -> Span? {
 // Starts each event as soon as those before it have ended, and gives it a share of the time that's
 // left in its window.
 fn estimate(letters: [Size], windows: [Span?], links: [Link]) -> List<Span?> {
+  proved require windows.size == letters.size and is_in_order(links, letters.size)
+  proved require every window in windows { fits(window, window) }
+  proved require every link in links { closes_first(windows[link.before], windows[link.after]) }
+
+  claim result.size == letters.size
+  claim every event, span in result { fits(span, windows[event]) }
+  claim every link in links { ends_before(result[link.before], result[link.after]) }
+
   ahead = letters_ahead(letters, windows, links)
   var spans = List.filled_by(letters.size, event => {
     windows[event].map(window => share(window.start, window.end, letters[event], ahead[event]))
   })
 
-  for link in links {
+  for at, link in links {
+    invariant every event, span in spans { fits(span, windows[event]) }
+    invariant every done in links[..at] { ends_before(spans[done.before], spans[done.after]) }
+
     event = link.after
     if spans[link.before] is some(before)
         and spans[event] is some(span)
@@ -107,11 +187,28 @@ fn estimate(letters: [Size], windows: [Span?], links: [Link]) -> List<Span?> {
 
 // Narrows each instant's window to its estimate, and ends each word's window at the next instant.
 fn fix_instants(letters: [Size], windows: [Span?], rough: [Span?], links: [Link]) -> List<Span?> {
+  proved require windows.size == letters.size and rough.size == letters.size
+  proved require is_in_order(links, letters.size)
+  proved require every event, span in rough { fits(span, windows[event]) }
+  proved require every link in links { ends_before(rough[link.before], rough[link.after]) }
+
+  claim result.size == letters.size
+  claim every event, window in result { fits(window, windows[event]) }
+  claim every link in links { closes_first(result[link.before], result[link.after]) }
+
   var narrowed = List.filled_by(letters.size, event => {
     if letters[event] == 0 { rough[event] } else { windows[event] }
   })
 
-  for link in reverse links {
+  for at, link in reverse links {
+    invariant every event, window in narrowed {
+      fits(rough[event], window) and fits(window, windows[event])
+    }
+
+    invariant every done in links[at..] {
+      closes_first(narrowed[done.before], narrowed[done.after])
+    }
+
     if narrowed[link.before] is some(first) and narrowed[link.after] is some(second) {
       narrowed[link.before] = Span { ..first, end: min(first.end, second.end) }
     }
@@ -138,6 +235,8 @@ fn letters_ahead(letters: [Size], windows: [Span?], links: [Link]) -> List<Size>
 // Assumes that every letter between `start` and `deadline` takes as long as any other.
 fn share(start: Millis, deadline: Millis, letters: Size, ahead: Size) -> Span {
   require start <= deadline
+
+  claim start == result.start and start <= result.end <= deadline
 
   if letters == 0 { return Span { start, end: start } }
   length = (deadline - start).mul_div(letters, letters + ahead, :floor) else never
