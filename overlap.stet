@@ -87,6 +87,9 @@ fn Reader.read_speech(edit self, line: Line) {
 }
 
 fn Reader.close_stretch(edit self, end: Stamp?) {
+  // No bracket is carried over into the next stretch.
+  claim @draft.pairing.brackets.is_empty()
+
   stretch = replace(edit @draft, Draft(end)).close(end)
   if not stretch.is_empty() { @closed.push(stretch) }
 }

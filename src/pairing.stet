@@ -27,6 +27,18 @@ pub type Pairing {
   // For each speaker and kind, the bracket that's open.
   unclosed: Map<Speaker, Map<Size, Size>> = Map(),
 }
+  // No bracket has two partners, or one of another kind or of its own speaker.
+  claim every at, bracket in @brackets {
+    if bracket.partner is some(other) {
+      other < @brackets.size
+        and @brackets[other].partner == at
+        and @brackets[other].kind == bracket.kind
+        and @brackets[other].speaker != bracket.speaker
+    }
+  }
+  claim every kind, at in @waiting {
+    at < @brackets.size and @brackets[at].kind == kind and @brackets[at].partner is none
+  }
 
 pub fn Pairing.new() -> Pairing { Pairing {} }
 
@@ -50,15 +62,17 @@ pub fn Pairing.open_for(self, speaker: Speaker) -> List<Size> {
 
 // If the speaker has a bracket of this kind open already, that one is left unclosed.
 pub fn Pairing.open(edit self, kind: Size, speaker: Speaker, place: Place, event: Event) {
+  claim @brackets.map(bracket => bracket.place)
+    == (old @brackets).map(bracket => bracket.place) + [place]
+
   added = @brackets.size
   partner = @partner_for(kind, speaker)
   @brackets.push(Bracket { kind, speaker, place, opens_at: event, partner })
   @unclosed.get_or_insert(speaker, Map())[kind] = added
   if partner is some(first) {
     @brackets[first].partner = added
-    match @brackets[first..].find_where(
-      bracket => bracket.kind == kind and bracket.partner is none
-    ) {
+    next = @brackets[first..].find_where(other => other.kind == kind and other.partner is none)
+    match next {
       some(offset) => @waiting[kind] = first + offset
       none => _ = @waiting.swap_remove(kind)
     }
@@ -76,6 +90,10 @@ pub fn Pairing.close(edit self, kind: Size, speaker: Speaker, place: Place, even
 
 // Returns each two partners, in the order of the first one's place.
 pub fn Pairing.pairs(self) -> List<(Size, Size)> {
+  claim every pair in result {
+    pair.0 < pair.1 and pair.0 < @brackets.size and @brackets[pair.0].partner == pair.1
+  }
+
   var pairs = List<(Size, Size)>()
   for first, bracket in @brackets {
     if bracket.partner is some(second) and first < second { pairs.push((first, second)) }
@@ -86,12 +104,33 @@ pub fn Pairing.pairs(self) -> List<(Size, Size)> {
 
 // Returns a warning for each bracket that's unmatched.
 pub fn Pairing.unmatched(self) -> List<Warning> {
+  claim @are_reported_in(result)
+
   var warnings = @unopened.map(place => Warning { place, problem: :unopened_bracket })
-  for bracket in @brackets {
+  for at, bracket in @brackets {
+    invariant every place in @unopened {
+      warnings.has(Warning { place, problem: :unopened_bracket })
+    }
+
+    invariant every done in @brackets[..at] { is_reported(done, warnings) }
+
     place = bracket.place
     if bracket.closes_at is none { warnings.push(Warning { place, problem: :unclosed_bracket }) }
     if bracket.partner is none { warnings.push(Warning { place, problem: :unpaired_bracket }) }
   }
 
   warnings
+}
+
+// Whether each unmatched bracket has a warning at its own place.
+pub spec fn Pairing.are_reported_in(self, warnings: [Warning]) -> Bool {
+  @brackets.all(bracket => is_reported(bracket, warnings))
+    and @unopened.all(place => warnings.has(Warning { place, problem: :unopened_bracket }))
+}
+
+spec fn is_reported(bracket: Bracket, warnings: [Warning]) -> Bool {
+  place = bracket.place
+  (bracket.partner is not none or warnings.has(Warning { place, problem: :unpaired_bracket }))
+    and (bracket.closes_at is not none
+      or warnings.has(Warning { place, problem: :unclosed_bracket }))
 }

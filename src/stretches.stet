@@ -44,7 +44,7 @@ type Heard {
 pub type Draft {
   start: Millis?,
   order: Order,
-  pairing: Pairing = Pairing(),
+  pub readonly pairing: Pairing = Pairing(),
   heard: List<Heard> = [],
   warnings: List<Warning> = [],
 }
@@ -97,6 +97,15 @@ pub fn Draft.add_timestamp(edit self, speaker: Speaker, stamp: Stamp) {
 pub fn Draft.warn(edit self, warnings: [Warning]) { @warnings.extend(warnings) }
 
 pub fn Draft.close(take self, end: Stamp?) -> Stretch {
+  claim (old @pairing).are_reported_in(result.warnings)
+
+  // An overlap joins two speakers' brackets, which are both in this stretch.
+  claim every overlap in result.overlaps {
+    overlap.first.speaker != overlap.second.speaker
+      and (old @pairing).brackets.any(bracket => bracket.place == overlap.first.place)
+      and (old @pairing).brackets.any(bracket => bracket.place == overlap.second.place)
+  }
+
   pairs = @pairing.pairs()
   for (first, second) in pairs {
     for (a, b) in shared_instants(@pairing.brackets[first], @pairing.brackets[second]) {
