@@ -49,6 +49,20 @@ pub data Spoken { turn: TurnId, word: Word }
 
 // The timelines are in the order of their speakers' first words.
 pub fn arrange(spoken: [Spoken]) -> List<Timeline> {
+  // Each speaker has one timeline, which has just their words, in order.
+  claim every each in spoken {
+    result.any(timeline => timeline.speaker == each.turn.speaker)
+  }
+
+  claim every a in 0..result.size {
+    every b in 0..a { result[a].speaker != result[b].speaker }
+  }
+
+  claim every timeline in result {
+    timeline.turns.flat_map(turn => turn.words)
+      == spoken.filter(each => each.turn.speaker == timeline.speaker).map(each => each.word)
+  }
+
   var timelines = List<Timeline>()
   for speaker, own in spoken.group_by(each => each.turn.speaker) {
     timelines.push(Timeline { speaker, turns: into_turns(own) })
@@ -58,8 +72,12 @@ pub fn arrange(spoken: [Spoken]) -> List<Timeline> {
 }
 
 fn into_turns(spoken: [Spoken]) -> List<Turn> {
+  claim result.flat_map(turn => turn.words) == spoken.map(each => each.word)
+
   var turns = List<Turn>()
-  for each in spoken {
+  for at, each in spoken {
+    invariant turns.flat_map(turn => turn.words) == spoken[..at].map(done => done.word)
+
     if turns.last() is some(last) and last.first_line == each.turn.first_line {
       turns[turns.size - 1].words.push(each.word)
     } else {

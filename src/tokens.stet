@@ -25,8 +25,14 @@ pub fn is_invisible(c: Char) -> Bool { c is '\u{200e}' | '\u{200f}' | '\u{61c}' 
 pub fn split(line: [u8], start: Size, notation: Notation) -> List<Token> {
   require start <= line.size
 
+  claim covers(result, start, line.size)
+  claim every token in result { is_spelled(token, line, notation) }
+
   var tokens = List<Token>(), at = start
   while at < line.size {
+    invariant at <= line.size and covers(tokens, start, at)
+    invariant every token in tokens { is_spelled(token, line, notation) }
+
     (kind, size) = first_token(line[at..], notation)
     add(edit tokens, Token { kind, start: at, end: at + size })
     at += size
@@ -35,8 +41,37 @@ pub fn split(line: [u8], start: Size, notation: Notation) -> List<Token> {
   settle(tokens, line, notation)
 }
 
+// Whether the tokens run from `start` to `end`, with no byte left out or used twice.
+spec fn covers(tokens: [Token], start: Int, end: Int) -> Bool {
+  if tokens.is_empty() { return start == end }
+  tokens[0].start == start
+    and tokens[tokens.size - 1].end == end
+    and every at in 1..tokens.size { tokens[at - 1].end == tokens[at].start }
+}
+
+// Whether a token that's taken out of the words is exactly what its kind says. Timestamps aren't
+// looked into.
+spec fn is_spelled(token: Token, line: [u8], notation: Notation) -> Bool {
+  token.start <= token.end <= line.size
+    and spells(line[token.start..token.end], token.kind, notation)
+}
+
+spec fn spells(text: [u8], kind: Kind, notation: Notation) -> Bool {
+  match kind {
+    :opens(at) => at < notation.overlaps.size and text == notation.overlaps[at].open.bytes
+    :closes(at) => at < notation.overlaps.size and text == notation.overlaps[at].close.bytes
+    :resumes => text == notation.turn_resumes.bytes
+    :breaks => text == notation.turn_breaks.bytes
+    :space => text.decode_char(0) is some((c, size)) and size == text.size and c.is_space()
+    :invisible => text.decode_char(0) is some((c, size)) and size == text.size and is_invisible(c)
+    :letters | :timestamp(_) => true
+  }
+}
+
 // A timestamp comes first, then the longest mark, and then a single character.
 fn first_token(text: [u8], notation: Notation) -> (Kind, Size) {
+  claim result.1 <= text.size and spells(text[..result.1], result.0, notation)
+
   if notation.timestamp_at(text) is some((time, size)) { return (:timestamp(time), size) }
   if longest_mark(text, notation) is some(mark) { return mark }
 
@@ -45,8 +80,14 @@ fn first_token(text: [u8], notation: Notation) -> (Kind, Size) {
 }
 
 fn longest_mark(text: [u8], notation: Notation) -> (Kind, Size)? {
+  claim if result is some((kind, size)) {
+    size <= text.size and spells(text[..size], kind, notation)
+  }
+
   var kind = Kind.letters, size: Size = 0
   for index, brackets in notation.overlaps {
+    invariant size <= text.size and spells(text[..size], kind, notation)
+
     if beats(text, brackets.open, size) { (kind, size) = (:opens(index), brackets.open.size) }
     if beats(text, brackets.close, size) { (kind, size) = (:closes(index), brackets.close.size) }
   }
@@ -64,10 +105,29 @@ fn beats(text: [u8], mark: Str, size: Size) -> Bool { mark.size > size and text.
 // first letter or after the last, and an invisible character stays with the letters that it
 // follows.
 fn settle(tokens: [Token], line: [u8], notation: Notation) -> List<Token> {
+  proved require every token in tokens { is_spelled(token, line, notation) }
+  proved require every at in 1..tokens.size { tokens[at - 1].end == tokens[at].start }
+
+  claim if tokens.is_empty() {
+    result.is_empty()
+  } else {
+    covers(result, tokens[0].start, tokens[tokens.size - 1].end)
+  }
+
+  claim every token in result { is_spelled(token, line, notation) }
+
   first = tokens.find_where(may_be_letters)
   last = tokens.find_last_where(may_be_letters)
   var settled = List<Token>()
   for index, token in tokens {
+    invariant if index == 0 {
+      settled.is_empty()
+    } else {
+      covers(settled, tokens[0].start, tokens[index - 1].end)
+    }
+
+    invariant every done in settled { is_spelled(done, line, notation) }
+
     text = line[token.start..token.end]
     kind: Kind = match token.kind {
       :resumes | :breaks if index == first and text == notation.turn_resumes.bytes => :resumes
