@@ -180,3 +180,9 @@ test "overlaps that cross are reported, and the words around them keep their tim
   expect timings(text)
     == ["aaa 0-3", "b impossible", "c impossible", "ddd 7-10", "e impossible", "f impossible"]
 }
+
+test "a damaged timestamp before a name doesn't make a new speaker" {
+  text = "<1.2.3> A: wah"
+  expect read(text).map(turns) == [["?1 <1.2.3> A: wah"]]
+  expect problems(text) == ["1 bad_timestamp", "1 no_speaker"]
+}

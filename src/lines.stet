@@ -87,8 +87,9 @@ table is_name(is_indented: Bool, is_spaced: Bool, is_known: Bool) -> Bool {
 }
 
 fn is_plain(name: Str, notation: Notation) -> Bool {
-  not name.is_empty()
-    and tokens.split(name, 0, notation).all(token => token.kind is :letters | :space | :invisible)
+  not name.is_empty() and tokens.split(name, 0, notation).all(token => {
+    token.kind is :letters | :space | :invisible and not has_bad_timestamp(name, token, notation)
+  })
 }
 
 fn has_space_at_join(mark: Str, speech: Str) -> Bool {
