@@ -1,4 +1,4 @@
-// Reads and prints the times that timestamps hold.
+// Reads the times that timestamps hold.
 
 // Milliseconds since the recording began.
 pub type Millis = Int where it >= 0
@@ -38,9 +38,4 @@ fn parse_fraction(text: [u8]) -> Int? {
 pub fn begins_like_time(text: [u8]) -> Bool {
   end = text.skip(0, digits)
   end > 0 and text[end..] is [':' | '.' | ',', '0'..='9', ..]
-}
-
-// Prints a time as m:ss.fff.
-pub fn format(time: Millis) -> Text {
-  "{time / 60_000}:{(time / 1000 % 60).zero_pad(2)}.{(time % 1000).zero_pad(3)}"
 }

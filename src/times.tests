@@ -16,7 +16,10 @@ test "a time that is too large to hold is not a time" {
     is none
 }
 
-test "a printed time reads back the same" (time: Millis) { expect parse(format(time)) == time }
+test "a printed time reads back the same" (time: Millis) {
+  printed = "{time / 60_000}:{(time / 1000 % 60).zero_pad(2)}.{(time % 1000).zero_pad(3)}"
+  expect parse(printed) == time
+}
 
 test "a word that begins with a digit doesn't look like a time" {
   expect begins_like_time(each("1:2", "12.5x", "0,1"))
