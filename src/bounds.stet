@@ -97,16 +97,9 @@ fn lower_bounds(event_count: Size, pins: [Pin], links: [Link]) -> List<Stamp?> {
   claim every link in links { is_at_least(result[link.after], result[link.before]) }
 
   var bounds = List<Stamp?>.filled(event_count, none)
-  for at, pin in pins {
-    invariant every done in pins[..at] { is_at_least(bounds[done.event], done.stamp) }
+  for pin in pins { bounds[pin.event] = later(bounds[pin.event], pin.stamp) }
 
-    bounds[pin.event] = later(bounds[pin.event], pin.stamp)
-  }
-
-  for at, link in links {
-    invariant every pin in pins { is_at_least(bounds[pin.event], pin.stamp) }
-    invariant every done in links[..at] { is_at_least(bounds[done.after], bounds[done.before]) }
-
+  for link in links {
     bounds[link.after] = later(bounds[link.after], bounds[link.before])
   }
 
@@ -121,16 +114,9 @@ fn upper_bounds(event_count: Size, pins: [Pin], links: [Link]) -> List<Stamp?> {
   claim every link in links { is_at_most(result[link.before], result[link.after]) }
 
   var bounds = List<Stamp?>.filled(event_count, none)
-  for at, pin in pins {
-    invariant every done in pins[..at] { is_at_most(bounds[done.event], done.stamp) }
+  for pin in pins { bounds[pin.event] = earlier(bounds[pin.event], pin.stamp) }
 
-    bounds[pin.event] = earlier(bounds[pin.event], pin.stamp)
-  }
-
-  for at, link in reverse links {
-    invariant every pin in pins { is_at_most(bounds[pin.event], pin.stamp) }
-    invariant every done in links[at..] { is_at_most(bounds[done.before], bounds[done.after]) }
-
+  for link in reverse links {
     bounds[link.before] = earlier(bounds[link.before], bounds[link.after])
   }
 

@@ -107,13 +107,7 @@ pub fn Pairing.unmatched(self) -> List<Warning> {
   claim @are_reported_in(result)
 
   var warnings = @unopened.map(place => Warning { place, problem: :unopened_bracket })
-  for at, bracket in @brackets {
-    invariant every place in @unopened {
-      warnings.has(Warning { place, problem: :unopened_bracket })
-    }
-
-    invariant every done in @brackets[..at] { is_reported(done, warnings) }
-
+  for bracket in @brackets {
     place = bracket.place
     if bracket.closes_at is none { warnings.push(Warning { place, problem: :unclosed_bracket }) }
     if bracket.partner is none { warnings.push(Warning { place, problem: :unpaired_bracket }) }

@@ -31,7 +31,6 @@ pub fn split(line: [u8], start: Size, notation: Notation) -> List<Token> {
   var tokens = List<Token>(), at = start
   while at < line.size {
     invariant at <= line.size and covers(tokens, start, at)
-    invariant every token in tokens { is_spelled(token, line, notation) }
 
     (kind, size) = first_token(line[at..], notation)
     add(edit tokens, Token { kind, start: at, end: at + size })
@@ -86,8 +85,6 @@ fn longest_mark(text: [u8], notation: Notation) -> (Kind, Size)? {
 
   var kind = Kind.letters, size: Size = 0
   for index, brackets in notation.overlaps {
-    invariant size <= text.size and spells(text[..size], kind, notation)
-
     if beats(text, brackets.open, size) { (kind, size) = (:opens(index), brackets.open.size) }
     if beats(text, brackets.close, size) { (kind, size) = (:closes(index), brackets.close.size) }
   }
@@ -125,8 +122,6 @@ fn settle(tokens: [Token], line: [u8], notation: Notation) -> List<Token> {
     } else {
       covers(settled, tokens[0].start, tokens[index - 1].end)
     }
-
-    invariant every done in settled { is_spelled(done, line, notation) }
 
     text = line[token.start..token.end]
     kind: Kind = match token.kind {
