@@ -15,3 +15,20 @@ SPEC.md is a brief, so these were decided here. The survey's own conventions may
 4. A bracket without a partner is reported at its own line, and no bracket is paired across a closed stretch.
 5. An ordering that can't have happened gets a warning.
 6. A stretch is released as soon as the line that closes it ends, however the file was cut into chunks.
+
+## Other rules
+- The timestamps "around" a word are those that its order puts around it. Within an exchange, another speaker's timestamp only bounds it through their overlaps, wherever that was typed.
+- Words before the first timestamp or after the last get one bound and no estimate. The recording isn't assumed to start at 0.
+- Equal timestamps with words between them are taken to be rounded. Those words take no time, and there's no warning.
+- Digits alone, as in `<3>`, are letters and never a time. A fraction may follow a point or a comma, and is cut to milliseconds.
+- Something that begins like a timestamp but isn't one gets a warning, and is kept as it was typed.
+- If the notation's timestamps have no closing mark, white space or the line's end has to follow each one.
+- Where two marks could match, a timestamp wins, and then the longer mark.
+- A continuation mark is a letter unless it's before a line's first letter or after its last.
+- The text before a line's first speaker mark is a name if two of these hold: it's at the margin, white space follows the mark, and it has been a name before. A name has no overlap bracket or timestamp in it. Names are compared exactly.
+- A line with no name that isn't indented under another gets a warning, and its words go to a timeline with no speaker. There are no comment or header lines, so an importer passes a blank line for each.
+- A bracket that's never closed still pairs. It covers its speaker's words until their next bracket of its kind, or the end of the exchange.
+- Overlaps that cross stay paired and get warnings. The words caught between them have no times.
+- A direction mark or a byte order mark stays in the word whose letters it follows, and is otherwise dropped.
+- Lines end with LF or CR LF. A stretch with no words and no warnings isn't released.
+- A warning about a name, a continuation mark or a damaged timestamp comes with the stretch that's open when the line that reveals it begins. So one about a turn that's never resumed may come stretches after its own line.
