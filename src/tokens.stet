@@ -22,8 +22,8 @@ pub data Token { kind: Kind, start: Size, end: Size }
 pub fn is_invisible(c: Char) -> Bool { c is '\u{200e}' | '\u{200f}' | '\u{61c}' | '\u{feff}' }
 
 // Splits the part of the line that begins at the byte `start`.
-pub fn split(line: [u8], start: Size, notation: Notation) -> List<Token> {
-  require start <= line.size
+pub fn split(line: Str, start: Size, notation: Notation) -> List<Token> {
+  require start <= line.size and line.is_boundary(start)
 
   claim covers(result, start, line.size)
   claim every token in result { is_spelled(token, line, notation) }
@@ -32,7 +32,7 @@ pub fn split(line: [u8], start: Size, notation: Notation) -> List<Token> {
   while at < line.size {
     invariant at <= line.size and covers(tokens, start, at)
 
-    (kind, size) = first_token(line[at..], notation)
+    (kind, size) = first_token(line.bytes[at..], notation)
     add(edit tokens, Token { kind, start: at, end: at + size })
     at += size
   }
