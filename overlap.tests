@@ -13,6 +13,10 @@ fn turns(stretch: Stretch) -> List<Text> {
   }))
 }
 
+fn words(stretch: Stretch) -> List<Word> {
+  stretch.timelines.flat_map(timeline => timeline.turns.flat_map(turn => turn.words))
+}
+
 // Shows each warning with its line, as in "2 no_speaker".
 fn problems(text: Str) -> List<Text> {
   found = read(text).flat_map(stretch => stretch.warnings)
@@ -21,18 +25,16 @@ fn problems(text: Str) -> List<Text> {
 
 // Shows each word with its times in seconds, as in "salam 1-3".
 fn timings(text: Str) -> List<Text> {
-  all_turns = read(text).flat_map(stretch => stretch.timelines.flat_map(timeline => timeline.turns))
-  all_turns.flat_map(turn => turn.words.map(word => match word.timing {
+  read(text).flat_map(words).map(word => match word.timing {
     :estimated(time) => "{word.text} {time.start / 1000}-{time.end / 1000}"
     else => "{word.text} {word.timing}"
-  }))
+  })
 }
 
 // Shows the words of each overlap, as in "wah|la".
 fn overlaps(text: Str) -> List<Text> {
   read(text).flat_map(stretch => List.filled_by(stretch.overlaps.size, overlap => {
-    words = stretch.timelines.flat_map(timeline => timeline.turns.flat_map(turn => turn.words))
-    words.filter(word => word.overlaps.has(overlap)).map(word => word.text).join("|")
+    words(stretch).filter(word => word.overlaps.has(overlap)).map(word => word.text).join("|")
   }))
 }
 
@@ -43,6 +45,29 @@ test "each speaker gets a timeline of their own turns" {
 
 test "a word that a mark cuts in two is put back together" {
   expect read("A: sa[la]m [3li]kom").map(turns) == [["A1 salam 3likom"]]
+}
+
+test "a word goes on across a timestamp, whether or not that closes the stretch" {
+  pieces = read("A: {each("", "[")}sa<0:01>lam <0:02>3likom").flat_map(words)
+  expect pieces.map(word => (word.text, word.continues_word))
+    == [("sa", false), ("lam", true), ("3likom", false)]
+}
+
+test "a name is still known after its stretch has closed" {
+  text = "A: wah\n<0:05>\nB: la\n{each("A:safi", "  A: safi")}"
+  expect read(text).map(turns) == [["A1 wah"], ["B3 la", "A4 safi"]]
+}
+
+test "a direction mark or a byte order mark hides nothing, and stays only after letters" {
+  mark = each("\u{200e}", "\u{200f}", "\u{61c}", "\u{feff}")
+  text = "{mark}A{mark}:{mark} {mark}wa{mark}h={mark}\n{mark}<0:05>{mark}\nA: {mark}=la{mark}"
+  expect read(text).map(turns) == [["A1 wa{mark}h"], ["A1 la{mark}"]]
+  expect problems(text).is_empty()
+}
+
+test "a joiner, a soft hyphen or a tatweel is a letter, even at the start of a word" {
+  letter = each("\u{200c}", "\u{200d}", "\u{ad}", "\u{640}")
+  expect read("A: {letter}wah {letter}").map(turns) == [["A1 {letter}wah {letter}"]]
 }
 
 test "a stretch is released when the line with its timestamp ends" {
@@ -137,6 +162,11 @@ test "a second kind of bracket brings in a third voice" {
   expect overlaps(text) == ["a|b", "a|c"] and problems(text).is_empty()
 }
 
+test "a word's overlaps are in order, however its brackets were opened" {
+  found = read("A: [a] ⌈b⌉\nB: ⌈[c]⌉").flat_map(words)
+  expect found.map(word => word.overlaps) == [[0], [1], [0, 1]]
+}
+
 test "an overlap may go on in a resumed turn" {
   text = "A: [a=\nB: [b c]\nA: =d] e"
   expect overlaps(text) == ["a|d|b|c"] and problems(text).is_empty()
@@ -185,4 +215,20 @@ test "a damaged timestamp before a name doesn't make a new speaker" {
   text = "<1.2.3> A: wah"
   expect read(text).map(turns) == [["?1 <1.2.3> A: wah"]]
   expect problems(text) == ["1 bad_timestamp", "1 no_speaker"]
+}
+
+test "each warning says where it is and what's wrong" {
+  text = "wah <1:2>\nA: =la] [safi=\n<0:09>\nB: [a] ⌈b⌉\nC: ⌈c⌉ [d]\n<0:08>"
+  expect read(text).flat_map(stretch => stretch.warnings.map(warning => "{warning}")) == [
+    "1:1: this line has no speaker",
+    "1:5: this looks like a timestamp, but can't be read as one",
+    "2:4: this speaker has no broken turn to resume",
+    "2:7: this bracket was never opened",
+    "2:9: this bracket is never closed",
+    "2:9: no other speaker has a bracket to go with this one",
+    "5:4: this overlap with 4:8 crosses another one",
+    "5:8: this overlap with 4:4 crosses another one",
+    "6:1: this time is earlier than the one at 3:1, which it has to follow",
+    "2:14: this turn breaks off, and is never resumed",
+  ]
 }
