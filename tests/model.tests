@@ -1,48 +1,81 @@
 // A slow, plain reading of README.md's rules for brackets and times. It starts from what the typist
 // meant, and calls none of the library's code.
 
-import /src/warnings { Place }
+import /src/warnings { Place, Warning }
+import ./model_turns
 import ./scripts { Item, Row }
 
-// A word or a mark. `partner` and `closer` are the positions of other nodes in its stretch.
+// A word, a bracket or a timestamp. `partner` and `closer` are the positions of other nodes in its
+// stretch.
 pub data Node {
   item: Item,
   place: Place,
-  speaker: Text,
+  speaker: Text?,
+  first_line: Int,
+  continues_word: Bool,
   exchange: Int,
   partner: Int? = none,
   closer: Int? = none,
 }
 
-// Returns the nodes of each stretch. A closing timestamp is in two, as an exchange of its own.
-pub fn stretches(rows: [Row]) -> List<List<Node>> {
-  var closed = List<List<Node>>(), nodes = List<Node>(), exchange = 0
-  for row in rows {
-    if not stays_in_exchange(row, nodes, exchange) { exchange += 1 }
-    for typed in row.items {
-      node = Node { item: typed.item, place: typed.place, speaker: row.speaker, exchange }
-      has_bracket = nodes.any(other => other.exchange == exchange and other.item is :opens(_))
+pub fn Node.time(self) -> Int? {
+  if @item is :timestamp(time) { time } else { none }
+}
+
+// A closing timestamp is among the nodes of two stretches, as an exchange of its own.
+pub data Section {
+  start: Node? = none,
+  end: Node? = none,
+  nodes: List<Node> = [],
+  line_warnings: List<Warning> = [],
+}
+
+// Returns a section for each stretch, whether or not there's anything in it to release.
+pub fn sections(rows: [Row]) -> List<Section> {
+  var closed = List<Section>(), open = Section {}, exchange = 0
+  for at, row in rows {
+    open.line_warnings.append(model_turns.revealed_by(rows, at))
+    if not stays_in_exchange(row, open.nodes, exchange) { exchange += 1 }
+    for index, typed in row.items {
+      if typed.item is :resumes | :breaks { continue }
+      node = Node {
+        item: typed.item,
+        place: typed.place,
+        speaker: row.speaker,
+        first_line: model_turns.first_line(rows, at),
+        continues_word: continues_word(row, index),
+        exchange,
+      }
+
+      has_bracket = open.nodes.any(other => other.exchange == exchange and other.item is :opens(_))
       if node.item is :timestamp(_) and not has_bracket {
         boundary = Node { ..node, exchange: exchange + 1 }
-        closed.push(nodes + [boundary])
-        nodes = [boundary]
+        closed.push(Section { ..open, end: boundary, nodes: open.nodes + [boundary] })
+        open = Section { start: boundary, nodes: [boundary] }
         exchange += 2
       } else {
-        add(edit nodes, node)
+        add(edit open.nodes, node)
       }
     }
   }
 
-  closed + [nodes]
+  open.line_warnings.append(model_turns.revealed_by_end(rows))
+  closed + [open]
+}
+
+// Whether there's no white space between this item and the word before it.
+fn continues_word(row: Row, index: Int) -> Bool {
+  row.items[..index].find_last_where(typed => typed.item is :word(_)) is some(before)
+    and row.items[before + 1..index + 1].all(typed => not typed.follows_space)
 }
 
 fn stays_in_exchange(row: Row, nodes: [Node], exchange: Int) -> Bool {
   answers = row.items.any(typed => waiting(nodes, exchange, row.speaker, typed.item) is not none)
   has_open = [0, 1].any(kind => still_open(nodes, exchange, row.speaker, kind) is not none)
-  row.opening is :indented or answers or (row.opening is :resumed and has_open)
+  row.opening is :indented or answers or (row.place_of(:resumes) is not none and has_open)
 }
 
-fn waiting(nodes: [Node], exchange: Int, speaker: Str, item: Item) -> Int? {
+fn waiting(nodes: [Node], exchange: Int, speaker: Text?, item: Item) -> Int? {
   if item is not :opens(_) { return none }
   nodes.find_where(node => {
     node.exchange == exchange
@@ -52,7 +85,7 @@ fn waiting(nodes: [Node], exchange: Int, speaker: Str, item: Item) -> Int? {
   })
 }
 
-fn still_open(nodes: [Node], exchange: Int, speaker: Str, kind: Int) -> Int? {
+fn still_open(nodes: [Node], exchange: Int, speaker: Text?, kind: Int) -> Int? {
   last = try nodes.find_last_where(node => {
     node.exchange == exchange and node.item == :opens(kind) and node.speaker == speaker
   })
@@ -122,5 +155,19 @@ fn are_timed_bracket(a: Node, b: Node) -> Bool {
   a.place.line == b.place.line and a.exchange == b.exchange and match (a.item, b.item) {
     (:timestamp(_), :opens(_) | :closes(_)) | (:opens(_) | :closes(_), :timestamp(_)) => true
     else => false
+  }
+}
+
+// What the order says of one node's time.
+pub data Limits { earliest: Int?, latest: Int?, is_on_loop: Bool }
+
+pub fn limits(nodes: [Node], precedes: [List<Bool>], at: Int) -> Limits {
+  others = List.filled_by(nodes.size, other => other)
+  earlier = others.filter(other => precedes[other][at])
+  later = others.filter(other => precedes[at][other])
+  Limits {
+    earliest: earlier.filter_map(other => nodes[other].time()).max(),
+    latest: later.filter_map(other => nodes[other].time()).min(),
+    is_on_loop: earlier.any(other => nodes[other].item is :word(_) and precedes[at][other]),
   }
 }

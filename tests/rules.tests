@@ -1,11 +1,13 @@
 // Checks the rules in NOTES.md on made-up conversations.
 
+import random
 import /overlap { Reader }
 import /src/samples { survey }
 import /src/stretches { Stretch }
-import /src/timelines { Timing, Word }
-import /src/warnings { Place, Problem }
-import ./model { Node }
+import /src/timelines { Estimate, Word }
+import /src/warnings { Place }
+import ./model
+import ./model_stretches
 import ./scripts
 
 const seeds: u64 = 2000
@@ -16,112 +18,62 @@ fn read(chunks: [Text]) -> List<Stretch> {
   released + reader.finish()
 }
 
-fn words_of(stretches: [Stretch], speaker: Str) -> List<Word> {
+fn words_of(stretches: [Stretch], speaker: Text?) -> List<Word> {
   timelines = stretches.flat_map(stretch => stretch.timelines)
   own = timelines.filter(timeline => timeline.speaker == speaker)
   own.flat_map(timeline => timeline.turns.flat_map(turn => turn.words))
-}
-
-fn reported(stretches: [Stretch], is_wanted: fn(Problem) -> Bool) -> List<Place> {
-  warnings = stretches.flat_map(stretch => stretch.warnings)
-  warnings.filter(warning => is_wanted(warning.problem)).map(warning => warning.place)
-}
-
-fn time_of(node: Node) -> Int? {
-  if node.item is :timestamp(time) { time } else { none }
 }
 
 test "each speaker's words come back as they were typed, and in order" {
   for seed in 0..seeds {
     script = scripts.make_up(seed)
     stretches = read([script.text])
-    for speaker in ["A", "3ziz", "أمينة"] {
-      typed = script.rows.filter(row => row.speaker == speaker).flat_map(row => row.items)
-      expect words_of(stretches, speaker)
-          .map(word => scripts.Typed { item: :word(word.text), place: word.place })
-        == typed.filter(each => each.item is :word(_))
+    for speaker, rows in script.rows.group_by(row => row.speaker) {
+      typed = rows.flat_map(row => row.items).filter(each => each.item is :word(_))
+      expect words_of(stretches, speaker).map(word => (scripts.Item.word(word.text), word.place))
+        == typed.map(each => (each.item, each.place))
     }
   }
 }
 
-test "brackets are paired or reported as the model says" {
+test "every stretch has the turns, overlaps, bounds and warnings that the model gives it" {
+  var counts = Map<Text, Int>()
   for seed in 0..seeds {
     script = scripts.make_up(seed)
-    var pairs = List<(Place, Place)>(), unpaired = List<Place>()
-    var unclosed = List<Place>(), unopened = List<Place>()
-    for nodes in model.stretches(script.rows) {
-      for at, node in nodes {
-        if node.partner is some(other) and at < other {
-          pairs.push((node.place, nodes[other].place))
-        }
-
-        if node.item is :opens(_) and node.partner is none { unpaired.push(node.place) }
-        if node.item is :opens(_) and node.closer is none { unclosed.push(node.place) }
-        if node.item is :closes(_) and not nodes.any(other => other.closer == at) {
-          unopened.push(node.place)
-        }
-      }
-    }
-
     stretches = read([script.text])
-    overlaps = stretches.flat_map(stretch => stretch.overlaps)
-    expect overlaps.map(overlap => (overlap.first.place, overlap.second.place)) == pairs
-    expect reported(stretches, problem => problem is :unpaired_bracket) == unpaired
-    expect reported(stretches, problem => problem is :unclosed_bracket) == unclosed
-    expect reported(stretches, problem => problem is :unopened_bracket) == unopened
+    expect stretches.map(model_stretches.outline)
+      == model.sections(script.rows).filter_map(model_stretches.expected)
+
+    for stretch in stretches {
+      places = stretch.warnings.map(warning => (warning.place.line, warning.place.column))
+      expect places.is_sorted()
+      for warning in stretch.warnings { counts.increment("{warning.problem}".cut('(').0) }
+    }
   }
+
+  // The conversations have to keep making each kind of mistake.
+  expect counts.size == 7 and counts.all((_, count) => count > 100)
 }
 
-// What the model says of one word or mark.
-data Limits { earliest: Int?, latest: Int?, is_on_loop: Bool }
-
-fn limits(nodes: [Node], precedes: [List<Bool>], at: Int) -> Limits {
-  others = List.filled_by(nodes.size, other => other)
-  earlier = others.filter(other => precedes[other][at])
-  later = others.filter(other => precedes[at][other])
-  Limits {
-    earliest: earlier.filter_map(other => time_of(nodes[other])).max(),
-    latest: later.filter_map(other => time_of(nodes[other])).min(),
-    is_on_loop: earlier.any(other => nodes[other].item is :word(_) and precedes[at][other]),
-  }
+fn estimate_of(stretches: [Stretch], node: model.Node) -> Estimate? {
+  word = try words_of(stretches, node.speaker).first_where(word => word.place == node.place)
+  if word.timing is :estimated(time) { time } else { none }
 }
 
-fn is_right(timing: Timing, limits: Limits) -> Bool {
-  if limits.is_on_loop { return timing is :impossible }
-  match (limits.earliest, limits.latest) {
-    (some(low), some(high)) if low > high => timing is :impossible
-    (some(low), some(high)) => timing is :estimated(time)
-      and low == time.earliest
-      and time.earliest <= time.start <= time.end <= high
-      and time.latest == high
-    (some(low), none) => timing is :after(time) and time == low
-    (none, some(high)) => timing is :before(time) and time == high
-    (none, none) => timing is :unknown
-  }
-}
-
-fn timing_of(stretches: [Stretch], node: Node) -> Timing? {
-  words_of(stretches, node.speaker).first_where(word => word.place == node.place)?.timing
-}
-
-test "times lie between the nearest timestamps, and keep the order of their words" {
+test "estimates lie between their bounds, and keep the order of their words" {
   var estimate_count = 0
   for seed in 0..seeds {
     script = scripts.make_up(seed)
     stretches = read([script.text])
-    for nodes in model.stretches(script.rows) {
-      precedes = model.precedence(nodes)
-      timings = nodes.map(node => timing_of(stretches, node))
-      for at, node in nodes {
-        if node.item is not :word(_) { continue }
-        expect timings[at] is some(timing) and is_right(timing, limits(nodes, precedes, at))
-        if timings[at] is some(:estimated(first)) {
-          estimate_count += 1
-          for other, timing in timings {
-            if precedes[at][other] and timing is some(:estimated(second)) {
-              expect first.end <= second.start
-            }
-          }
+    for section in model.sections(script.rows) {
+      precedes = model.precedence(section.nodes)
+      estimates = section.nodes.map(node => estimate_of(stretches, node))
+      for at, estimate in estimates {
+        first = estimate else continue
+        estimate_count += 1
+        expect first.earliest <= first.start <= first.end <= first.latest
+        for other, later in estimates {
+          if precedes[at][other] and later is some(second) { expect first.end <= second.start }
         }
       }
     }
@@ -130,44 +82,59 @@ test "times lie between the nearest timestamps, and keep the order of their word
   expect estimate_count > 1000
 }
 
-test "every impossible ordering is reported, and no possible one is" {
-  var backward_count = 0, crossed_count = 0
+test "a timestamp that runs backward names the latest one that it has to follow" {
   for seed in 0..seeds {
     script = scripts.make_up(seed)
-    var backward = List<Place>(), crossed = List<Place>()
-    for nodes in model.stretches(script.rows) {
-      precedes = model.precedence(nodes)
-      for at, node in nodes {
-        own = limits(nodes, precedes, at)
-        if time_of(node) is some(time) and own.earliest is some(low) and time < low {
-          backward.push(node.place)
-        }
-
-        if node.partner is some(first) and first < at {
-          end_is_on_loop = nodes[first].closer is not none
-            and node.closer is some(end)
-            and limits(nodes, precedes, end).is_on_loop
-
-          if own.is_on_loop or end_is_on_loop { crossed.push(node.place) }
-        }
+    sections = model.sections(script.rows)
+    for stretch in read([script.text]) {
+      for warning in stretch.warnings {
+        :time_runs_backward(named) = warning.problem else continue
+        expect sections.any(section => is_latest_before(section.nodes, named, warning.place))
       }
     }
-
-    stretches = read([script.text])
-    expect reported(stretches, problem => problem is :time_runs_backward(_)) == backward
-    expect reported(stretches, problem => problem is :crossed_overlap(_)) == crossed
-    backward_count += backward.size
-    crossed_count += crossed.size
   }
-
-  expect backward_count > 100 and crossed_count > 100
 }
 
-test "it makes no difference where the chunks end" {
+fn is_latest_before(nodes: [model.Node], first: Place, second: Place) -> Bool {
+  a = nodes.find_where(node => node.place == first) else return false
+  b = nodes.find_where(node => node.place == second) else return false
+  precedes = model.precedence(nodes)
+  precedes[a][b] and nodes[a].time() == model.limits(nodes, precedes, b).earliest
+}
+
+test "a stretch is released by the call that ends its closing line, wherever the chunks end" {
   for seed in 0..seeds / 5 {
-    text = scripts.make_up(seed).text
-    expect read(text.char_list().map(c => "{c}")) == read([text])
+    script = scripts.make_up(seed)
+    sections =
+      model.sections(script.rows).filter(each => model_stretches.expected(each) is not none)
+    closing_lines = sections.filter_map(section => section.end?.place.line)
+    for longest in [1, 8, 80] {
+      var reader = Reader(survey()), released = List<Stretch>(), ended_lines = 0
+      for chunk in cut_up(script.text, longest, seed) {
+        released.append(reader.push(chunk))
+        ended_lines += chunk.count("\n")
+        expect released.size == closing_lines.count(line => line <= ended_lines)
+      }
+
+      expect released + reader.finish() == read([script.text])
+    }
   }
+}
+
+// A chunk has at most `longest` characters, and may have none.
+fn cut_up(text: Str, longest: Int, seed: u64) -> List<Text> {
+  var rng = random.new(seed), chunks = List<Text>(), left = 0
+  for c in text.chars {
+    while left == 0 {
+      chunks.push("")
+      left = rng.between(0, longest)
+    }
+
+    chunks[chunks.size - 1].push_char(c)
+    left -= 1
+  }
+
+  chunks
 }
 
 type Fragment =

@@ -3,13 +3,20 @@
 import random
 import /src/warnings { Place }
 
-pub type Item = word(Text) | opens(Int) | closes(Int) | timestamp(Int)
+pub type Item = word(Text) | opens(Int) | closes(Int) | timestamp(Int) | resumes | breaks
 
-// `indented` goes on from the line above, and `alone` is a timestamp on a line of its own.
-pub type Opening = new_turn | resumed | indented | alone
+// `indented` goes on from the line above, and `silent` is a timestamp on a line of its own.
+pub type Opening = named | indented | silent
 
-pub data Typed { item: Item, place: Place }
-pub data Row { opening: Opening, speaker: Text, items: List<Typed> }
+pub data Typed { item: Item, place: Place, follows_space: Bool }
+
+// What the typist meant by one line.
+pub data Row { opening: Opening, speaker: Text?, items: List<Typed> }
+
+pub fn Row.place_of(self, item: Item) -> Place? {
+  @items.first_where(typed => typed.item == item)?.place
+}
+
 pub data Script { rows: List<Row>, text: Text }
 
 const speakers: List<Text> = ["A", "3ziz", "أمينة"]
@@ -32,28 +39,26 @@ pub fn make_up(seed: u64) -> Script {
 
 fn Typist.type_line(edit self, line: Int) -> (Row, Text) {
   opening: Opening = match @rng.below(8) {
-    0 => :alone
+    0 => :silent
     1 if @speaker is not none => :indented
-    2 => :resumed
-    else => :new_turn
+    else => :named
   }
 
-  if opening is :new_turn | :resumed { @speaker = speakers[@rng.below(speakers.size)] }
-  var row = Row { opening, speaker: @speaker else "", items: [] }
+  if opening is :named { @speaker = speakers[@rng.below(speakers.size)] }
+  var row = Row { opening, speaker: @speaker, items: [] }
   var text: Text = match opening {
-    :new_turn => "{row.speaker}: "
-    :resumed => "{row.speaker}: ="
+    :named => "{@speaker else never}: "
     :indented => "  "
-    :alone => ""
+    :silent => ""
   }
 
-  items: List<Item> = if opening is :alone { [@timestamp()] } else { @speech() }
+  items: List<Item> = if opening is :silent { [@timestamp()] } else { @speech() }
   for item in items {
-    row.items.push(Typed { item, place: Place { line, column: text.char_count() + 1 } })
+    place = Place { line, column: text.char_count() + 1 }
+    row.items.push(Typed { item, place, follows_space: true })
     text.add(spell(item) + " ")
   }
 
-  if opening is not :alone and @rng.below(4) == 0 { text.add("=") }
   (row, text)
 }
 
@@ -72,6 +77,8 @@ fn Typist.speech(edit self) -> List<Item> {
   }
 
   items.insert(@rng.below(items.size + 1), @word())
+  if @rng.below(4) == 0 { items.insert(0, :resumes) }
+  if @rng.below(4) == 0 { items.push(:breaks) }
   items
 }
 
@@ -89,5 +96,6 @@ fn spell(item: Item) -> Text {
     :opens(kind) => opening_marks[kind]
     :closes(kind) => closing_marks[kind]
     :timestamp(time) => "<{time / 1000}.0>"
+    :resumes | :breaks => "="
   }
 }

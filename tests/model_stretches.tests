@@ -1,0 +1,122 @@
+// Writes out the stretches that the model expects, for comparing with those that are released.
+
+import /src/stretches { Overlap, Side, Stretch }
+import /src/timelines { Estimate, Timeline, Timing, Turn, Word }
+import /src/warnings { Place, Problem, Warning }
+import ./model { Limits, Node, Section }
+
+// Takes out of a stretch what the rules leave open: where an estimate is between its bounds, which
+// of two equal timestamps a warning names, and the order of warnings that have the same place.
+pub fn outline(take stretch: Stretch) -> Stretch {
+  for edit timeline in stretch.timelines {
+    for edit turn in timeline.turns {
+      for edit word in turn.words {
+        if word.timing is :estimated(time) { word.timing = between(time.earliest, time.latest) }
+      }
+    }
+  }
+
+  for edit warning in stretch.warnings {
+    if warning.problem is :time_runs_backward(_) { warning.problem = runs_backward }
+  }
+
+  stretch.warnings.sort_by(each => (each.place.line, each.place.column, "{each.problem}"))
+  stretch
+}
+
+const runs_backward = Problem.time_runs_backward(Place { line: 0, column: 0 })
+
+fn between(earliest: Int, latest: Int) -> Timing {
+  :estimated(Estimate { earliest, start: earliest, end: latest, latest })
+}
+
+// Returns the outline of the section's stretch, or none if it isn't to be released.
+pub fn expected(section: Section) -> Stretch? {
+  nodes = section.nodes
+  precedes = model.precedence(nodes)
+  limits = List.filled_by(nodes.size, at => model.limits(nodes, precedes, at))
+  var pairs = List<(Int, Int)>(), warnings = section.line_warnings
+  for at, node in nodes {
+    if node.partner is some(other) and at < other { pairs.push((at, other)) }
+    for problem in problems(nodes, limits, at) {
+      warnings.push(Warning { place: node.place, problem })
+    }
+  }
+
+  timelines = timelines_of(nodes, limits, pairs)
+  if timelines.is_empty() and warnings.is_empty() { return none }
+  outline(Stretch {
+    start: section.start?.time(),
+    end: section.end?.time(),
+    timelines,
+    overlaps: pairs.map(((a, b)) => Overlap { first: side(nodes[a]), second: side(nodes[b]) }),
+    warnings,
+  })
+}
+
+fn side(node: Node) -> Side { Side { speaker: node.speaker, place: node.place } }
+
+fn problems(nodes: [Node], limits: [Limits], at: Int) -> List<Problem> {
+  node = nodes[at]
+  var found = List<Problem>()
+  if node.item is :opens(_) and node.partner is none { found.push(:unpaired_bracket) }
+  if node.item is :opens(_) and node.closer is none { found.push(:unclosed_bracket) }
+  if node.item is :closes(_) and not nodes.any(other => other.closer == at) {
+    found.push(:unopened_bracket)
+  }
+
+  if node.time() is some(time) and limits[at].earliest is some(low) and time < low {
+    found.push(runs_backward)
+  }
+
+  if node.partner is some(first) and first < at {
+    end_is_on_loop =
+      nodes[first].closer is not none and node.closer is some(end) and limits[end].is_on_loop
+    if limits[at].is_on_loop or end_is_on_loop { found.push(:crossed_overlap(nodes[first].place)) }
+  }
+
+  found
+}
+
+fn timelines_of(nodes: [Node], limits: [Limits], pairs: [(Int, Int)]) -> List<Timeline> {
+  var words = List<(Node, Word)>()
+  for at, node in nodes {
+    :word(text) = node.item else continue
+    overlaps = List.filled_by(pairs.size, overlap => Size(overlap)).filter(overlap => {
+      is_inside(nodes, at, pairs[overlap].0) or is_inside(nodes, at, pairs[overlap].1)
+    })
+
+    Node { place, continues_word, .. } = node
+    words.push((node, Word { text, place, continues_word, overlaps, timing: timing(limits[at]) }))
+  }
+
+  words.group_by(((node, _)) => node.speaker).map((speaker, own) => {
+    turns = own
+      .group_by(((node, _)) => node.first_line)
+      .map((first_line, parts) => { Turn { first_line, words: parts.map(((_, word)) => word) } })
+
+    Timeline { speaker, turns }
+  })
+}
+
+// A bracket covers its speaker's words until their next bracket of its kind, or the exchange's end.
+fn is_inside(nodes: [Node], word: Int, bracket: Int) -> Bool {
+  :opens(kind) = nodes[bracket].item else never
+  speaker = nodes[word].speaker
+  bracket < word
+    and nodes[bracket].speaker == speaker
+    and nodes[bracket].exchange == nodes[word].exchange
+    and not nodes[bracket + 1..word].any(node => {
+      node.speaker == speaker and (node.item == :opens(kind) or node.item == :closes(kind))
+    })
+}
+
+fn timing(limits: Limits) -> Timing {
+  if limits.is_on_loop { return :impossible }
+  match (limits.earliest, limits.latest) {
+    (some(low), some(high)) => if low <= high { between(low, high) } else { :impossible }
+    (some(low), none) => :after(low)
+    (none, some(high)) => :before(high)
+    (none, none) => :unknown
+  }
+}
