@@ -34,7 +34,8 @@ pub data Section {
 pub fn sections(rows: [Row]) -> List<Section> {
   var closed = List<Section>(), open = Section {}, exchange = 0
   for at, row in rows {
-    open.line_warnings.append(model_turns.revealed_by(rows, at))
+    if row.opening is :silent and row.items.is_empty() { continue }
+    open.line_warnings.append(model_turns.revealed_by(rows, at) + damaged_timestamps(row))
     if not stays_in_exchange(row, open.nodes, exchange) { exchange += 1 }
     for index, typed in row.items {
       if typed.item is :resumes | :breaks { continue }
@@ -63,6 +64,11 @@ pub fn sections(rows: [Row]) -> List<Section> {
   closed + [open]
 }
 
+fn damaged_timestamps(row: Row) -> List<Warning> {
+  damaged = row.items.filter(typed => typed.looks_like_time)
+  damaged.map(typed => Warning { place: typed.place, problem: :bad_timestamp })
+}
+
 // Whether there's no white space between this item and the word before it.
 fn continues_word(row: Row, index: Int) -> Bool {
   row.items[..index].find_last_where(typed => typed.item is :word(_)) is some(before)
@@ -70,6 +76,7 @@ fn continues_word(row: Row, index: Int) -> Bool {
 }
 
 fn stays_in_exchange(row: Row, nodes: [Node], exchange: Int) -> Bool {
+  if row.opening is :silent { return false }
   answers = row.items.any(typed => waiting(nodes, exchange, row.speaker, typed.item) is not none)
   has_open = [0, 1].any(kind => still_open(nodes, exchange, row.speaker, kind) is not none)
   row.opening is :indented or answers or (row.place_of(:resumes) is not none and has_open)

@@ -1,7 +1,7 @@
 // A slow, plain reading of README.md's rules for turns. It looks back over the rows, and keeps no
 // state.
 
-import /src/warnings { Warning }
+import /src/warnings { Place, Warning }
 import ./scripts { Row }
 
 // Returns the number of the line where this row's turn began.
@@ -11,22 +11,25 @@ pub fn first_line(rows: [Row], at: Int) -> Int {
   if is_joined or rows[at].opening is :indented { first_line(rows, before) } else { at + 1 }
 }
 
-// Returns the warnings about continuation marks that this row gives rise to.
+// Returns the warnings about names and continuation marks that this row gives rise to.
 pub fn revealed_by(rows: [Row], at: Int) -> List<Warning> {
   row = rows[at]
-  if row.opening is :silent | :indented { return [] }
+  before = own_row_before(rows, at)
+  if row.opening is :silent or (row.opening is :indented and before is not none) { return [] }
 
-  broken_at = if own_row_before(rows, at) is some(before) {
-    rows[before].place_of(:breaks)
-  } else {
-    none
+  var warnings = List<Warning>()
+  if row.speaker is none {
+    warnings.push(Warning { place: Place { line: at + 1, column: 1 }, problem: :no_speaker })
   }
 
+  broken_at = if before is some(own) { rows[own].place_of(:breaks) } else { none }
   match (broken_at, row.place_of(:resumes)) {
-    (some(place), none) => [Warning { place, problem: :never_resumed }]
-    (none, some(place)) => [Warning { place, problem: :nothing_to_resume }]
-    else => []
+    (some(place), none) => warnings.push(Warning { place, problem: :never_resumed })
+    (none, some(place)) => warnings.push(Warning { place, problem: :nothing_to_resume })
+    else => {}
   }
+
+  warnings
 }
 
 // Returns a warning for each speaker whose last line breaks off.

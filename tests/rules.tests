@@ -2,6 +2,7 @@
 
 import random
 import /overlap { Reader }
+import /src/notation { Notation }
 import /src/samples { survey }
 import /src/stretches { Stretch }
 import /src/timelines { Estimate, Word }
@@ -10,11 +11,11 @@ import ./model
 import ./model_stretches
 import ./scripts
 
-const seeds: u64 = 2000
+const seeds: u64 = 8000
 
-fn read(chunks: [Text]) -> List<Stretch> {
-  var reader = Reader(survey()), released = List<Stretch>()
-  for chunk in chunks { released.append(reader.push(chunk)) }
+fn read(text: Str, notation: Notation) -> List<Stretch> {
+  var reader = Reader(notation)
+  released = reader.push(text)
   released + reader.finish()
 }
 
@@ -27,7 +28,7 @@ fn words_of(stretches: [Stretch], speaker: Text?) -> List<Word> {
 test "each speaker's words come back as they were typed, and in order" {
   for seed in 0..seeds {
     script = scripts.make_up(seed)
-    stretches = read([script.text])
+    stretches = read(script.text, script.notation)
     for speaker, rows in script.rows.group_by(row => row.speaker) {
       typed = rows.flat_map(row => row.items).filter(each => each.item is :word(_))
       expect words_of(stretches, speaker).map(word => (scripts.Item.word(word.text), word.place))
@@ -40,7 +41,7 @@ test "every stretch has the turns, overlaps, bounds and warnings that the model 
   var counts = Map<Text, Int>()
   for seed in 0..seeds {
     script = scripts.make_up(seed)
-    stretches = read([script.text])
+    stretches = read(script.text, script.notation)
     expect stretches.map(model_stretches.outline)
       == model.sections(script.rows).filter_map(model_stretches.expected)
 
@@ -52,7 +53,7 @@ test "every stretch has the turns, overlaps, bounds and warnings that the model 
   }
 
   // The conversations have to keep making each kind of mistake.
-  expect counts.size == 7 and counts.all((_, count) => count > 100)
+  expect counts.size == 9 and counts.all((_, count) => count > 100)
 }
 
 fn estimate_of(stretches: [Stretch], node: model.Node) -> Estimate? {
@@ -64,7 +65,7 @@ test "estimates lie between their bounds, and keep the order of their words" {
   var estimate_count = 0
   for seed in 0..seeds {
     script = scripts.make_up(seed)
-    stretches = read([script.text])
+    stretches = read(script.text, script.notation)
     for section in model.sections(script.rows) {
       precedes = model.precedence(section.nodes)
       estimates = section.nodes.map(node => estimate_of(stretches, node))
@@ -86,7 +87,7 @@ test "a timestamp that runs backward names the latest one that it has to follow"
   for seed in 0..seeds {
     script = scripts.make_up(seed)
     sections = model.sections(script.rows)
-    for stretch in read([script.text]) {
+    for stretch in read(script.text, script.notation) {
       for warning in stretch.warnings {
         :time_runs_backward(named) = warning.problem else continue
         expect sections.any(section => is_latest_before(section.nodes, named, warning.place))
@@ -109,14 +110,14 @@ test "a stretch is released by the call that ends its closing line, wherever the
       model.sections(script.rows).filter(each => model_stretches.expected(each) is not none)
     closing_lines = sections.filter_map(section => section.end?.place.line)
     for longest in [1, 8, 80] {
-      var reader = Reader(survey()), released = List<Stretch>(), ended_lines = 0
+      var reader = Reader(script.notation), released = List<Stretch>(), ended_lines = 0
       for chunk in cut_up(script.text, longest, seed) {
         released.append(reader.push(chunk))
         ended_lines += chunk.count("\n")
         expect released.size == closing_lines.count(line => line <= ended_lines)
       }
 
-      expect released + reader.finish() == read([script.text])
+      expect released + reader.finish() == read(script.text, script.notation)
     }
   }
 }
@@ -170,7 +171,7 @@ test "in any jumble of marks and text, a word is what was typed at its place" (
     .join("")
 
   lines = text.split('\n').list()
-  timelines = read([text]).flat_map(stretch => stretch.timelines)
+  timelines = read(text, survey()).flat_map(stretch => stretch.timelines)
   for word in timelines.flat_map(timeline => timeline.turns.flat_map(turn => turn.words)) {
     typed = lines[word.place.line - 1].char_list()[word.place.column - 1..]
     expect typed.first_items(word.text.char_count()) == word.text.char_list()

@@ -1,14 +1,17 @@
-// Makes up conversations, mistakes included, and types them out in the survey's notation.
+// Makes up conversations, mistakes included, and types them out in one of several notations.
 
 import random
+import /src/notation { Brackets, Notation }
+import /src/samples { survey }
 import /src/warnings { Place }
 
 pub type Item = word(Text) | opens(Int) | closes(Int) | timestamp(Int) | resumes | breaks
 
-// `indented` goes on from the line above, and `silent` is a timestamp on a line of its own.
-pub type Opening = named | indented | silent
+// A `silent` line is blank, or has only timestamps.
+pub type Opening = named | indented | nameless | silent
 
-pub data Typed { item: Item, place: Place, follows_space: Bool }
+// `looks_like_time` is for a word that has a damaged timestamp in it.
+pub data Typed { item: Item, place: Place, follows_space: Bool, looks_like_time: Bool }
 
 // What the typist meant by one line.
 pub data Row { opening: Opening, speaker: Text?, items: List<Typed> }
@@ -17,52 +20,164 @@ pub fn Row.place_of(self, item: Item) -> Place? {
   @items.first_where(typed => typed.item == item)?.place
 }
 
-pub data Script { rows: List<Row>, text: Text }
+pub data Script { notation: Notation, rows: List<Row>, text: Text }
 
-const speakers: List<Text> = ["A", "3ziz", "أمينة"]
-const words: List<Text> = ["3afak", "9", "wa::h", "l=dar", "شْنُو", "l'7aj?", "<3", "2"]
-const opening_marks: List<Text> = ["[", "⌈"]
-const closing_marks: List<Text> = ["]", "⌉"]
+fn brackets(open: Str, close: Str) -> Brackets { Brackets { open, close } }
 
-type Typist { rng: random.Rng, second: Int = 10, speaker: Text? = none }
+pub const notations: List<Notation> = [
+  survey(),
+  // One mark begins another, a name ends in white space, and a timestamp has no closing mark.
+  Notation {
+    speaker_end: "\t",
+    overlaps: [brackets("[", "]"), brackets("[[", "]]")],
+    turn_breaks: "+",
+    turn_resumes: "&",
+    timestamp: brackets("@", ""),
+  },
+  // A timestamp shares its marks with an overlap, and marks take several bytes.
+  Notation {
+    speaker_end: "؛",
+    overlaps: [brackets("(", ")"), brackets("«", "»")],
+    turn_breaks: "--",
+    turn_resumes: "…",
+    timestamp: brackets("(", ")"),
+  },
+  // Marks have digits and letters in them.
+  Notation {
+    speaker_end: " >",
+    overlaps: [brackets("[1", "1]"), brackets("[2", "2]")],
+    turn_breaks: "/",
+    turn_resumes: "//",
+    timestamp: brackets("t=", ";"),
+  },
+]
+
+const speakers: List<Text> = ["A", "3ziz", "أمينة", "Si Driss"]
+const invisibles: List<Text> = ["\u{200e}", "\u{200f}", "\u{61c}", "\u{feff}"]
+
+// A word is only used in the notations where it has no bracket.
+const words: List<Text> = [
+  "3afak",
+  "9",
+  "wa::h",
+  "l=dar",
+  "شْنُو",
+  "l'7aj?",
+  "<3",
+  "2",
+  "[sic]",
+  "(ah)",
+  "a+b",
+  "w&la",
+  "la--la",
+  "w…a",
+  "o/a",
+  "واه\u{200f}",
+  "@",
+]
+
+type Typist {
+  notation: Notation,
+  rng: random.Rng,
+  time: Int = 10_000,
+  speaker: Text? = none,
+  names: Set<Text> = Set(),
+  // The line that's being typed, and what's meant by it.
+  line_number: Int = 0,
+  line: Text = "",
+  items: List<Typed> = [],
+}
 
 pub fn make_up(seed: u64) -> Script {
-  var typist = Typist { rng: random.new(seed) }, script = Script { rows: [], text: "" }
-  for line in 1..=1 + typist.rng.below(12) {
-    (row, text) = typist.type_line(line)
-    script.rows.push(row)
-    script.text.add(text + "\n")
+  notation = notations[Int(seed) % notations.size]
+  var typist = Typist { notation, rng: random.new(seed) }, rows = List<Row>(), text = ""
+  line_end = typist.one_of(["\n", "\r\n"])
+  for _ in 0..typist.rng.between(1, 14) {
+    if rows.size > 0 { text.add(line_end) }
+    rows.push(typist.type_line())
+    text.add(typist.line)
   }
 
-  script
+  if typist.one_in(2) { text.add(line_end) }
+  Script { notation, rows, text }
 }
 
-fn Typist.type_line(edit self, line: Int) -> (Row, Text) {
-  opening: Opening = match @rng.below(8) {
-    0 => :silent
-    1 if @speaker is not none => :indented
-    else => :named
+fn Typist.type_line(edit self) -> Row {
+  (@line_number, @line, @items) = (@line_number + 1, "", [])
+  items = if @one_in(8) { List.filled_by(@rng.below(3), _ => @timestamp()) } else { @speech() }
+  opening: Opening = if items.all(item => item is :timestamp(_)) and not @one_in(4) {
+    :silent
+  } else if items.all(item => item is :timestamp(_)) or not @one_in(4) {
+    :named
+  } else if @one_in(4) {
+    :nameless
+  } else {
+    :indented
   }
 
-  if opening is :named { @speaker = speakers[@rng.below(speakers.size)] }
-  var row = Row { opening, speaker: @speaker, items: [] }
-  var text: Text = match opening {
-    :named => "{@speaker else never}: "
-    :indented => "  "
-    :silent => ""
+  @maybe_invisible()
+  match opening {
+    :named => @type_name()
+    :indented => @type_space()
+    :nameless => @speaker = none
+    :silent => if @one_in(3) { @type_space() }
   }
 
-  items: List<Item> = if opening is :silent { [@timestamp()] } else { @speech() }
-  for item in items {
-    place = Place { line, column: text.char_count() + 1 }
-    row.items.push(Typed { item, place, follows_space: true })
-    text.add(spell(item) + " ")
-  }
-
-  (row, text)
+  for at, item in items { @type_item(item, may_space: at > 0) }
+  if @one_in(3) { @type_space() }
+  Row { opening, speaker: @speaker, items: @items }
 }
 
-// It always has a word, so that it's never taken for a line with only a timestamp.
+// Only a name that's known may be indented, or else have no space after it.
+fn Typist.type_name(edit self) {
+  name = @one_of(speakers)
+  liberty = if @names.has(name) { @rng.below(4) } else { 2 }
+  if liberty == 0 { @type_space() }
+  if @one_in(8) {
+    @type_item(@timestamp(), may_space: false)
+    if @needs_space(name) or @one_in(2) { @type_space() }
+  }
+
+  @line.add(name)
+  @maybe_invisible()
+  @line.add(@notation.speaker_end)
+  if liberty != 1 { @type_space() }
+  @names.add(name)
+  @speaker = name
+}
+
+fn Typist.type_item(edit self, item: Item, may_space: Bool) {
+  text = @spell(item)
+  follows_word = @items.last() is some(last) and last.item is :word(_)
+  follows_space =
+    not may_space or (follows_word and item is :word(_)) or @needs_space(text) or @one_in(2)
+  if may_space and follows_space { @type_space() }
+  if may_space and not follows_word { @maybe_invisible() }
+
+  place = Place { line: @line_number, column: @line.char_count() + 1 }
+  looks_like_time = item is :word(_) and text.ends_with(damaged_time)
+  @items.push(Typed { item, place, follows_space, looks_like_time })
+  @line.add(text)
+}
+
+// Whether the text would run into the mark that the line ends with, and change its meaning.
+fn Typist.needs_space(self, text: Str) -> Bool {
+  last = @items.last() else return false
+  if last.item is :timestamp(_) { return @notation.timestamp.close.is_empty() }
+  mark = @spell_mark(last.item) else return false
+  marks = @notation.overlaps.flat_map(kind => [kind.open, kind.close]) + [@notation.turn_resumes]
+  marks.any(longer => longer.size > mark.size and "{mark}{text}".starts_with(longer))
+}
+
+fn Typist.type_space(edit self) {
+  wide = if @notation.speaker_end == "\t" { "\u{2003}" } else { "\t" }
+  @line.add(@one_of([" ", " ", "  ", "\u{a0}", wide]))
+}
+
+fn Typist.maybe_invisible(edit self) {
+  if @one_in(10) { @line.add(@one_of(invisibles)) }
+}
+
 fn Typist.speech(edit self) -> List<Item> {
   var items = List<Item>()
   for _ in 0..@rng.below(4) {
@@ -76,26 +191,72 @@ fn Typist.speech(edit self) -> List<Item> {
     }
   }
 
-  items.insert(@rng.below(items.size + 1), @word())
-  if @rng.below(4) == 0 { items.insert(0, :resumes) }
-  if @rng.below(4) == 0 { items.push(:breaks) }
+  if not @one_in(5) { items.insert(@rng.below(items.size + 1), @word()) }
+
+  // Continuation marks go outside the words, and may be inside other marks.
+  if @one_in(4) {
+    first = items.find_where(item => item is :word(_)) else items.size
+    items.insert(@rng.between(0, first), :resumes)
+  }
+
+  // A mark that's alone on its line resumes a turn, if it's spelled so that it can.
+  last = items.find_last_where(item => item is :word(_) | :resumes)
+  if @one_in(4) and (last is not none or @notation.turn_breaks != @notation.turn_resumes) {
+    items.insert(@rng.between((last else -1) + 1, items.size), :breaks)
+  }
+
   items
 }
 
-fn Typist.word(edit self) -> Item { :word(words[@rng.below(words.size)]) }
+const damaged_time = "1:2O"
+
+fn Typist.word(edit self) -> Item {
+  word: Text = if @one_in(30) {
+    @one_of(["", "la"]) + @notation.timestamp.open + damaged_time
+  } else {
+    @one_of(words)
+  }
+
+  has_bracket = @notation.overlaps.any(kind => word.contains(kind.open))
+  :word(if has_bracket { "safi" } else { word })
+}
 
 // Time mostly moves on, but it may stand still or slip back.
 fn Typist.timestamp(edit self) -> Item {
-  @second = max(0, @second + @rng.below(9) - 1)
-  :timestamp(@second * 1000)
+  @time = max(0, @time + @rng.between(-1, 7) * 750)
+  if @one_in(50) { @time += 3_600_000 }
+  :timestamp(@time)
 }
 
-fn spell(item: Item) -> Text {
+fn Typist.spell(edit self, item: Item) -> Text {
   match item {
     :word(text) => text
-    :opens(kind) => opening_marks[kind]
-    :closes(kind) => closing_marks[kind]
-    :timestamp(time) => "<{time / 1000}.0>"
-    :resumes | :breaks => "="
+    :timestamp(time) => @notation.timestamp.open + @spell_time(time) + @notation.timestamp.close
+    else => @spell_mark(item) else never
   }
 }
+
+fn Typist.spell_mark(self, item: Item) -> Text? {
+  match item {
+    :opens(kind) => @notation.overlaps[kind].open
+    :closes(kind) => @notation.overlaps[kind].close
+    :resumes => @notation.turn_resumes
+    :breaks => @notation.turn_breaks
+    :word(_) | :timestamp(_) => none
+  }
+}
+
+fn Typist.spell_time(edit self, time: Int) -> Text {
+  seconds = time / 1000
+  fraction = @one_of([".", ","]) + (time % 1000 / 10).zero_pad(2) + @one_of(["", "0", "09"])
+  ending = ":{(seconds % 60).zero_pad(2)}{if time % 1000 > 0 { fraction[..] } else { "" }}"
+  match @rng.below(3) {
+    0 => "{seconds}{fraction}"
+    1 => "{seconds / 60}{ending}"
+    else => "{seconds / 3600}:{(seconds / 60 % 60).zero_pad(2)}{ending}"
+  }
+}
+
+fn Typist.one_in(edit self, count: Int) -> Bool { @rng.below(count) == 0 }
+
+fn Typist.one_of(edit self, texts: [Text]) -> Text { texts[@rng.below(texts.size)] }
