@@ -2,22 +2,14 @@
 
 import random
 import /overlap { Reader }
-import /src/notation { Notation }
-import /src/samples { survey }
 import /src/stretches { Stretch }
 import /src/timelines { Estimate, Word }
 import /src/warnings { Place }
 import ./model
 import ./model_stretches
-import ./scripts
+import ./scripts { read }
 
 const seeds: u64 = 8000
-
-fn read(text: Str, notation: Notation) -> List<Stretch> {
-  var reader = Reader(notation)
-  released = reader.push(text)
-  released + reader.finish()
-}
 
 fn words_of(stretches: [Stretch], speaker: Text?) -> List<Word> {
   timelines = stretches.flat_map(stretch => stretch.timelines)
@@ -136,44 +128,4 @@ fn cut_up(text: Str, longest: Int, seed: u64) -> List<Text> {
   }
 
   chunks
-}
-
-type Fragment =
-  | name
-  | other_name
-  | opens
-  | closes
-  | opens_2
-  | closes_2
-  | equals
-  | time(u8)
-  | newline
-  | space
-  | text(Text)
-
-test "in any jumble of marks and text, a word is what was typed at its place" (
-  fragments: List<Fragment>,
-) {
-  text = fragments
-    .map(fragment => match fragment {
-      :name => "\nA: "
-      :other_name => "\nB:"
-      :opens => "["
-      :closes => "]"
-      :opens_2 => "⌈"
-      :closes_2 => "⌉"
-      :equals => "="
-      :time(second) => "<{second}.0>"
-      :newline => "\n"
-      :space => " "
-      :text(any_text) => any_text
-    })
-    .join("")
-
-  lines = text.split('\n').list()
-  timelines = read(text, survey()).flat_map(stretch => stretch.timelines)
-  for word in timelines.flat_map(timeline => timeline.turns.flat_map(turn => turn.words)) {
-    typed = lines[word.place.line - 1].char_list()[word.place.column - 1..]
-    expect typed.first_items(word.text.char_count()) == word.text.char_list()
-  }
 }

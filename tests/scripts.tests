@@ -1,8 +1,10 @@
 // Makes up conversations, mistakes included, and types them out in one of several notations.
 
 import random
+import /overlap { Reader }
 import /src/notation { Brackets, Notation }
 import /src/samples { survey }
+import /src/stretches { Stretch }
 import /src/warnings { Place }
 
 pub type Item = word(Text) | opens(Int) | closes(Int) | timestamp(Int) | resumes | breaks
@@ -21,6 +23,12 @@ pub fn Row.place_of(self, item: Item) -> Place? {
 }
 
 pub data Script { notation: Notation, rows: List<Row>, text: Text }
+
+pub fn read(text: Str, notation: Notation) -> List<Stretch> {
+  var reader = Reader(notation)
+  released = reader.push(text)
+  released + reader.finish()
+}
 
 fn brackets(open: Str, close: Str) -> Brackets { Brackets { open, close } }
 

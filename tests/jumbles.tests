@@ -1,0 +1,194 @@
+// Checks that no harm is done to text that nobody meant as a transcript, where no model can say
+// what the answer is.
+
+import random
+import /src/notation { Notation }
+import /src/stretches { Stretch }
+import /src/timelines { Speaker, Word }
+import ./scripts { notations, read }
+
+type Fragment =
+  | name
+  | other_name
+  | speaker_end
+  | opens(Bool)
+  | closes(Bool)
+  | resumes
+  | breaks
+  | time(u8)
+  | half_time
+  | newline
+  | space
+  | invisible
+  | text(Text)
+
+fn spell(fragment: Fragment, notation: Notation) -> Text {
+  match fragment {
+    :name => "\nA{notation.speaker_end} "
+    :other_name => "\nB{notation.speaker_end}"
+    :speaker_end => notation.speaker_end
+    :opens(is_second) => notation.overlaps[if is_second { 1 } else { 0 }].open
+    :closes(is_second) => notation.overlaps[if is_second { 1 } else { 0 }].close
+    :resumes => notation.turn_resumes
+    :breaks => notation.turn_breaks
+    :time(second) => "{notation.timestamp.open}{second}.0{notation.timestamp.close}"
+    :half_time => "{notation.timestamp.open}0:"
+    :newline => "\n"
+    :space => " "
+    :invisible => "\u{200f}"
+    :text(text) => text
+  }
+}
+
+const common_fragments: List<Fragment> = [
+  :name,
+  :other_name,
+  :speaker_end,
+  :opens(false),
+  :opens(true),
+  :closes(false),
+  :closes(true),
+  :resumes,
+  :breaks,
+  :time(1),
+  :time(2),
+  :time(3),
+  :half_time,
+  :newline,
+  :space,
+  :invisible,
+  :text("A"),
+  :text("1"),
+  :text("واه"),
+  :text("\r"),
+]
+
+test "any jumble of marks and text is read without harm" (fragments: List<Fragment>) {
+  for notation in notations { check(fragments, notation) }
+}
+
+test "long jumbles of a few fragments are read without harm" {
+  var rng = random.new(1)
+  for round in 0..20_000 {
+    few = rng.sample(common_fragments, rng.between(3, 12))
+    fragments = List.filled_by(rng.below(40), _ => few[rng.below(few.size)])
+    check(fragments, notations[round % notations.size])
+  }
+}
+
+fn check(fragments: [Fragment], notation: Notation) {
+  text = fragments.map(fragment => spell(fragment, notation)).join("")
+  stretches = read(text, notation)
+  spoken = stretches.flat_map(words_by_speaker)
+  for _, own in spoken.group_by(((speaker, _)) => speaker) {
+    expect own.map(((_, word)) => (word.place.line, word.place.column)).is_sorted()
+  }
+
+  lines = text.split('\n').list()
+  expect spoken.all(((_, word)) => 1 <= word.place.line <= lines.size)
+  for index, line in lines {
+    check_line(line, spoken.filter(((_, word)) => word.place.line == index + 1), notation)
+  }
+
+  for stretch in stretches { check_times(stretch) }
+}
+
+fn words_by_speaker(stretch: Stretch) -> List<(Speaker, Word)> {
+  stretch.timelines.flat_map(timeline => {
+    timeline.turns.flat_map(turn => turn.words.map(word => (timeline.speaker, word)))
+  })
+}
+
+// Each word is what was typed at its place, and no letter is left between the words.
+fn check_line(line: Str, spoken: [(Speaker, Word)], notation: Notation) {
+  chars = line.char_list()
+  var gaps = List<Text>(), done = 0
+  for (speaker, word) in spoken {
+    start = word.place.column - 1
+    expect speaker == spoken[0].0 and done <= start
+    expect chars[start..].first_items(word.text.char_count()) == word.text.char_list()
+    expect not word.text.is_empty() and not word.text.char_list().any(c => c.is_space())
+    gaps.push(without_marks(chars[done..start], notation))
+    done = start + word.text.char_count()
+  }
+
+  tail = without_marks(chars[done..], notation)
+  Notation { turn_resumes, turn_breaks, .. } = notation
+  if spoken.is_empty() {
+    // No timeline says whose line this is, so any text before a speaker mark may be a name.
+    unspoken: List<Text> = ["", turn_resumes, turn_breaks, turn_resumes + turn_breaks]
+    expect unspoken.has(tail) or unspoken.has(after_name(line, notation) else tail)
+    return
+  }
+
+  name = without_marks("{spoken[0].0 else ""}{notation.speaker_end}".char_list(), notation)
+  openings: List<Text> = ["", turn_resumes, name, name + turn_resumes]
+  expect openings.has(gaps[0])
+  expect gaps[1..].all(gap => gap.is_empty())
+  expect tail.is_empty() or tail == turn_breaks
+}
+
+// Returns what's left after the first speaker mark that follows the line's timestamps.
+fn after_name(line: Str, notation: Notation) -> Text? {
+  var rest = after_blanks(line)
+  while after_timestamp(rest, notation) is some(after) { rest = after_blanks(after) }
+
+  without_marks((try rest.cut_text(notation.speaker_end).1).char_list(), notation)
+}
+
+// Takes out white space, invisible characters, brackets and all that's shaped like a timestamp.
+fn without_marks(chars: [Char], notation: Notation) -> Text {
+  text = chars.map(c => "{c}").join("")
+  brackets = notation.overlaps.flat_map(kind => [kind.open, kind.close])
+  var left = "", rest = text[..]
+  while rest.bytes.decode_char(0) is some((c, size)) {
+    if after_timestamp(rest, notation) is some(after) {
+      rest = after
+    } else if brackets.filter(mark => rest.starts_with(mark)).max_by(mark => mark.size)
+        is some(mark) {
+      rest = rest[mark.size..]
+    } else {
+      if not is_blank(c) { left.push_char(c) }
+      rest = rest[size..]
+    }
+  }
+
+  left
+}
+
+fn after_blanks(text: Str) -> Str {
+  var rest = text
+  while rest.bytes.decode_char(0) is some((c, size)) and is_blank(c) { rest = rest[size..] }
+  rest
+}
+
+fn is_blank(c: Char) -> Bool {
+  c.is_space() or c is '\u{200e}' | '\u{200f}' | '\u{61c}' | '\u{feff}'
+}
+
+fn after_timestamp(text: Str, notation: Notation) -> Str? {
+  from text
+
+  inside = try text.strip_prefix(notation.timestamp.open)
+  size = inside.skip(0, ascii_set("0123456789:.,"))
+  if inside[..size].find_in(ascii_set(":.,")) is none { return none }
+  inside[size..].strip_prefix(notation.timestamp.close)
+}
+
+// No estimate strays outside its stretch, and no word is left without times unexplained.
+fn check_times(stretch: Stretch) {
+  is_explained =
+    stretch.warnings.any(each => each.problem is :time_runs_backward(_) | :crossed_overlap(_))
+  for (_, word) in words_by_speaker(stretch) {
+    match word.timing {
+      :estimated(time) => {
+        expect [stretch.start else 0, time.earliest, time.start, time.end, time.latest].is_sorted()
+        if stretch.end is some(end) { expect time.latest <= end }
+      }
+      :after(_) => expect stretch.end is none
+      :before(_) => expect stretch.start is none
+      :unknown => expect stretch.start is none and stretch.end is none
+      :impossible => expect is_explained
+    }
+  }
+}
