@@ -43,6 +43,14 @@ pub fn solve(letters: [Size], pins: [Pin], links: [Link]) -> List<Slot> {
       and is_at_most(result[link.before].latest, result[link.after].latest)
   }
 
+  // There's no other bound, so each is the nearest timestamp that the links lead from or to.
+  claim every event, slot in result {
+    (if slot.earliest is some(stamp) { is_written_before(stamp, event, pins, links) })
+      and (if slot.latest is some(stamp) {
+        is_written_after(stamp, event, pins, links, letters.size)
+      })
+  }
+
   // There's an estimate exactly when both bounds are known and agree, and it lies between them.
   claim every slot in result {
     if slot.earliest is some(low) and slot.latest is some(high) and low.time <= high.time {
@@ -78,6 +86,31 @@ spec fn is_at_most(bound: Stamp?, other: Stamp?) -> Bool {
   if other is some(limit) { bound is some(stamp) and stamp.time <= limit.time } else { true }
 }
 
+// Whether the timestamp is on this event, or on one from which links lead here.
+spec fn is_written_before(stamp: Stamp, event: Size, pins: [Pin], links: [Link]) -> Bool {
+  decreases event
+
+  pins.has(Pin { event, stamp }) or any link in links {
+    link.before < link.after == event and is_written_before(stamp, link.before, pins, links)
+  }
+}
+
+// Whether the timestamp is on this event, or on one that links lead to from here.
+spec fn is_written_after(
+  stamp: Stamp,
+  event: Size,
+  pins: [Pin],
+  links: [Link],
+  event_count: Size,
+) -> Bool {
+  decreases event_count - event
+
+  pins.has(Pin { event, stamp }) or any link in links {
+    event == link.before < link.after < event_count
+      and is_written_after(stamp, link.after, pins, links, event_count)
+  }
+}
+
 spec fn ends_before(a: Span?, b: Span?) -> Bool {
   if a is some(first) and b is some(second) { first.end <= second.start } else { true }
 }
@@ -95,6 +128,9 @@ fn lower_bounds(event_count: Size, pins: [Pin], links: [Link]) -> List<Stamp?> {
   claim result.size == event_count
   claim every pin in pins { is_at_least(result[pin.event], pin.stamp) }
   claim every link in links { is_at_least(result[link.after], result[link.before]) }
+  claim every event, bound in result {
+    if bound is some(stamp) { is_written_before(stamp, event, pins, links) }
+  }
 
   var bounds = List<Stamp?>.filled(event_count, none)
   for pin in pins { bounds[pin.event] = later(bounds[pin.event], pin.stamp) }
@@ -112,6 +148,9 @@ fn upper_bounds(event_count: Size, pins: [Pin], links: [Link]) -> List<Stamp?> {
   claim result.size == event_count
   claim every pin in pins { is_at_most(result[pin.event], pin.stamp) }
   claim every link in links { is_at_most(result[link.before], result[link.after]) }
+  claim every event, bound in result {
+    if bound is some(stamp) { is_written_after(stamp, event, pins, links, event_count) }
+  }
 
   var bounds = List<Stamp?>.filled(event_count, none)
   for pin in pins { bounds[pin.event] = earlier(bounds[pin.event], pin.stamp) }
