@@ -39,6 +39,25 @@ pub type Pairing {
   claim every kind, at in @waiting {
     at < @brackets.size and @brackets[at].kind == kind and @brackets[at].partner is none
   }
+  // `waiting` overlooks no bracket of this exchange, and holds none from an earlier one.
+  claim @first_in_exchange <= @brackets.size
+  claim every _, at in @waiting { at >= @first_in_exchange }
+  claim every at, bracket in @brackets {
+    if at >= @first_in_exchange and bracket.partner is none {
+      @waiting.get(bracket.kind) is some(first)
+        and first <= at
+        and @brackets[first].speaker == bracket.speaker
+    }
+  }
+  // `unclosed` has just the brackets that are open.
+  claim every speaker, by_kind in @unclosed {
+    every kind, at in by_kind { @is_open(at, kind, speaker) }
+  }
+  claim every at, bracket in @brackets {
+    if @is_open(at, bracket.kind, bracket.speaker) {
+      @unclosed.get(bracket.speaker) is some(by_kind) and by_kind.get(bracket.kind) == at
+    }
+  }
 
 pub fn Pairing.new() -> Pairing { Pairing {} }
 
@@ -51,8 +70,29 @@ pub fn Pairing.exchange_has_brackets(self) -> Bool { @brackets.size > @first_in_
 
 // Returns the bracket that one of this kind, from this speaker, would pair with.
 pub fn Pairing.partner_for(self, kind: Size, speaker: Speaker) -> Size? {
+  claim result == @first_to_answer(kind, speaker)
+
   first = try @waiting.get(kind)
   if @brackets[first].speaker != speaker { first } else { none }
+}
+
+// The first bracket in this exchange that's of this kind, from another speaker, and still waiting.
+spec fn Pairing.first_to_answer(self, kind: Size, speaker: Speaker) -> Int? {
+  offset = try @brackets[@first_in_exchange..].find_where(bracket => {
+    bracket.kind == kind and bracket.speaker != speaker and bracket.partner is none
+  })
+
+  @first_in_exchange + offset
+}
+
+// Whether this is the speaker's last bracket of this kind in this exchange, and isn't closed.
+spec fn Pairing.is_open(self, at: Int, kind: Size, speaker: Speaker) -> Bool {
+  @first_in_exchange <= at < @brackets.size
+    and (@brackets[at].kind, @brackets[at].speaker) == (kind, speaker)
+    and @brackets[at].closes_at is none
+    and every later in at + 1..@brackets.size {
+      (@brackets[later].kind, @brackets[later].speaker) != (kind, speaker)
+    }
 }
 
 // Returns the brackets that the speaker's next word would be inside.
@@ -64,6 +104,19 @@ pub fn Pairing.open_for(self, speaker: Speaker) -> List<Size> {
 pub fn Pairing.open(edit self, kind: Size, speaker: Speaker, place: Place, event: Event) {
   claim @brackets.map(bracket => bracket.place)
     == (old @brackets).map(bracket => bracket.place) + [place]
+
+  // The new bracket pairs if it can, and no other pair is made or broken.
+  spec answered = (old self).first_to_answer(kind, speaker)
+  claim @brackets.last() is some(new)
+    and (new.kind, new.speaker) == (kind, speaker)
+    and new.partner == answered
+    and new.closes_at is none
+  claim every at, bracket in old @brackets {
+    @brackets[at] == Bracket { ..bracket, partner: @brackets[at].partner }
+      and (answered == at or @brackets[at].partner == bracket.partner)
+  }
+
+  claim @unopened == old @unopened
 
   added = @brackets.size
   partner = @partner_for(kind, speaker)
@@ -82,6 +135,20 @@ pub fn Pairing.open(edit self, kind: Size, speaker: Speaker, place: Place, event
 }
 
 pub fn Pairing.close(edit self, kind: Size, speaker: Speaker, place: Place, event: Event) {
+  // It closes its speaker's open bracket of this kind, or else is kept to be reported.
+  claim every at, bracket in old @brackets {
+    is_closed = (old self).is_open(at, kind, speaker)
+    @brackets[at] == if is_closed { Bracket { ..bracket, closes_at: event } } else { bracket }
+  }
+
+  claim @brackets.size == (old @brackets).size
+  claim @unopened
+    == if any at in 0..@brackets.size { (old self).is_open(at, kind, speaker) } {
+      old @unopened
+    } else {
+      old @unopened + [place]
+    }
+
   match @unclosed.get_or_insert(speaker, Map()).swap_remove(kind) {
     some(opened) => @brackets[opened].closes_at = event
     none => @unopened.push(place)
