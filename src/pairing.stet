@@ -161,6 +161,14 @@ pub fn Pairing.pairs(self) -> List<(Size, Size)> {
     pair.0 < pair.1 and pair.0 < @brackets.size and @brackets[pair.0].partner == pair.1
   }
 
+  claim every at, bracket in @brackets {
+    if bracket.partner is some(other) and at < other {
+      any pair in result { pair.0 == at and pair.1 == other }
+    }
+  }
+
+  claim every at in 1..result.size { result[at - 1].0 < result[at].0 }
+
   var pairs = List<(Size, Size)>()
   for first, bracket in @brackets {
     if bracket.partner is some(second) and first < second { pairs.push((first, second)) }
@@ -172,6 +180,7 @@ pub fn Pairing.pairs(self) -> List<(Size, Size)> {
 // Returns a warning for each bracket that's unmatched.
 pub fn Pairing.unmatched(self) -> List<Warning> {
   claim @are_reported_in(result)
+  claim every warning in result { @deserves(warning) }
 
   var warnings = @unopened.map(place => Warning { place, problem: :unopened_bracket })
   for bracket in @brackets {
@@ -194,4 +203,15 @@ spec fn is_reported(bracket: Bracket, warnings: [Warning]) -> Bool {
   (bracket.partner is not none or warnings.has(Warning { place, problem: :unpaired_bracket }))
     and (bracket.closes_at is not none
       or warnings.has(Warning { place, problem: :unclosed_bracket }))
+}
+
+// Whether there's a bracket at the warning's place that's unmatched in the way that it says.
+pub spec fn Pairing.deserves(self, warning: Warning) -> Bool {
+  place = warning.place
+  match warning.problem {
+    :unpaired_bracket => @brackets.any(each => each.place == place and each.partner is none)
+    :unclosed_bracket => @brackets.any(each => each.place == place and each.closes_at is none)
+    :unopened_bracket => @unopened.has(place)
+    else => false
+  }
 }

@@ -14,6 +14,11 @@ pub data Side { speaker: Speaker, place: Place }
 // Two speakers talking at once. `first` is the one that was typed first.
 pub data Overlap { first: Side, second: Side }
 
+spec fn Overlap.joins(self, first: Bracket, second: Bracket) -> Bool {
+  (@first.speaker, @first.place) == (first.speaker, first.place)
+    and (@second.speaker, @second.place) == (second.speaker, second.place)
+}
+
 // A finished part of the conversation, which nothing later in the transcript can change.
 pub data Stretch {
   // The timestamp that closed the stretch before. It's none before the first timestamp.
@@ -48,6 +53,8 @@ pub type Draft {
   heard: List<Heard> = [],
   warnings: List<Warning> = [],
 }
+  // A bracket isn't known to be unmatched until its stretch closes.
+  claim every warning in @warnings { not warning.is_unmatched_bracket() }
 
 pub fn Draft.new(start: Stamp?) -> Draft { Draft { start: start?.time, order: Order(start) } }
 
@@ -94,17 +101,37 @@ pub fn Draft.add_timestamp(edit self, speaker: Speaker, stamp: Stamp) {
   @order.add_timestamp(speaker, stamp)
 }
 
-pub fn Draft.warn(edit self, warnings: [Warning]) { @warnings.extend(warnings) }
+pub fn Draft.warn(edit self, warnings: [Warning]) {
+  proved require every warning in warnings { not warning.is_unmatched_bracket() }
+
+  @warnings.extend(warnings)
+}
 
 pub fn Draft.close(take self, end: Stamp?) -> Stretch {
-  claim (old @pairing).are_reported_in(result.warnings)
+  spec brackets = old @pairing.brackets
 
-  // An overlap joins two speakers' brackets, which are both in this stretch.
-  claim every overlap in result.overlaps {
-    overlap.first.speaker != overlap.second.speaker
-      and (old @pairing).brackets.any(bracket => bracket.place == overlap.first.place)
-      and (old @pairing).brackets.any(bracket => bracket.place == overlap.second.place)
+  // Every unmatched bracket is reported, and no other is. Nor is an earlier warning lost.
+  claim (old @pairing).are_reported_in(result.warnings)
+  claim every warning in result.warnings {
+    if warning.is_unmatched_bracket() { (old @pairing).deserves(warning) }
   }
+
+  claim every warning in old @warnings { result.warnings.has(warning) }
+
+  // The overlaps are this stretch's pairs of brackets, and each joins two speakers.
+  claim every at, bracket in brackets {
+    if bracket.partner is some(other) and at < other {
+      any overlap in result.overlaps { overlap.joins(bracket, brackets[other]) }
+    }
+  }
+
+  claim every overlap in result.overlaps {
+    overlap.first.speaker != overlap.second.speaker and any bracket in brackets {
+      bracket.partner is some(other) and overlap.joins(bracket, brackets[other])
+    }
+  }
+
+  claim result.overlaps.size == (old @pairing).pairs().size
 
   pairs = @pairing.pairs()
   for (first, second) in pairs {

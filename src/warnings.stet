@@ -29,6 +29,10 @@ pub type Problem =
 
 pub data Warning { place: Place, problem: Problem }
 
+pub spec fn Warning.is_unmatched_bracket(self) -> Bool {
+  @problem is :unpaired_bracket | :unclosed_bracket | :unopened_bracket
+}
+
 pub Warning is Shown {
   fn text(self) -> Text { "{@place}: {describe(@problem)}" }
 }
