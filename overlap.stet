@@ -18,6 +18,7 @@ pub unique type Reader {
   draft: Draft = Draft(none),
   closed: List<Stretch> = [],
 }
+  claim every stretch in @closed { stretch.is_well_timed() }
 
 export fn Reader.new(notation: Notation) -> Reader fails BadNotation {
   notation.validate()
@@ -27,6 +28,8 @@ export fn Reader.new(notation: Notation) -> Reader fails BadNotation {
 // Reads the next part of the transcript, which may end anywhere in a line. Returns the stretches
 // that were closed by the lines that it completes.
 export fn Reader.push(edit self, chunk: Str) -> List<Stretch> {
+  claim every stretch in result { stretch.is_well_timed() }
+
   for part in chunk.split_inclusive('\n') {
     @unfinished_line.add(part)
     if part.ends_with("\n") { @end_line() }
@@ -37,6 +40,8 @@ export fn Reader.push(edit self, chunk: Str) -> List<Stretch> {
 
 // Ends the transcript, and returns the stretches that are left.
 export fn Reader.finish(take self) -> List<Stretch> {
+  claim every stretch in result { stretch.is_well_timed() }
+
   @end_line()
   @draft.warn(@turns.unfinished())
   @close_stretch(none)

@@ -44,12 +44,7 @@ pub fn solve(letters: [Size], pins: [Pin], links: [Link]) -> List<Slot> {
   }
 
   // There's no other bound, so each is the nearest timestamp that the links lead from or to.
-  claim every event, slot in result {
-    (if slot.earliest is some(stamp) { is_written_before(stamp, event, pins, links) })
-      and (if slot.latest is some(stamp) {
-        is_written_after(stamp, event, pins, links, letters.size)
-      })
-  }
+  claim every event, slot in result { is_written(slot, event, pins, links, letters.size) }
 
   // There's an estimate exactly when both bounds are known and agree, and it lies between them.
   claim every slot in result {
@@ -78,12 +73,17 @@ pub fn solve(letters: [Size], pins: [Pin], links: [Link]) -> List<Slot> {
 }
 
 // A missing bound is no bound at all.
-spec fn is_at_least(bound: Stamp?, other: Stamp?) -> Bool {
+pub spec fn is_at_least(bound: Stamp?, other: Stamp?) -> Bool {
   if other is some(limit) { bound is some(stamp) and stamp.time >= limit.time } else { true }
 }
 
-spec fn is_at_most(bound: Stamp?, other: Stamp?) -> Bool {
+pub spec fn is_at_most(bound: Stamp?, other: Stamp?) -> Bool {
   if other is some(limit) { bound is some(stamp) and stamp.time <= limit.time } else { true }
+}
+
+spec fn is_written(slot: Slot, event: Size, pins: [Pin], links: [Link], event_count: Size) -> Bool {
+  (if slot.earliest is some(stamp) { is_written_before(stamp, event, pins, links) })
+    and (if slot.latest is some(stamp) { is_written_after(stamp, event, pins, links, event_count) })
 }
 
 // Whether the timestamp is on this event, or on one from which links lead here.

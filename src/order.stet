@@ -3,9 +3,12 @@
 // Each speaker's events follow one another, and so do the exchanges. Within an exchange, two
 // speakers are only related where their events are tied together.
 
+part order_proofs
+
 import graph
 import ./bounds { Link, Pin, Slot, Stamp }
 import ./timelines { Estimate, Speaker, Timing }
+import ./times { Millis }
 import ./warnings { Warning }
 
 // A word or an instant, by its number.
@@ -24,6 +27,16 @@ pub type Order {
   // The last event's mark, if it's on this line and has no other mark beside it.
   lone_mark: Mark? = none,
 }
+  claim @exchange_start < @letters.size
+  claim every _, last in @last_events { last < @letters.size }
+  // Every event follows an earlier one, so they all follow the first.
+  claim every event in 1..@letters.size { has_link_to(@links, event) }
+  // Every event leads to a later one, or will when its exchange ends, so they all lead to the last.
+  claim every event in 0..@letters.size {
+    has_link_from(@links, event, @letters.size)
+      or event == @exchange_start
+      or any _, last in @last_events { last == event }
+  }
 
 pub data Solution {
   // One for each event.
@@ -38,10 +51,22 @@ pub fn Order.new(start: Stamp?) -> Order {
   Order { pins: if start is some(stamp) { [Pin { event: 0, stamp }] } else { [] } }
 }
 
+// Whether the stretch is known to begin at this time.
+pub spec fn Order.starts_at(self, time: Millis) -> Bool {
+  any pin in @pins { pin.event == 0 and pin.stamp.time == time }
+}
+
+pub spec fn Order.has_timestamp(self, time: Millis) -> Bool {
+  any pin in @pins { pin.stamp.time == time }
+}
+
 pub fn Order.begin_line(edit self) { @lone_mark = none }
 
 // Makes all that's added later follow all that has been added so far.
 pub fn Order.end_exchange(edit self) {
+  claim @letters.size == (old @letters).size + 1 and @exchange_start == (old @letters).size
+  claim @last_events.is_empty() and @pins == old @pins
+
   end = @letters.size
   @letters.push(0)
   @links.push(Link { before: @exchange_start, after: end })
@@ -87,6 +112,31 @@ fn Order.add_event(edit self, speaker: Speaker, letters: Size) -> Event {
 
 // Ends the stretch at `end`, and works out the times of its events.
 pub fn Order.solve(take self, end: Stamp?) -> Solution {
+  claim every timing in result.timings { timing.lies_within(none, end?.time) }
+  claim every start: Millis {
+    if (old self).starts_at(start) {
+      every timing in result.timings { timing.lies_within(start, end?.time) }
+    }
+  }
+
+  // No bound is made up.
+  claim every timing in result.timings {
+    every time in timing.bounds() { (old self).has_timestamp(time) or end?.time == time }
+  }
+
+  // Outside a loop, an event only loses its times to a timestamp that's reported.
+  claim result.is_tangled.size == result.timings.size
+  claim every warning in result.warnings { warning.problem is :time_runs_backward(_) }
+  claim every event, timing in result.timings {
+    if timing is :impossible { result.is_tangled[event] or not result.warnings.is_empty() }
+  }
+
+  claim every start: Millis {
+    if (old self).starts_at(start) and end is some(stamp) and stamp.time < start {
+      any warning in result.warnings { warning.place == stamp.place }
+    }
+  }
+
   @end_exchange()
   if end is some(stamp) { @pins.push(Pin { event: @exchange_start, stamp }) }
 
@@ -104,6 +154,9 @@ pub fn Order.solve(take self, end: Stamp?) -> Solution {
   links.sort_by_int(link => link.after)
 
   slots = bounds.solve(letters, pins, links)
+  proof bounds.bounds_are_pinned(slots, pins, links)
+  proof ends_bound_every_event(groups.map(group => slots[group]), @links)
+
   is_tangled = groups.map(group => sizes[group] > 1 and letters[group] > 0)
   Solution {
     timings: List.filled_by(groups.size, event => {

@@ -35,6 +35,16 @@ pub data Stretch {
 
 pub fn Stretch.is_empty(self) -> Bool { @timelines.is_empty() and @warnings.is_empty() }
 
+// Whether every word's times are in order, and between the timestamps at the stretch's two ends. If
+// those two run backward, there has to be a warning.
+pub spec fn Stretch.is_well_timed(self) -> Bool {
+  is_backward = @start is some(first) and @end is some(last) and last < first
+  (not is_backward or @warnings.any(warning => warning.problem is :time_runs_backward(_)))
+    and every timeline in @timelines {
+      every word in timeline.words() { word.timing.lies_within(@start, @end) }
+    }
+}
+
 // A word whose time and overlaps aren't known yet.
 type Heard {
   turn: TurnId,
@@ -53,10 +63,13 @@ pub type Draft {
   heard: List<Heard> = [],
   warnings: List<Warning> = [],
 }
+  claim if @start is some(time) { @order.starts_at(time) }
   // A bracket isn't known to be unmatched until its stretch closes.
   claim every warning in @warnings { not warning.is_unmatched_bracket() }
 
 pub fn Draft.new(start: Stamp?) -> Draft { Draft { start: start?.time, order: Order(start) } }
+
+pub spec fn Draft.has_timestamp(self, time: Millis) -> Bool { @order.has_timestamp(time) }
 
 // An exchange is a run of lines that may be simultaneous. Any other line begins a new one, and so
 // follows all that came before it.
@@ -110,6 +123,14 @@ pub fn Draft.warn(edit self, warnings: [Warning]) {
 pub fn Draft.close(take self, end: Stamp?) -> Stretch {
   spec brackets = old @pairing.brackets
 
+  claim result.start == old @start and result.end == end?.time
+  claim result.is_well_timed()
+  claim every timeline in result.timelines {
+    every word in timeline.words() {
+      every time in word.timing.bounds() { (old self).has_timestamp(time) or end?.time == time }
+    }
+  }
+
   // Every unmatched bracket is reported, and no other is. Nor is an earlier warning lost.
   claim (old @pairing).are_reported_in(result.warnings)
   claim every warning in result.warnings {
@@ -146,6 +167,7 @@ pub fn Draft.close(take self, end: Stamp?) -> Stretch {
     + crossings(@pairing.brackets, pairs, solution)
     + solution.warnings
 
+  prove (old @pairing).are_reported_in(warnings)
   Stretch {
     start: @start,
     end: end?.time,

@@ -21,6 +21,27 @@ pub type Timing =
   // The word's order contradicts itself. One of the stretch's warnings says where.
   | impossible
 
+// Whether a word can have this timing in a stretch that runs from `start` to `end`.
+pub spec fn Timing.lies_within(self, start: Millis?, end: Millis?) -> Bool {
+  match self {
+    :estimated(time) => (start else 0) <= time.earliest <= time.start <= time.end <= time.latest
+      and time.latest <= (end else time.latest)
+    :after(time) => end is none and (start else 0) <= time
+    :before(time) => start is none and time <= (end else time)
+    :unknown => start is none and end is none
+    :impossible => true
+  }
+}
+
+// The times that this says were written.
+pub spec fn Timing.bounds(self) -> [Millis] {
+  match self {
+    :estimated(time) => [time.earliest, time.latest]
+    :after(time) | :before(time) => [time]
+    :unknown | :impossible => []
+  }
+}
+
 // A word, or the piece of one that a bracket or a timestamp cuts off.
 pub data Word {
   // Exactly what was typed at `place`.
@@ -42,6 +63,8 @@ pub data Turn {
 
 pub data Timeline { speaker: Speaker, turns: List<Turn> }
 
+pub spec fn Timeline.words(self) -> [Word] { @turns.flat_map(turn => turn.words) }
+
 // Says which turn a word belongs to.
 pub data TurnId { speaker: Speaker, first_line: Int }
 
@@ -59,7 +82,7 @@ pub fn arrange(spoken: [Spoken]) -> List<Timeline> {
   }
 
   claim every timeline in result {
-    timeline.turns.flat_map(turn => turn.words)
+    timeline.words()
       == spoken.filter(each => each.turn.speaker == timeline.speaker).map(each => each.word)
   }
 
