@@ -2,6 +2,7 @@
 
 import unicode
 import ./notation { Notation }
+import ./readings { Reading }
 import ./tokens { Kind, Token }
 import ./warnings { Place }
 
@@ -24,6 +25,22 @@ pub data Line {
   // These cover all but the name and its mark.
   pieces: List<Piece>,
   bad_timestamps: List<Place>,
+  reading: ProofOnly<Reading>,
+}
+
+// Whether the pieces are the reading's tokens, each with its own text and place.
+pub spec fn Line.is_as_read(self) -> Bool {
+  text = @reading.text
+  @opening == @reading.opening
+    and @pieces.size == @reading.tokens.size
+    and every at, piece in @pieces {
+      token = @reading.tokens[at]
+      token.start <= token.end <= text.size
+        and piece.kind == token.kind
+        and piece.text.bytes == text[token.start..token.end]
+        and piece.place.line == @number
+        and piece.place.column == 1 + text[..token.start].char_count()
+    }
 }
 
 pub fn Line.place_of(self, kind: Kind) -> Place? {
@@ -34,9 +51,27 @@ pub fn Line.place_of(self, kind: Kind) -> Place? {
 pub fn read(text: Str, number: Int, notation: Notation, known_names: Set<Text>) -> Line {
   from text
 
+  claim result.number == number and result.reading.text == text.bytes
+  claim result.reading.loses_no_letter(notation) and result.is_as_read()
+
   (opening, found) = split_off_name(text, notation, known_names)
-  var line = Line { number, opening, pieces: [], bad_timestamps: [] }, column = 1, counted = 0
-  for token in found {
+  spec reading = Reading { text, opening, tokens: found }
+  var line = Line { number, opening, pieces: [], bad_timestamps: [], reading: proof_only(reading) }
+  var column = 1, counted = 0
+  for at, token in found {
+    invariant 0 <= counted <= text.size and column == 1 + text.bytes[..counted].char_count()
+    invariant line.number == number
+      and line.opening == reading.opening
+      and identical(line.reading, reading)
+    invariant line.pieces.size == at
+    invariant every done, piece in line.pieces {
+      piece.kind == found[done].kind
+        and piece.text.bytes == text.bytes[found[done].start..found[done].end]
+        and piece.place.line == number
+        and piece.place.column == 1 + text.bytes[..found[done].start].char_count()
+    }
+
+    proof readings.char_counts_add_up(text, counted, token.start)
     column += text[counted..token.start].char_count()
     counted = token.start
     place = Place { line: number, column }
@@ -57,6 +92,8 @@ fn has_bad_timestamp(line: [u8], token: Token, notation: Notation) -> Bool {
 }
 
 fn split_off_name(text: Str, notation: Notation, known_names: Set<Text>) -> (Opening, List<Token>) {
+  claim Reading { text, opening: result.0, tokens: result.1 }.loses_no_letter(notation)
+
   is_indented = text.char_list().first_where(c => not tokens.is_invisible(c)) is some(first)
     and first.is_space()
 
@@ -66,11 +103,19 @@ fn split_off_name(text: Str, notation: Notation, known_names: Set<Text>) -> (Ope
     else return (:silent, whole)
 
   (typed_name, rest) = text[whole[lead].start..].cut_text(notation.speaker_end)
-  name = unicode.trim_where(typed_name, is_blank)
+  name = trim_blanks(typed_name)
   if rest is some(speech) and is_plain(name, notation) {
     is_spaced = has_space_at_join(notation.speaker_end, speech)
     if is_name(is_indented, is_spaced, known_names.has(name)) {
       spoken = tokens.split(text, text.size - speech.size, notation)
+      spec label = text.bytes[whole[lead].start..text.size - speech.size]
+      prove label == typed_name.bytes + notation.speaker_end.bytes
+      prove every at in 0..typed_name.size { not appears_at(label, notation.speaker_end, at) }
+      prove readings.is_label(label, name, notation.speaker_end)
+      spec reading = Reading { text, opening: :named(name), tokens: whole[..lead] + spoken }
+      prove reading.tokens[..lead] == whole[..lead] and reading.tokens[lead..] == spoken
+      prove tokens.covers(whole[..lead], 0, whole[lead].start)
+      prove reading.has_label_after(lead, name, notation)
       return (:named(name), whole[..lead] + spoken)
     }
   }
@@ -95,6 +140,12 @@ fn is_plain(name: Str, notation: Notation) -> Bool {
 fn has_space_at_join(mark: Str, speech: Str) -> Bool {
   (mark.char_list().last() is some(last) and last.is_space())
     or (speech.bytes.decode_char(0).map(((first, _)) => is_blank(first)) else true)
+}
+
+fn trim_blanks(text: Str) -> Str {
+  claim any at in 0..=text.size { appears_at(text, result, at) }
+
+  unicode.trim_where(text, is_blank)
 }
 
 fn is_blank(c: Char) -> Bool { c.is_space() or tokens.is_invisible(c) }

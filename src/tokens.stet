@@ -41,16 +41,15 @@ pub fn split(line: Str, start: Size, notation: Notation) -> List<Token> {
 }
 
 // Whether the tokens run from `start` to `end`, with no byte left out or used twice.
-spec fn covers(tokens: [Token], start: Int, end: Int) -> Bool {
+pub spec fn covers(tokens: [Token], start: Int, end: Int) -> Bool {
   if tokens.is_empty() { return start == end }
   tokens[0].start == start
     and tokens[tokens.size - 1].end == end
     and every at in 1..tokens.size { tokens[at - 1].end == tokens[at].start }
 }
 
-// Whether a token that's taken out of the words is exactly what its kind says. Timestamps aren't
-// looked into.
-spec fn is_spelled(token: Token, line: [u8], notation: Notation) -> Bool {
+// Whether a token that's taken out of the words is exactly what its kind says.
+pub spec fn is_spelled(token: Token, line: [u8], notation: Notation) -> Bool {
   token.start <= token.end <= line.size
     and spells(line[token.start..token.end], token.kind, notation)
 }
@@ -63,7 +62,8 @@ spec fn spells(text: [u8], kind: Kind, notation: Notation) -> Bool {
     :breaks => text == notation.turn_breaks.bytes
     :space => text.decode_char(0) is some((c, size)) and size == text.size and c.is_space()
     :invisible => text.decode_char(0) is some((c, size)) and size == text.size and is_invisible(c)
-    :letters | :timestamp(_) => true
+    :timestamp(_) => notation.is_timestamp(text)
+    :letters => true
   }
 }
 

@@ -1,0 +1,51 @@
+// Says what it is to read a line faithfully. Only claims use this, and none of it is built.
+
+import ./lines { Opening }
+import ./notation { Notation }
+import ./tokens { Token, covers, is_spelled }
+
+// A line as it was typed, and how it was split.
+pub spec data Reading { text: [u8], opening: Opening, tokens: List<Token> }
+
+// Whether each byte of the line is in one token or in the name's label, and each token that isn't
+// letters is just what its kind says.
+pub spec fn Reading.loses_no_letter(self, notation: Notation) -> Bool {
+  @tokens.all(token => is_spelled(token, @text, notation)) and match @opening {
+    :named(name) => any lead in 0..=@tokens.size { @has_label_after(lead, name, notation) }
+    :indented | :nameless => covers(@tokens, 0, @text.size)
+    :silent => covers(@tokens, 0, @text.size) and @tokens.all(is_wordless)
+  }
+}
+
+// Whether the name and its mark fill the gap after the first `lead` tokens, which have no words.
+pub spec fn Reading.has_label_after(self, lead: Int, name: [u8], notation: Notation) -> Bool {
+  if not (0 <= lead <= @tokens.size) { return false }
+  start = if lead == 0 { 0 } else { @tokens[lead - 1].end }
+  end = if lead == @tokens.size { @text.size } else { @tokens[lead].start }
+  covers(@tokens[..lead], 0, start)
+    and @tokens[..lead].all(is_wordless)
+    and covers(@tokens[lead..], end, @text.size)
+    and start <= end <= @text.size
+    and is_label(@text[start..end], name, notation.speaker_end)
+}
+
+spec fn is_wordless(token: Token) -> Bool { token.kind is :space | :invisible | :timestamp(_) }
+
+// Whether the text has the name in it, and ends with its first speaker mark.
+pub spec fn is_label(label: [u8], name: [u8], mark: [u8]) -> Bool {
+  end = label.size - mark.size
+  end >= 0
+    and label[end..] == mark
+    and (every at in 0..end { not appears_at(label, mark, at) })
+    and any at in 0..=end { appears_at(label[..end], name, at) }
+}
+
+pub proof fn char_counts_add_up(text: [u8], middle: Int, end: Int) {
+  claim if 0 <= middle <= end <= text.size {
+    text[..end].char_count() == text[..middle].char_count() + text[middle..end].char_count()
+  }
+
+  decreases end
+
+  if 0 <= middle < end <= text.size { char_counts_add_up(text, middle, end - 1) }
+}
