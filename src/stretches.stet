@@ -4,7 +4,7 @@ import ./bounds { Stamp }
 import ./lines { Line, Piece }
 import ./order { Event, Order, Solution }
 import ./pairing { Bracket, Pairing }
-import ./timelines { Speaker, Spoken, Timeline, TurnId, Word }
+import ./timelines { Said, Speaker, Spoken, Timeline, TurnId, Word }
 import ./times { Millis }
 import ./warnings { Place, Problem, Warning }
 
@@ -71,6 +71,13 @@ pub fn Draft.new(start: Stamp?) -> Draft { Draft { start: start?.time, order: Or
 
 pub spec fn Draft.has_timestamp(self, time: Millis) -> Bool { @order.has_timestamp(time) }
 
+pub spec fn Draft.said_by(self, speaker: Speaker) -> [Said] { heard_from(speaker, @heard) }
+
+spec fn heard_from(speaker: Speaker, words: [Heard]) -> [Said] {
+  own = words.filter(each => each.turn.speaker == speaker)
+  own.map(each => timelines.said(each.text, each.place))
+}
+
 // An exchange is a run of lines that may be simultaneous. Any other line begins a new one, and so
 // follows all that came before it.
 pub fn Draft.begin_line(edit self, speaker: Speaker, line: Line) {
@@ -97,6 +104,15 @@ fn Draft.is_in_exchange(self, speaker: Speaker, line: Line) -> Bool {
 pub fn Draft.is_amid_overlap(self) -> Bool { @pairing.exchange_has_brackets() }
 
 pub fn Draft.add_word(edit self, turn: TurnId, piece: Piece, continues_word: Bool) {
+  claim every speaker: Speaker {
+    @said_by(speaker)
+      == if speaker == turn.speaker {
+        (old self).said_by(speaker) + [timelines.said(piece.text, piece.place)]
+      } else {
+        (old self).said_by(speaker)
+      }
+  }
+
   event = @order.add_word(turn.speaker, piece.text.char_count())
   brackets = @pairing.open_for(turn.speaker)
   @heard.push(Heard { turn, text: piece.text, place: piece.place, continues_word, event, brackets })
@@ -122,6 +138,10 @@ pub fn Draft.warn(edit self, warnings: [Warning]) {
 
 pub fn Draft.close(take self, end: Stamp?) -> Stretch {
   spec brackets = old @pairing.brackets
+
+  claim every speaker: Speaker {
+    timelines.said_by(speaker, result.timelines) == (old self).said_by(speaker)
+  }
 
   claim result.start == old @start and result.end == end?.time
   claim result.is_well_timed()
@@ -171,7 +191,7 @@ pub fn Draft.close(take self, end: Stamp?) -> Stretch {
   Stretch {
     start: @start,
     end: end?.time,
-    timelines: timelines.arrange(finish_words(@heard, pairs, solution)),
+    timelines: finish_timelines(@heard, pairs, solution),
     overlaps: pairs.map(((first, second)) => {
       Overlap { first: side(@pairing.brackets[first]), second: side(@pairing.brackets[second]) }
     }),
@@ -187,6 +207,8 @@ fn shared_instants(first: Bracket, second: Bracket) -> List<(Event, Event)> {
 }
 
 fn crossings(brackets: [Bracket], pairs: [(Size, Size)], solution: Solution) -> List<Warning> {
+  claim every warning in result { warning.problem is :crossed_overlap(_) }
+
   var warnings = List<Warning>()
   for (first, second) in pairs {
     instants = shared_instants(brackets[first], brackets[second])
@@ -199,7 +221,46 @@ fn crossings(brackets: [Bracket], pairs: [(Size, Size)], solution: Solution) -> 
   warnings
 }
 
+fn finish_timelines(words: [Heard], pairs: [(Size, Size)], solution: Solution) -> List<Timeline> {
+  claim every speaker: Speaker {
+    timelines.said_by(speaker, result) == heard_from(speaker, words)
+  }
+
+  claim every timeline in result {
+    every word in timeline.words() { solution.timings.has(word.timing) }
+  }
+
+  spoken = finish_words(words, pairs, solution)
+  prove every speaker: Speaker {
+    timelines.spoken_by(speaker, spoken) == heard_from(speaker, words)
+  } by {
+    finishing_keeps_words(speaker, words, spoken)
+  }
+
+  timelines.arrange(spoken)
+}
+
+proof fn finishing_keeps_words(speaker: Speaker, words: [Heard], spoken: [Spoken]) {
+  require spoken.size == words.size
+  require every at, each in spoken { is_finished(words[at], each) }
+
+  claim timelines.spoken_by(speaker, spoken) == heard_from(speaker, words)
+
+  if words.size > 0 {
+    finishing_keeps_words(speaker, words[..words.size - 1], spoken[..words.size - 1])
+  }
+}
+
+spec fn is_finished(heard: Heard, spoken: Spoken) -> Bool {
+  spoken.turn == heard.turn and spoken.word.text == heard.text and spoken.word.place == heard.place
+}
+
 fn finish_words(words: [Heard], pairs: [(Size, Size)], solution: Solution) -> List<Spoken> {
+  claim result.size == words.size
+  claim every at, each in result {
+    is_finished(words[at], each) and solution.timings.has(each.word.timing)
+  }
+
   var overlap_of = Map<Size, Size>()
   for overlap, (first, second) in pairs {
     overlap_of[first] = overlap

@@ -65,10 +65,29 @@ pub data Timeline { speaker: Speaker, turns: List<Turn> }
 
 pub spec fn Timeline.words(self) -> [Word] { @turns.flat_map(turn => turn.words) }
 
+// A word's letters, and where they were typed.
+pub spec data Said { text: [u8], line: Int, column: Int }
+
+pub spec fn said(text: [u8], place: Place) -> Said {
+  Said { text, line: place.line, column: place.column }
+}
+
+pub spec fn said_by(speaker: Speaker, timelines: [Timeline]) -> [Said] {
+  timelines
+    .filter(timeline => timeline.speaker == speaker)
+    .flat_map(timeline => timeline.words())
+    .map(word => said(word.text, word.place))
+}
+
 // Says which turn a word belongs to.
 pub data TurnId { speaker: Speaker, first_line: Int }
 
 pub data Spoken { turn: TurnId, word: Word }
+
+pub spec fn spoken_by(speaker: Speaker, spoken: [Spoken]) -> [Said] {
+  own = spoken.filter(each => each.turn.speaker == speaker)
+  own.map(each => said(each.word.text, each.word.place))
+}
 
 // The timelines are in the order of their speakers' first words.
 pub fn arrange(spoken: [Spoken]) -> List<Timeline> {
@@ -85,6 +104,8 @@ pub fn arrange(spoken: [Spoken]) -> List<Timeline> {
     timeline.words()
       == spoken.filter(each => each.turn.speaker == timeline.speaker).map(each => each.word)
   }
+
+  claim every speaker: Speaker { said_by(speaker, result) == spoken_by(speaker, spoken) }
 
   var timelines = List<Timeline>()
   for speaker, own in spoken.group_by(each => each.turn.speaker) {

@@ -9,11 +9,25 @@ type Broken { turn: TurnId, place: Place }
 
 // This outlives a stretch, since a turn may go on after a timestamp.
 pub type Turns { current: TurnId? = none, broken: Map<Speaker, Broken> = Map() }
+  // No turn is resumed by another speaker.
+  claim every speaker, broken in @broken { broken.turn.speaker == speaker }
 
 pub fn Turns.new() -> Turns { Turns {} }
 
+// Whose the last line of speech was.
+pub spec fn Turns.speaker(self) -> Speaker {
+  if @current is some(turn) { turn.speaker } else { none }
+}
+
 // Returns the turn of the next line of speech, and adds any warnings that the line gives rise to.
 pub fn Turns.follow(edit self, line: Line, edit warnings: List<Warning>) -> TurnId {
+  claim @speaker() == result.speaker
+  claim result.speaker == match line.opening {
+    :named(name) => name
+    :indented => (old self).speaker()
+    :nameless | :silent => none
+  }
+
   turn = if line.opening is :indented and @current is some(above) {
     _ = @broken.swap_remove(above.speaker)
     above
