@@ -1,10 +1,14 @@
 // Reads a conversation transcript as it streams in, and makes a timeline for each speaker.
 
+part src/reader_proofs
+
 import ./src/bounds { Stamp }
-import ./src/lines { Line }
+import ./src/lines { Line, Piece }
 import ./src/notation { BadNotation, Notation }
+import ./src/readings { Reading }
 import ./src/stretches { Draft, Stretch }
-import ./src/timelines { TurnId, Word }
+import ./src/timelines { Said, Speaker, TurnId, Word }
+import ./src/transcripts { Transcript }
 import ./src/turns { Turns }
 import ./src/warnings { Place, Warning }
 
@@ -17,10 +21,17 @@ pub unique type Reader {
   turns: Turns = Turns(),
   draft: Draft = Draft(none),
   closed: List<Stretch> = [],
+  // What the claims need to remember. None of this is built.
+  pushed: ProofOnly<List<u8>> = proof_only([]),
+  readings: ProofOnly<List<Reading>> = proof_only([]),
+  released: ProofOnly<List<Stretch>> = proof_only([]),
 }
   claim every stretch in @closed { stretch.is_well_timed() }
 
 export fn Reader.new(notation: Notation) -> Reader fails BadNotation {
+  claim if succeeds { result.is_faithful() and result.notation == notation }
+  claim if succeeds { result.pushed.is_empty() and result.released.is_empty() }
+
   notation.validate()
   Reader { notation }
 }
@@ -29,39 +40,79 @@ export fn Reader.new(notation: Notation) -> Reader fails BadNotation {
 // that were closed by the lines that it completes.
 export fn Reader.push(edit self, chunk: Str) -> List<Stretch> {
   claim every stretch in result { stretch.is_well_timed() }
+  claim @pushed == old @pushed + chunk.bytes and @released == old @released + result
+  claim @notation == old @notation
+  claim if (old self).is_faithful() { @is_faithful() }
 
-  for part in chunk.split_inclusive('\n') {
-    @unfinished_line.add(part)
-    if part.ends_with("\n") { @end_line() }
+  var rest = chunk
+  while rest.bytes.find('\n') is some(at) {
+    invariant @notation == old @notation and @released == old @released
+    invariant @pushed + rest.bytes == old @pushed + chunk.bytes
+    invariant if (old self).is_faithful() { @accounts_for(@pushed) }
+
+    @add_text(rest[..at + 1])
+    @end_line()
+    rest = rest[at + 1..]
   }
 
+  @add_text(rest)
+  @released = proof_only(@released + @closed)
   replace(edit @closed, [])
 }
 
 // Ends the transcript, and returns the stretches that are left.
 export fn Reader.finish(take self) -> List<Stretch> {
   claim every stretch in result { stretch.is_well_timed() }
+  claim if (old self).is_faithful() {
+    transcripts.are_faithful(old @released + result, old @pushed, old @notation)
+  }
 
   @end_line()
   @draft.warn(@turns.unfinished())
   @close_stretch(none)
+  prove if (old self).is_faithful() {
+    Transcript { lines: @readings }.explains(@released + @closed, @pushed, @notation)
+  }
+
   @closed
 }
 
+fn Reader.add_text(edit self, text: Str) {
+  @unfinished_line.add(text)
+  @pushed = proof_only(@pushed + text.bytes)
+}
+
 fn Reader.end_line(edit self) {
+  claim @unfinished_line.is_empty()
+  claim @readings.last() is some(last)
+    and last.text == (old @unfinished_line).bytes
+    and identical(@readings, old @readings + [last])
+  claim identical((@notation, @pushed, @released), (old @notation, old @pushed, old @released))
+  claim if (old self).has_every_word() { @has_every_word() }
+
   text = replace(edit @unfinished_line, "")
   @line_number += 1
   line = lines.read(text, @line_number, @notation, @names)
-  if line.opening is :silent {
-    for piece in line.pieces {
-      if piece.kind is :timestamp(time) { @close_stretch(Stamp { time, place: piece.place }) }
-    }
-  } else {
-    @read_speech(line)
+  @readings = proof_only(@readings + [line.reading])
+  proof lines.pieces_have_the_words(line, line.pieces.size)
+  if line.opening is :silent { @read_timestamps(line) } else { @read_speech(line) }
+}
+
+fn Reader.read_timestamps(edit self, line: Line) {
+  claim @has_same_input(old self) and identical(@turns, old @turns) and @has_added(old self, [])
+
+  for piece in line.pieces {
+    invariant @has_same_input(old self) and identical(@turns, old @turns)
+    invariant @has_added(old self, [])
+
+    if piece.kind is :timestamp(time) { @close_stretch(Stamp { time, place: piece.place }) }
   }
 }
 
 fn Reader.read_speech(edit self, line: Line) {
+  claim @has_same_input(old self) and @has_added(old self, line.pieces)
+  claim @turns.speaker() == (old @turns).speaker_of(line)
+
   if line.opening is :named(name) { @names.add(name) }
   var warnings = line.bad_timestamps.map(place => Warning { place, problem: :bad_timestamp })
   turn = @turns.follow(line, edit warnings)
@@ -69,7 +120,10 @@ fn Reader.read_speech(edit self, line: Line) {
   @draft.begin_line(turn.speaker, line)
 
   var is_in_word = false
-  for piece in line.pieces {
+  for at, piece in line.pieces {
+    invariant @has_same_input(old self) and @turns.speaker() == turn.speaker
+    invariant @has_added(old self, line.pieces[..at])
+
     match piece.kind {
       :letters => {
         @draft.add_word(turn, piece, continues_word: is_in_word)
@@ -92,8 +146,10 @@ fn Reader.read_speech(edit self, line: Line) {
 }
 
 fn Reader.close_stretch(edit self, end: Stamp?) {
-  // No bracket is carried over into the next stretch.
+  // No bracket is carried over into the next stretch, and no word is left behind.
   claim @draft.pairing.brackets.is_empty()
+  claim every speaker: Speaker { @draft.said_by(speaker).is_empty() }
+  claim @has_same_input(old self) and identical(@turns, old @turns) and @has_added(old self, [])
 
   stretch = replace(edit @draft, Draft(end)).close(end)
   if not stretch.is_empty() { @closed.push(stretch) }

@@ -3,6 +3,7 @@
 import unicode
 import ./notation { Notation }
 import ./readings { Reading }
+import ./timelines { Said }
 import ./tokens { Kind, Token }
 import ./warnings { Place }
 
@@ -41,6 +42,22 @@ pub spec fn Line.is_as_read(self) -> Bool {
         and piece.place.line == @number
         and piece.place.column == 1 + text[..token.start].char_count()
     }
+}
+
+pub spec fn words_in(pieces: [Piece]) -> [Said] {
+  pieces
+    .filter(piece => piece.kind is :letters)
+    .map(piece => timelines.said(piece.text, piece.place))
+}
+
+pub proof fn pieces_have_the_words(line: Line, count: Int) {
+  require line.is_as_read() and 0 <= count <= line.pieces.size
+
+  claim words_in(line.pieces[..count])
+    == Reading { ..line.reading, tokens: line.reading.tokens[..count] }.words(line.number)
+  decreases count
+
+  if count > 0 { pieces_have_the_words(line, count - 1) }
 }
 
 pub fn Line.place_of(self, kind: Kind) -> Place? {

@@ -2,19 +2,32 @@
 
 import ./lines { Opening }
 import ./notation { Notation }
+import ./timelines { Said }
 import ./tokens { Token, covers, is_spelled }
 
 // A line as it was typed, and how it was split.
 pub spec data Reading { text: [u8], opening: Opening, tokens: List<Token> }
 
+// The line's runs of letters, if it has this number.
+pub spec fn Reading.words(self, line: Int) -> [Said] {
+  @tokens.filter(token => token.kind is :letters).map(token => @said(token, line))
+}
+
+pub spec fn Reading.said(self, token: Token, line: Int) -> Said {
+  if not (token.start <= token.end <= @text.size) { return Said { text: [], line, column: 0 } }
+  Said { text: @text[token.start..token.end], line, column: 1 + @text[..token.start].char_count() }
+}
+
 // Whether each byte of the line is in one token or in the name's label, and each token that isn't
 // letters is just what its kind says.
 pub spec fn Reading.loses_no_letter(self, notation: Notation) -> Bool {
-  @tokens.all(token => is_spelled(token, @text, notation)) and match @opening {
-    :named(name) => any lead in 0..=@tokens.size { @has_label_after(lead, name, notation) }
-    :indented | :nameless => covers(@tokens, 0, @text.size)
-    :silent => covers(@tokens, 0, @text.size) and @tokens.all(is_wordless)
-  }
+  @text.size <= Size.max_items()
+    and (every token in @tokens { is_spelled(token, @text, notation) })
+    and match @opening {
+      :named(name) => any lead in 0..=@tokens.size { @has_label_after(lead, name, notation) }
+      :indented | :nameless => covers(@tokens, 0, @text.size)
+      :silent => covers(@tokens, 0, @text.size) and @tokens.all(is_wordless)
+    }
 }
 
 // Whether the name and its mark fill the gap after the first `lead` tokens, which have no words.

@@ -19,14 +19,17 @@ pub spec fn Turns.speaker(self) -> Speaker {
   if @current is some(turn) { turn.speaker } else { none }
 }
 
-// Returns the turn of the next line of speech, and adds any warnings that the line gives rise to.
-pub fn Turns.follow(edit self, line: Line, edit warnings: List<Warning>) -> TurnId {
-  claim @speaker() == result.speaker
-  claim result.speaker == match line.opening {
+pub spec fn Turns.speaker_of(self, next: Line) -> Speaker {
+  match next.opening {
     :named(name) => name
-    :indented => (old self).speaker()
+    :indented => @speaker()
     :nameless | :silent => none
   }
+}
+
+// Returns the turn of the next line of speech, and adds any warnings that the line gives rise to.
+pub fn Turns.follow(edit self, line: Line, edit warnings: List<Warning>) -> TurnId {
+  claim result.speaker == (old self).speaker_of(line) and @speaker() == result.speaker
 
   turn = if line.opening is :indented and @current is some(above) {
     _ = @broken.swap_remove(above.speaker)

@@ -1,0 +1,65 @@
+// What's true of a whole transcript, and what a reader keeps true on the way.
+
+part of overlap
+
+// Makes the calls that an importer does, with the text cut into any chunks. It's here for its
+// claims, and nothing calls it.
+pub fn read_all(chunks: [Text], notation: Notation) -> List<Stretch> fails BadNotation {
+  spec text = chunks.flat_map(chunk => chunk.bytes)
+
+  // Each speaker's words come back once each, letter for letter, and in the order they were typed.
+  claim if succeeds { transcripts.are_faithful(result, text, notation) }
+
+  // An estimate lies between its own bounds, and those lie between its stretch's timestamps.
+  claim if succeeds {
+    every stretch in result { stretch.is_well_timed() }
+  }
+
+  var reader = Reader(notation), released = List<Stretch>()
+  for at, chunk in chunks {
+    invariant reader.is_faithful() and reader.notation == notation and reader.released == released
+    invariant reader.pushed == chunks[..at].flat_map(done => done.bytes)
+
+    released.append(reader.push(chunk))
+  }
+
+  released + reader.finish()
+}
+
+// Whether all that has been pushed is accounted for, as it is between calls.
+spec fn Reader.is_faithful(self) -> Bool { @closed.is_empty() and @accounts_for(@pushed) }
+
+spec fn Reader.accounts_for(self, text: [u8]) -> Bool {
+  transcripts.text_of(@readings) + @unfinished_line.bytes == text
+    and not @unfinished_line.bytes.has('\n')
+    and (every line in @readings { transcripts.is_whole_line(line.text) })
+    and @has_every_word()
+}
+
+// Whether each word in the lines that have been read is in a stretch, or else in the draft.
+spec fn Reader.has_every_word(self) -> Bool {
+  @line_number == @readings.size
+    and @turns.speaker() == transcripts.last_speaker(@readings)
+    and (every line in @readings { line.loses_no_letter(@notation) })
+    and every speaker: Speaker {
+      @said_by(speaker) == transcripts.typed_for(speaker, @readings)
+    }
+}
+
+spec fn Reader.said_by(self, speaker: Speaker) -> [Said] {
+  transcripts.released_for(speaker, @released + @closed) + @draft.said_by(speaker)
+}
+
+// Whether the words that this reader has beyond `before` are just these pieces' letters, and are
+// the last speaker's.
+spec fn Reader.has_added(self, before: Reader, pieces: [Piece]) -> Bool {
+  every speaker: Speaker {
+    added: [Said] = if speaker == @turns.speaker() { lines.words_in(pieces) } else { [] }
+    @said_by(speaker) == before.said_by(speaker) + added
+  }
+}
+
+// Whether the two differ only in what they've made of their input.
+spec fn Reader.has_same_input(self, other: Reader) -> Bool {
+  identical(self, Reader { ..other, names: @names, turns: @turns, draft: @draft, closed: @closed })
+}

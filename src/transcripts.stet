@@ -1,0 +1,58 @@
+// Says what it is to read a whole transcript faithfully. Only claims use this, and none of it is
+// built.
+
+import ./notation { Notation }
+import ./readings { Reading }
+import ./stretches { Stretch }
+import ./timelines { Said, Speaker }
+
+// A way of cutting a text into lines, and of splitting each.
+pub spec data Transcript { lines: List<Reading> }
+
+// Whether the text can be split, with no letter lost, so that each speaker's words in the stretches
+// are just those in their lines, in the same order and at the same places.
+pub spec fn are_faithful(stretches: [Stretch], text: [u8], notation: Notation) -> Bool {
+  any transcript: Transcript { transcript.explains(stretches, text, notation) }
+}
+
+pub spec fn Transcript.explains(
+  self,
+  stretches: [Stretch],
+  text: [u8],
+  notation: Notation,
+) -> Bool {
+  last = @lines.last() else return false
+  text_of(@lines) == text
+    and (every line in @lines[..@lines.size - 1] { is_whole_line(line.text) })
+    and not last.text.has('\n')
+    and (every line in @lines { line.loses_no_letter(notation) })
+    and every speaker: Speaker {
+      released_for(speaker, stretches) == typed_for(speaker, @lines)
+    }
+}
+
+pub spec fn text_of(lines: [Reading]) -> [u8] { lines.flat_map(line => line.text) }
+
+pub spec fn is_whole_line(text: [u8]) -> Bool {
+  text.last() == '\n' and not text[..text.size - 1].has('\n')
+}
+
+pub spec fn released_for(speaker: Speaker, stretches: [Stretch]) -> [Said] {
+  stretches.flat_map(stretch => timelines.said_by(speaker, stretch.timelines))
+}
+
+pub spec fn typed_for(speaker: Speaker, lines: [Reading]) -> [Said] {
+  last = lines.last() else return []
+  above = typed_for(speaker, lines[..lines.size - 1])
+  if last_speaker(lines) == speaker { above + last.words(lines.size) } else { above }
+}
+
+// A line is its name's. One that's indented is the same speaker's as the speech above it.
+pub spec fn last_speaker(lines: [Reading]) -> Speaker {
+  last = lines.last() else return none
+  match last.opening {
+    :named(name) => name
+    :nameless => none
+    :indented | :silent => last_speaker(lines[..lines.size - 1])
+  }
+}
