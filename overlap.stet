@@ -8,6 +8,7 @@ import ./src/notation { BadNotation, Notation }
 import ./src/readings { Reading }
 import ./src/stretches { Draft, Stretch }
 import ./src/timelines { Said, Speaker, TurnId, Word }
+import ./src/times { Millis }
 import ./src/transcripts { Transcript }
 import ./src/turns { Turns }
 import ./src/warnings { Place, Warning }
@@ -89,6 +90,7 @@ fn Reader.end_line(edit self) {
     and identical(@readings, old @readings + [last])
   claim identical((@notation, @pushed, @released), (old @notation, old @pushed, old @released))
   claim if (old self).has_every_word() { @has_every_word() }
+  claim if (old self).cites_only_written_times() { @cites_only_written_times() }
 
   text = replace(edit @unfinished_line, "")
   @line_number += 1
@@ -100,10 +102,11 @@ fn Reader.end_line(edit self) {
 
 fn Reader.read_timestamps(edit self, line: Line) {
   claim @has_same_input(old self) and identical(@turns, old @turns) and @has_added(old self, [])
+  claim @has_new_times_from(old self, line)
 
   for piece in line.pieces {
     invariant @has_same_input(old self) and identical(@turns, old @turns)
-    invariant @has_added(old self, [])
+    invariant @has_added(old self, []) and @has_new_times_from(old self, line)
 
     if piece.kind is :timestamp(time) { @close_stretch(Stamp { time, place: piece.place }) }
   }
@@ -111,6 +114,7 @@ fn Reader.read_timestamps(edit self, line: Line) {
 
 fn Reader.read_speech(edit self, line: Line) {
   claim @has_same_input(old self) and @has_added(old self, line.pieces)
+  claim @has_new_times_from(old self, line)
   claim @turns.speaker() == (old @turns).speaker_of(line)
 
   if line.opening is :named(name) { @names.add(name) }
@@ -122,7 +126,7 @@ fn Reader.read_speech(edit self, line: Line) {
   var is_in_word = false
   for at, piece in line.pieces {
     invariant @has_same_input(old self) and @turns.speaker() == turn.speaker
-    invariant @has_added(old self, line.pieces[..at])
+    invariant @has_added(old self, line.pieces[..at]) and @has_new_times_from(old self, line)
 
     match piece.kind {
       :letters => {
@@ -150,6 +154,9 @@ fn Reader.close_stretch(edit self, end: Stamp?) {
   claim @draft.pairing.brackets.is_empty()
   claim every speaker: Speaker { @draft.said_by(speaker).is_empty() }
   claim @has_same_input(old self) and identical(@turns, old @turns) and @has_added(old self, [])
+  claim every time: Millis {
+    if @cites(time) { (old self).cites(time) or end?.time == time }
+  }
 
   stretch = replace(edit @draft, Draft(end)).close(end)
   if not stretch.is_empty() { @closed.push(stretch) }

@@ -34,6 +34,7 @@ spec fn Reader.accounts_for(self, text: [u8]) -> Bool {
     and not @unfinished_line.bytes.has('\n')
     and (every line in @readings { transcripts.is_whole_line(line.text) })
     and @has_every_word()
+    and @cites_only_written_times()
 }
 
 // Whether each word in the lines that have been read is in a stretch, or else in the draft.
@@ -56,6 +57,25 @@ spec fn Reader.has_added(self, before: Reader, pieces: [Piece]) -> Bool {
   every speaker: Speaker {
     added: [Said] = if speaker == @turns.speaker() { lines.words_in(pieces) } else { [] }
     @said_by(speaker) == before.said_by(speaker) + added
+  }
+}
+
+spec fn Reader.cites_only_written_times(self) -> Bool {
+  every time: Millis {
+    if @cites(time) { transcripts.is_written(time, @readings) }
+  }
+}
+
+spec fn Reader.cites(self, time: Millis) -> Bool {
+  transcripts.are_citing(@released + @closed, time) or @draft.has_timestamp(time)
+}
+
+// Whether each time that this reader has beyond `before` is from one of the line's timestamps.
+spec fn Reader.has_new_times_from(self, before: Reader, line: Line) -> Bool {
+  every time: Millis {
+    if @cites(time) {
+      before.cites(time) or any piece in line.pieces { piece.kind == :timestamp(time) }
+    }
   }
 }
 

@@ -3,6 +3,7 @@
 import ./lines { Opening }
 import ./notation { Notation }
 import ./timelines { Said }
+import ./times { Millis }
 import ./tokens { Token, covers, is_spelled }
 
 // A line as it was typed, and how it was split.
@@ -16,6 +17,10 @@ pub spec fn Reading.words(self, line: Int) -> [Said] {
 pub spec fn Reading.said(self, token: Token, line: Int) -> Said {
   if not (token.start <= token.end <= @text.size) { return Said { text: [], line, column: 0 } }
   Said { text: @text[token.start..token.end], line, column: 1 + @text[..token.start].char_count() }
+}
+
+pub spec fn Reading.has_timestamp(self, time: Millis) -> Bool {
+  any token in @tokens { token.kind == :timestamp(time) }
 }
 
 // Whether each byte of the line is in one token or in the name's label, and each token that isn't

@@ -45,6 +45,13 @@ pub spec fn Stretch.is_well_timed(self) -> Bool {
     }
 }
 
+// Whether this time is one of the stretch's ends, or a bound on one of its words.
+pub spec fn Stretch.cites(self, time: Millis) -> Bool {
+  @start == time or @end == time or any timeline in @timelines {
+    any word in timeline.words() { word.timing.bounds().has(time) }
+  }
+}
+
 // A word whose time and overlaps aren't known yet.
 type Heard {
   turn: TurnId,
@@ -127,6 +134,10 @@ pub fn Draft.close_bracket(edit self, speaker: Speaker, kind: Size, place: Place
 }
 
 pub fn Draft.add_timestamp(edit self, speaker: Speaker, stamp: Stamp) {
+  claim every time: Millis {
+    @has_timestamp(time) == ((old self).has_timestamp(time) or time == stamp.time)
+  }
+
   @order.add_timestamp(speaker, stamp)
 }
 
@@ -145,10 +156,8 @@ pub fn Draft.close(take self, end: Stamp?) -> Stretch {
 
   claim result.start == old @start and result.end == end?.time
   claim result.is_well_timed()
-  claim every timeline in result.timelines {
-    every word in timeline.words() {
-      every time in word.timing.bounds() { (old self).has_timestamp(time) or end?.time == time }
-    }
+  claim every time: Millis {
+    if result.cites(time) { (old self).has_timestamp(time) or end?.time == time }
   }
 
   // Every unmatched bracket is reported, and no other is. Nor is an earlier warning lost.

@@ -5,12 +5,14 @@ import ./notation { Notation }
 import ./readings { Reading }
 import ./stretches { Stretch }
 import ./timelines { Said, Speaker }
+import ./times { Millis }
 
 // A way of cutting a text into lines, and of splitting each.
 pub spec data Transcript { lines: List<Reading> }
 
 // Whether the text can be split, with no letter lost, so that each speaker's words in the stretches
-// are just those in their lines, in the same order and at the same places.
+// are just those in their lines, in the same order and at the same places. Each time that a stretch
+// gives as written has to be a timestamp's.
 pub spec fn are_faithful(stretches: [Stretch], text: [u8], notation: Notation) -> Bool {
   any transcript: Transcript { transcript.explains(stretches, text, notation) }
 }
@@ -26,9 +28,20 @@ pub spec fn Transcript.explains(
     and (every line in @lines[..@lines.size - 1] { is_whole_line(line.text) })
     and not last.text.has('\n')
     and (every line in @lines { line.loses_no_letter(notation) })
-    and every speaker: Speaker {
+    and (every speaker: Speaker {
       released_for(speaker, stretches) == typed_for(speaker, @lines)
+    })
+    and every time: Millis {
+      if are_citing(stretches, time) { is_written(time, @lines) }
     }
+}
+
+pub spec fn are_citing(stretches: [Stretch], time: Millis) -> Bool {
+  any stretch in stretches { stretch.cites(time) }
+}
+
+pub spec fn is_written(time: Millis, lines: [Reading]) -> Bool {
+  any line in lines { line.has_timestamp(time) }
 }
 
 pub spec fn text_of(lines: [Reading]) -> [u8] { lines.flat_map(line => line.text) }
