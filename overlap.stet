@@ -27,6 +27,7 @@ pub unique type Reader {
   readings: ProofOnly<List<Reading>> = proof_only([]),
   released: ProofOnly<List<Stretch>> = proof_only([]),
 }
+  claim @line_number == @readings.size
   claim every stretch in @closed { stretch.is_well_timed() }
 
 export fn Reader.new(notation: Notation) -> Reader fails BadNotation {
@@ -91,6 +92,7 @@ fn Reader.end_line(edit self) {
   claim identical((@notation, @pushed, @released), (old @notation, old @pushed, old @released))
   claim if (old self).has_every_word() { @has_every_word() }
   claim if (old self).cites_only_written_times() { @cites_only_written_times() }
+  claim if (old self).has_every_bracket() { @has_every_bracket() }
 
   text = replace(edit @unfinished_line, "")
   @line_number += 1
@@ -102,11 +104,16 @@ fn Reader.end_line(edit self) {
 
 fn Reader.read_timestamps(edit self, line: Line) {
   claim @has_same_input(old self) and identical(@turns, old @turns) and @has_added(old self, [])
-  claim @has_new_times_from(old self, line)
+  claim @has_new_times_from(old self, line) and @keeps_brackets_of(old self)
 
-  for piece in line.pieces {
+  // A timestamp on a line of its own always closes the stretch.
+  claim if line.pieces.any(piece => piece.kind is :timestamp(_)) { @draft.is_blank() }
+
+  for at, piece in line.pieces {
     invariant @has_same_input(old self) and identical(@turns, old @turns)
     invariant @has_added(old self, []) and @has_new_times_from(old self, line)
+    invariant @keeps_brackets_of(old self)
+    invariant if line.pieces[..at].any(done => done.kind is :timestamp(_)) { @draft.is_blank() }
 
     if piece.kind is :timestamp(time) { @close_stretch(Stamp { time, place: piece.place }) }
   }
@@ -115,6 +122,7 @@ fn Reader.read_timestamps(edit self, line: Line) {
 fn Reader.read_speech(edit self, line: Line) {
   claim @has_same_input(old self) and @has_added(old self, line.pieces)
   claim @has_new_times_from(old self, line)
+  claim @keeps_brackets_of(old self) and @holds_brackets_in(line.pieces)
   claim @turns.speaker() == (old @turns).speaker_of(line)
 
   if line.opening is :named(name) { @names.add(name) }
@@ -127,6 +135,7 @@ fn Reader.read_speech(edit self, line: Line) {
   for at, piece in line.pieces {
     invariant @has_same_input(old self) and @turns.speaker() == turn.speaker
     invariant @has_added(old self, line.pieces[..at]) and @has_new_times_from(old self, line)
+    invariant @keeps_brackets_of(old self) and @holds_brackets_in(line.pieces[..at])
 
     match piece.kind {
       :letters => {
@@ -151,8 +160,13 @@ fn Reader.read_speech(edit self, line: Line) {
 
 fn Reader.close_stretch(edit self, end: Stamp?) {
   // No bracket is carried over into the next stretch, and no word is left behind.
-  claim @draft.pairing.brackets.is_empty()
-  claim every speaker: Speaker { @draft.said_by(speaker).is_empty() }
+  claim @draft.is_blank() and @keeps_brackets_of(old self)
+
+  // A stretch that has an unmatched bracket is released, however little else is in it.
+  claim (old @closed).is_prefix_of(@closed)
+  claim (old @draft).pairing.are_reported_in(
+    @closed[(old @closed).size..].flat_map(stretch => stretch.warnings)
+  )
   claim @has_same_input(old self) and identical(@turns, old @turns) and @has_added(old self, [])
   claim every time: Millis {
     if @cites(time) { (old self).cites(time) or end?.time == time }

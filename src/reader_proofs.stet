@@ -35,12 +35,12 @@ spec fn Reader.accounts_for(self, text: [u8]) -> Bool {
     and (every line in @readings { transcripts.is_whole_line(line.text) })
     and @has_every_word()
     and @cites_only_written_times()
+    and @has_every_bracket()
 }
 
 // Whether each word in the lines that have been read is in a stretch, or else in the draft.
 spec fn Reader.has_every_word(self) -> Bool {
-  @line_number == @readings.size
-    and @turns.speaker() == transcripts.last_speaker(@readings)
+  @turns.speaker() == transcripts.last_speaker(@readings)
     and (every line in @readings { line.loses_no_letter(@notation) })
     and every speaker: Speaker {
       @said_by(speaker) == transcripts.typed_for(speaker, @readings)
@@ -75,6 +75,37 @@ spec fn Reader.has_new_times_from(self, before: Reader, line: Line) -> Bool {
   every time: Millis {
     if @cites(time) {
       before.cites(time) or any piece in line.pieces { piece.kind == :timestamp(time) }
+    }
+  }
+}
+
+spec fn Reader.has_every_bracket(self) -> Bool {
+  every place: Place {
+    if transcripts.is_bracket(place, @readings) { @has_bracket_at(place) }
+  }
+}
+
+// Whether the bracket has been paired or reported, or is in a draft that's sure to be released.
+spec fn Reader.has_bracket_at(self, place: Place) -> Bool {
+  transcripts.are_settling(@released + @closed, place)
+    or (@draft.has_bracket_at(place) and @draft.has_words())
+}
+
+spec fn Reader.keeps_brackets_of(self, before: Reader) -> Bool {
+  every place: Place {
+    if before.has_bracket_at(place) { @has_bracket_at(place) }
+  }
+}
+
+// Whether the draft has each opening bracket among these pieces, and any word that follows one.
+spec fn Reader.holds_brackets_in(self, pieces: [Piece]) -> Bool {
+  every at, piece in pieces {
+    if piece.kind is :opens(_) {
+      @draft.is_amid_overlap()
+        and @draft.has_bracket_at(piece.place)
+        and every later in at + 1..pieces.size {
+          if pieces[later].kind is :letters { @draft.has_words() }
+        }
     }
   }
 }

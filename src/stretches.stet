@@ -52,6 +52,13 @@ pub spec fn Stretch.cites(self, time: Millis) -> Bool {
   }
 }
 
+// Whether an opening bracket at this place is in an overlap, or else is reported as unpaired.
+pub spec fn Stretch.settles(self, place: Place) -> Bool {
+  @warnings.has(Warning { place, problem: :unpaired_bracket }) or any overlap in @overlaps {
+    overlap.first.place == place or overlap.second.place == place
+  }
+}
+
 // A word whose time and overlaps aren't known yet.
 type Heard {
   turn: TurnId,
@@ -83,6 +90,14 @@ pub spec fn Draft.said_by(self, speaker: Speaker) -> [Said] { heard_from(speaker
 spec fn heard_from(speaker: Speaker, words: [Heard]) -> [Said] {
   own = words.filter(each => each.turn.speaker == speaker)
   own.map(each => timelines.said(each.text, each.place))
+}
+
+pub spec fn Draft.has_words(self) -> Bool { not @heard.is_empty() }
+
+pub spec fn Draft.is_blank(self) -> Bool { @heard.is_empty() and @pairing.brackets.is_empty() }
+
+pub spec fn Draft.has_bracket_at(self, place: Place) -> Bool {
+  any bracket in @pairing.brackets { bracket.place == place }
 }
 
 // An exchange is a run of lines that may be simultaneous. Any other line begins a new one, and so
@@ -126,10 +141,18 @@ pub fn Draft.add_word(edit self, turn: TurnId, piece: Piece, continues_word: Boo
 }
 
 pub fn Draft.open_bracket(edit self, speaker: Speaker, kind: Size, place: Place) {
+  claim @is_amid_overlap()
+  claim every other: Place {
+    @has_bracket_at(other) == ((old self).has_bracket_at(other) or other == place)
+  }
+
   @pairing.open(kind, speaker, place, @order.add_bracket(speaker))
 }
 
 pub fn Draft.close_bracket(edit self, speaker: Speaker, kind: Size, place: Place) {
+  claim @is_amid_overlap() == (old self).is_amid_overlap()
+  claim every other: Place { @has_bracket_at(other) == (old self).has_bracket_at(other) }
+
   @pairing.close(kind, speaker, place, @order.add_bracket(speaker))
 }
 
@@ -181,6 +204,8 @@ pub fn Draft.close(take self, end: Stamp?) -> Stretch {
     }
   }
 
+  claim every bracket in brackets { result.settles(bracket.place) }
+  claim if (old self).has_words() { not result.is_empty() }
   claim result.overlaps.size == (old @pairing).pairs().size
 
   pairs = @pairing.pairs()

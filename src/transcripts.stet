@@ -6,13 +6,14 @@ import ./readings { Reading }
 import ./stretches { Stretch }
 import ./timelines { Said, Speaker }
 import ./times { Millis }
+import ./warnings { Place }
 
 // A way of cutting a text into lines, and of splitting each.
 pub spec data Transcript { lines: List<Reading> }
 
 // Whether the text can be split, with no letter lost, so that each speaker's words in the stretches
 // are just those in their lines, in the same order and at the same places. Each time that a stretch
-// gives as written has to be a timestamp's.
+// gives as written has to be a timestamp's, and each opening bracket has to be paired or reported.
 pub spec fn are_faithful(stretches: [Stretch], text: [u8], notation: Notation) -> Bool {
   any transcript: Transcript { transcript.explains(stretches, text, notation) }
 }
@@ -31,9 +32,20 @@ pub spec fn Transcript.explains(
     and (every speaker: Speaker {
       released_for(speaker, stretches) == typed_for(speaker, @lines)
     })
-    and every time: Millis {
+    and (every time: Millis {
       if are_citing(stretches, time) { is_written(time, @lines) }
+    })
+    and every place: Place {
+      if is_bracket(place, @lines) { are_settling(stretches, place) }
     }
+}
+
+pub spec fn is_bracket(place: Place, lines: [Reading]) -> Bool {
+  1 <= place.line <= lines.size and lines[place.line - 1].has_bracket_at(place.column)
+}
+
+pub spec fn are_settling(stretches: [Stretch], place: Place) -> Bool {
+  any stretch in stretches { stretch.settles(place) }
 }
 
 pub spec fn are_citing(stretches: [Stretch], time: Millis) -> Bool {
