@@ -134,11 +134,22 @@ fn into_turns(spoken: [Spoken]) -> List<Turn> {
 
 // Returns the words with a space between each two, and the pieces of a word put back together.
 export fn Turn.spelling(self) -> Text {
+  claim result.bytes == spelled(@words)
+
   var text = ""
   for index, word in @words {
+    invariant text.bytes == spelled(@words[..index])
+
     if index > 0 and not word.continues_word { text.push(' ') }
     text.add(word.text)
   }
 
   text
+}
+
+spec fn spelled(words: [Word]) -> [u8] {
+  first = words.first() else return []
+  first.text.bytes + words[1..].flat_map(word => {
+    if word.continues_word { word.text.bytes } else { " ".bytes + word.text.bytes }
+  })
 }
