@@ -211,6 +211,18 @@ test "overlaps that cross are reported, and the words around them keep their tim
     == ["aaa 0-3", "b impossible", "c impossible", "ddd 7-10", "e impossible", "f impossible"]
 }
 
+test "overlaps that cross at only one end are reported" {
+  expect problems("A: [a ⌈b] c⌉\nB: ⌈d [e] f⌉")
+    == ["2 crossed_overlap(1:7)", "2 crossed_overlap(1:4)"]
+  expect problems("A: [a ⌈b] c⌉\nB: [d ⌈e⌉ f]")
+    == ["2 crossed_overlap(1:4)", "2 crossed_overlap(1:7)"]
+}
+
+test "empty brackets that pair leave nothing to release, and one that doesn't is reported" {
+  expect read("A: []\nB: []").is_empty()
+  expect problems("A: []") == ["1 unpaired_bracket"]
+}
+
 test "a damaged timestamp before a name doesn't make a new speaker" {
   text = "<1.2.3> A: wah"
   expect read(text).map(turns) == [["?1 <1.2.3> A: wah"]]

@@ -29,6 +29,24 @@ test "two speakers reach a shared instant together, at the pace of the one with 
   expect estimates(slots) == ["0-0", "0-80", "0-80", "80-80", "80-100", "100-100"]
 }
 
+test "a word leaves time for the longer of two that follow it at once" {
+  links = [link(0, 1), link(1, 2), link(1, 3), link(2, 4), link(3, 4)]
+  (first, second): (Size, Size) = each((2, 8), (8, 2))
+  slots = solve([0, 2, first, second, 0], [pin(0, 0), pin(4, 100)], links)
+  expect estimates(slots) == ["0-0", "0-20", "20-100", "20-100", "100-100"]
+}
+
+test "a word leaves no time for one that needn't end by its own deadline" {
+  links = [link(0, 1), link(1, 2), link(1, 3), link(2, 4), link(3, 5), link(4, 5)]
+  slots = solve([0, 2, 2, 90, 0, 0], [pin(0, 0), pin(4, 40), pin(5, 100)], links)
+  expect estimates(slots) == ["0-0", "0-20", "20-40", "20-100", "40-40", "100-100"]
+}
+
+test "a word leaves no time for one between equal timestamps" {
+  slots = solve([0, 2, 2, 0, 6, 0], [pin(0, 0), pin(3, 80), pin(5, 80)], chain(6))
+  expect estimates(slots) == ["0-0", "0-40", "40-80", "80-80", "80-80", "80-80"]
+}
+
 test "there's no estimate without a timestamp on each side" {
   expect estimates(solve([3, 0, 3], [pin(1, 50)], chain(3))) == ["none", "50-50", "none"]
 }

@@ -1,4 +1,4 @@
-import ./samples { survey }
+import ./samples { survey, with_timestamp }
 
 // Amina has spoken before.
 fn opening(text: Str, notation: Notation = survey()) -> Opening {
@@ -28,6 +28,23 @@ test "a lengthened word isn't taken for a name" {
 
 test "a known name may be indented, or have no space after it" {
   expect opening(each("  Amina: wah", "Amina:wah")) == :named("Amina")
+}
+
+test "a name may have a direction mark in it, but no other mark" {
+  expect opening("Si \u{200f}Driss: wah") == :named("Si \u{200f}Driss")
+  expect opening(each("wa]: safi", "=wa: safi", "wa=: safi")) == :nameless
+  expect opening("l=7aj: safi") == :named("l=7aj")
+}
+
+test "names are compared exactly" {
+  var known_names = Set<Text>()
+  known_names.add("amina")
+  expect read(each("Amina:wah", "amin:wah"), 1, survey(), known_names).opening == :nameless
+}
+
+test "a damaged timestamp is found even if it begins with an overlap's bracket" {
+  line = read("A: [0:75] [wah]", 1, with_timestamp("[", "]"), Set())
+  expect line.bad_timestamps == [Place { line: 1, column: 4 }]
 }
 
 test "a line without speech is silent" {

@@ -13,11 +13,13 @@ test "an empty mark is refused" {
   expect with_timestamp("", ">").validate() fails :empty_mark
   expect Notation { ..survey(), speaker_end: "" }.validate() fails :empty_mark
   expect Notation { ..survey(), turn_resumes: "" }.validate() fails :empty_mark
+  expect Notation { ..survey(), turn_breaks: "" }.validate() fails :empty_mark
 }
 
 test "a mark that could never be found is refused" {
   expect with_overlap("( ", ")").validate() fails :space_in_mark("( ")
   expect Notation { ..survey(), speaker_end: ":\n" }.validate() fails :space_in_mark(":\n")
+  expect with_timestamp("<", " >").validate() fails :space_in_mark(" >")
   expect with_timestamp("0", ">").validate() fails :mark_like_time("0")
   expect with_timestamp("<", ".>").validate() fails :mark_like_time(".>")
 }
@@ -26,6 +28,8 @@ test "a mark with two meanings is refused" {
   expect with_overlap("/", "/").validate() fails :repeated_mark("/")
   expect with_overlap("(", "]").validate() fails :repeated_mark("]")
   expect with_overlap("=", ")").validate() fails :repeated_mark("=")
+  expect Notation { ..survey(), turn_resumes: "[" }.validate() fails :repeated_mark("[")
+  expect Notation { ..survey(), turn_breaks: "]" }.validate() fails :repeated_mark("]")
 }
 
 test "a timestamp needs both of its marks" {

@@ -7,7 +7,7 @@ expect parse("0.123987") == 123
 test "digits alone, and damaged times, are not times" {
   text = each("", "3", "79", "1:2", "1:60", "1:", ":10", "1.", ".5", "1.2.3", "1.234x", "-1:00")
   expect parse(text) is none
-  expect parse("1:00:00:00") is none
+  expect parse(each("1:00:00:00", "1:005")) is none
 }
 
 test "a time that is too large to hold is not a time" {

@@ -190,11 +190,12 @@ fn Typist.speech(edit self) -> List<Item> {
   var items = List<Item>()
   for _ in 0..@rng.below(4) {
     kind = @rng.below(3) / 2
-    match @rng.below(12) {
+    match @rng.below(14) {
       0 => items.push(:opens(kind))
       1 => items.push(:closes(kind))
       2..=4 => items.push(@timestamp())
       5 => items.push(@word())
+      6 | 7 => items.append(@nested_brackets(kind))
       else => items.append([:opens(kind), @word(), :closes(kind)])
     }
   }
@@ -214,6 +215,12 @@ fn Typist.speech(edit self) -> List<Item> {
   }
 
   items
+}
+
+// Opens both kinds, and closes either one first.
+fn Typist.nested_brackets(edit self, outer: Int) -> List<Item> {
+  first = @rng.below(2)
+  [:opens(outer), @word(), :opens(1 - outer), :closes(first), @word(), :closes(1 - first)]
 }
 
 const damaged_time = "1:2O"
