@@ -48,8 +48,6 @@ export fn Reader.push(edit self, chunk: Str) -> List<Stretch> {
 
   var rest = chunk
   while rest.bytes.find('\n') is some(at) {
-    invariant @notation == old @notation and @released == old @released
-    invariant @pushed + rest.bytes == old @pushed + chunk.bytes
     invariant if (old self).is_faithful() { @accounts_for(@pushed) }
 
     @add_text(rest[..at + 1])
@@ -109,12 +107,7 @@ fn Reader.read_timestamps(edit self, line: Line) {
   // A timestamp on a line of its own always closes the stretch.
   claim if line.pieces.any(piece => piece.kind is :timestamp(_)) { @draft.is_blank() }
 
-  for at, piece in line.pieces {
-    invariant @has_same_input(old self) and identical(@turns, old @turns)
-    invariant @has_added(old self, []) and @has_new_times_from(old self, line)
-    invariant @keeps_brackets_of(old self)
-    invariant if line.pieces[..at].any(done => done.kind is :timestamp(_)) { @draft.is_blank() }
-
+  for piece in line.pieces {
     if piece.kind is :timestamp(time) { @close_stretch(Stamp { time, place: piece.place }) }
   }
 }

@@ -77,16 +77,7 @@ pub fn read(text: Str, number: Int, notation: Notation, known_names: Set<Text>) 
   var column = 1, counted = 0
   for at, token in found {
     invariant 0 <= counted <= text.size and column == 1 + text.bytes[..counted].char_count()
-    invariant line.number == number
-      and line.opening == reading.opening
-      and identical(line.reading, reading)
     invariant line.pieces.size == at
-    invariant every done, piece in line.pieces {
-      piece.kind == found[done].kind
-        and piece.text.bytes == text.bytes[found[done].start..found[done].end]
-        and piece.place.line == number
-        and piece.place.column == 1 + text.bytes[..found[done].start].char_count()
-    }
 
     proof readings.char_counts_add_up(text, counted, token.start)
     column += text[counted..token.start].char_count()

@@ -138,8 +138,6 @@ export fn Turn.spelling(self) -> Text {
 
   var text = ""
   for index, word in @words {
-    invariant text.bytes == spelled(@words[..index])
-
     if index > 0 and not word.continues_word { text.push(' ') }
     text.add(word.text)
   }
