@@ -3,7 +3,7 @@
 ## Open questions
 SPEC.md is a brief, so these were decided here. The survey's own conventions may differ.
 
-1. **Does every timestamp close a stretch?** One on a line of its own does. One in a line of speech does too, unless a bracket came before it in the same exchange. Otherwise `<0:03> B: [wah]` would cut B's bracket off from its partner on the line above.
+1. **Does every timestamp close a stretch?** One on a line of its own does. One in a line of speech does too, unless an opening bracket came before it in the same exchange. Otherwise `<0:03> B: [wah]` would cut B's bracket off from its partner on the line above.
 2. **What does a timestamp that runs backward do?** It gets a warning and still closes the stretch, whose words then have no times. The next stretch starts from it, so that one slip doesn't spoil the rest of the file.
 3. **How are three voices at once written?** Brackets pair two by two, so a third voice needs a second kind of bracket. A third bracket of the same kind waits for a partner of its own.
 4. **Can a continuation mark join two speakers,** as `=` does for latching in some conventions? No. It only joins a speaker's own lines, and both marks of a latch get warnings.
@@ -25,10 +25,11 @@ SPEC.md is a brief, so these were decided here. The survey's own conventions may
 - If the notation's timestamps have no closing mark, white space or the line's end has to follow each one.
 - Where two marks could match, a timestamp wins, and then the longer mark.
 - A continuation mark is a letter unless it's before a line's first letter or after its last.
-- The text before a line's first speaker mark is a name if two of these hold: it's at the margin, white space follows the mark, and it has been a name before. A name has no overlap bracket or timestamp in it. Names are compared exactly.
+- The text before a line's first speaker mark is a name if two of these hold: it's at the margin, white space follows the mark, and it has been a name before. A name has no overlap bracket or timestamp in it, and neither begins by resuming a turn nor ends by breaking one off. Names are compared exactly.
 - A line with no name that isn't indented under another gets a warning, and its words go to a timeline with no speaker. There are no comment or header lines, so an importer passes a blank line for each.
 - A bracket that's never closed still pairs. It covers its speaker's words until their next bracket of its kind, or the end of the exchange.
+- A line with a resuming mark stays in the exchange if its speaker has a bracket open there, even when the mark gets a warning because no turn was broken off.
 - Overlaps that cross stay paired and get warnings. The words caught between them have no times.
 - A direction mark or a byte order mark stays in the word whose letters it follows, and is otherwise dropped.
-- Lines end with LF or CR LF. A stretch with no words and no warnings isn't released.
+- Lines end with LF or CR LF. A stretch with no words and no warnings isn't released, even if it has an overlap of empty brackets.
 - A warning about a name, a continuation mark or a damaged timestamp comes with the stretch that's open when the line that reveals it begins. So one about a turn that's never resumed may come stretches after its own line.

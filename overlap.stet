@@ -160,6 +160,8 @@ fn Reader.close_stretch(edit self, end: Stamp?) {
   claim (old @draft).pairing.are_reported_in(
     @closed[(old @closed).size..].flat_map(stretch => stretch.warnings)
   )
+
+  // No word is lost, and no time is made up.
   claim @has_same_input(old self) and identical(@turns, old @turns) and @has_added(old self, [])
   claim every time: Millis {
     if @cites(time) { (old self).cites(time) or end?.time == time }

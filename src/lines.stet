@@ -116,6 +116,8 @@ fn split_off_name(text: Str, notation: Notation, known_names: Set<Text>) -> (Ope
     is_spaced = has_space_at_join(notation.speaker_end, speech)
     if is_name(is_indented, is_spaced, known_names.has(name)) {
       spoken = tokens.split(text, text.size - speech.size, notation)
+
+      // The name and its mark fill the gap between the two runs of tokens.
       spec label = text.bytes[whole[lead].start..text.size - speech.size]
       prove label == typed_name.bytes + notation.speaker_end.bytes
       prove every at in 0..typed_name.size { not appears_at(label, notation.speaker_end, at) }
@@ -124,6 +126,7 @@ fn split_off_name(text: Str, notation: Notation, known_names: Set<Text>) -> (Ope
       prove reading.tokens[..lead] == whole[..lead] and reading.tokens[lead..] == spoken
       prove tokens.covers(whole[..lead], 0, whole[lead].start)
       prove reading.has_label_after(lead, name, notation)
+
       return (:named(name), whole[..lead] + spoken)
     }
   }

@@ -8,6 +8,7 @@ pub fn read_all(chunks: [Text], notation: Notation) -> List<Stretch> fails BadNo
   spec text = chunks.flat_map(chunk => chunk.bytes)
 
   // Each speaker's words come back once each, letter for letter, and in the order they were typed.
+  // Every bound is a written timestamp, and an opening bracket is paired or reported.
   claim if succeeds { transcripts.are_faithful(result, text, notation) }
 
   // An estimate lies between its own bounds, and those lie between its stretch's timestamps.

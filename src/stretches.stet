@@ -177,6 +177,8 @@ pub fn Draft.close(take self, end: Stamp?) -> Stretch {
     timelines.said_by(speaker, result.timelines) == (old self).said_by(speaker)
   }
 
+  claim if (old self).has_words() { not result.is_empty() }
+
   claim result.start == old @start and result.end == end?.time
   claim result.is_well_timed()
   claim every time: Millis {
@@ -204,9 +206,8 @@ pub fn Draft.close(take self, end: Stamp?) -> Stretch {
     }
   }
 
-  claim every bracket in brackets { result.settles(bracket.place) }
-  claim if (old self).has_words() { not result.is_empty() }
   claim result.overlaps.size == (old @pairing).pairs().size
+  claim every bracket in brackets { result.settles(bracket.place) }
 
   pairs = @pairing.pairs()
   for (first, second) in pairs {
