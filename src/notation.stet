@@ -68,7 +68,7 @@ pub fn Notation.validate(self) fails BadNotation {
 
 // Returns the time and the size of the timestamp that `text` begins with.
 pub fn Notation.timestamp_at(self, text: [u8]) -> (Millis, Size)? {
-  claim if result is some((_, size)) { size <= text.size and @is_timestamp(text[..size]) }
+  claim if result is some((time, size)) { size <= text.size and @is_timestamp(text[..size], time) }
 
   inside = try text.strip_prefix(@timestamp.open)
   time_size = inside.skip(0, times.characters)
@@ -84,13 +84,14 @@ pub fn Notation.timestamp_at(self, text: [u8]) -> (Millis, Size)? {
   (try times.parse(inside[..time_size]), text.size - rest.size)
 }
 
-// Whether the text has a timestamp's marks, with only digits and separators between them.
-pub spec fn Notation.is_timestamp(self, text: [u8]) -> Bool {
+// Whether the text has a timestamp's marks, with this time and nothing else between them.
+pub spec fn Notation.is_timestamp(self, text: [u8], time: Millis) -> Bool {
   Brackets { open, close } = @timestamp
   open.size + close.size <= text.size
     and text[..open.size] == open.bytes
     and text[text.size - close.size..] == close.bytes
-    and every at in open.size..text.size - close.size { text[at] is '0'..='9' | ':' | '.' | ',' }
+    and (every at in open.size..text.size - close.size { text[at] is '0'..='9' | ':' | '.' | ',' })
+    and if times.parse(text[open.size..text.size - close.size]) returns parsed { parsed == time }
 }
 
 // Whether `text` begins as a timestamp does, whether or not it goes on to be one.

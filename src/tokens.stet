@@ -62,7 +62,7 @@ spec fn spells(text: [u8], kind: Kind, notation: Notation) -> Bool {
     :breaks => text == notation.turn_breaks.bytes
     :space => text.decode_char(0) is some((c, size)) and size == text.size and c.is_space()
     :invisible => text.decode_char(0) is some((c, size)) and size == text.size and is_invisible(c)
-    :timestamp(_) => notation.is_timestamp(text)
+    :timestamp(time) => notation.is_timestamp(text, time)
     :letters => true
   }
 }
