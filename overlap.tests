@@ -218,8 +218,10 @@ test "overlaps that cross at only one end are reported" {
     == ["2 crossed_overlap(1:4)", "2 crossed_overlap(1:7)"]
 }
 
-test "empty brackets that pair leave nothing to release, and one that doesn't is reported" {
-  expect read("A: []\nB: []").is_empty()
+test "empty brackets come back as an overlap if they pair, and are reported if they don't" {
+  released = read("<0:01>\nA: []\nB: []\n<0:02>")
+  expect released.map(stretch => (stretch.start, stretch.end)) == [(1000, 2000)]
+  expect released[0].overlaps.map(each => (each.first.speaker, each.second.speaker)) == [("A", "B")]
   expect problems("A: []") == ["1 unpaired_bracket"]
 }
 
