@@ -86,10 +86,9 @@ spec fn Reader.has_every_bracket(self) -> Bool {
   }
 }
 
-// Whether the bracket has been paired or reported, or is in a draft that's sure to be released.
+// Whether the bracket has been paired or reported, or is still in the draft.
 spec fn Reader.has_bracket_at(self, place: Place) -> Bool {
-  transcripts.are_settling(@released + @closed, place)
-    or (@draft.has_bracket_at(place) and @draft.has_words())
+  transcripts.are_settling(@released + @closed, place) or @draft.has_bracket_at(place)
 }
 
 spec fn Reader.keeps_brackets_of(self, before: Reader) -> Bool {
@@ -98,15 +97,11 @@ spec fn Reader.keeps_brackets_of(self, before: Reader) -> Bool {
   }
 }
 
-// Whether the draft has each opening bracket among these pieces, and any word that follows one.
+// Whether the draft has each opening bracket among these pieces.
 spec fn Reader.holds_brackets_in(self, pieces: [Piece]) -> Bool {
-  every at, piece in pieces {
+  every piece in pieces {
     if piece.kind is :opens(_) {
-      @draft.is_amid_overlap()
-        and @draft.has_bracket_at(piece.place)
-        and every later in at + 1..pieces.size {
-          if pieces[later].kind is :letters { @draft.has_words() }
-        }
+      @draft.is_amid_overlap() and @draft.has_bracket_at(piece.place)
     }
   }
 }

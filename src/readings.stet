@@ -23,14 +23,8 @@ pub spec fn Reading.has_timestamp(self, time: Millis) -> Bool {
   any token in @tokens { token.kind == :timestamp(time) }
 }
 
-// Whether an opening bracket is at this column, and there's a word somewhere after it. Without one,
-// it might be in a stretch that has nothing to release.
 pub spec fn Reading.has_bracket_at(self, column: Int) -> Bool {
-  any at, token in @tokens {
-    token.kind is :opens(_)
-      and @said(token, 0).column == column
-      and any later in at + 1..@tokens.size { @tokens[later].kind is :letters }
-  }
+  any token in @tokens { token.kind is :opens(_) and @said(token, 0).column == column }
 }
 
 // Whether each byte of the line is in one token or in the name's label, and each token that isn't

@@ -44,7 +44,7 @@ pub fn expected(section: Section) -> Stretch? {
   }
 
   timelines = timelines_of(nodes, limits, pairs)
-  if timelines.is_empty() and warnings.is_empty() { return none }
+  if timelines.is_empty() and pairs.is_empty() and warnings.is_empty() { return none }
   outline(Stretch {
     start: section.start?.time(),
     end: section.end?.time(),
