@@ -31,5 +31,5 @@ SPEC.md is a brief, so these were decided here. The survey's own conventions may
 - A line with a resuming mark stays in the exchange if its speaker has a bracket open there, even when the mark gets a warning because no turn was broken off.
 - Overlaps that cross stay paired and get warnings. The words caught between them have no times.
 - A direction mark or a byte order mark stays in the word whose letters it follows, and is otherwise dropped.
-- Lines end with LF or CR LF. A stretch with no words and no warnings isn't released, even if it has an overlap of empty brackets.
+- Lines end with LF or CR LF. A stretch with no words, overlaps or warnings isn't released.
 - A warning about a name, a continuation mark or a damaged timestamp comes with the stretch that's open when the line that reveals it begins. So one about a turn that's never resumed may come stretches after its own line.

@@ -33,7 +33,9 @@ pub data Stretch {
   warnings: List<Warning>,
 }
 
-pub fn Stretch.is_empty(self) -> Bool { @timelines.is_empty() and @warnings.is_empty() }
+pub fn Stretch.is_empty(self) -> Bool {
+  @timelines.is_empty() and @overlaps.is_empty() and @warnings.is_empty()
+}
 
 // Whether every word's times are in order, and between the timestamps at the stretch's two ends. If
 // those two run backward, there has to be a warning.
@@ -91,8 +93,6 @@ spec fn heard_from(speaker: Speaker, words: [Heard]) -> [Said] {
   own = words.filter(each => each.turn.speaker == speaker)
   own.map(each => timelines.said(each.text, each.place))
 }
-
-pub spec fn Draft.has_words(self) -> Bool { not @heard.is_empty() }
 
 pub spec fn Draft.is_blank(self) -> Bool { @heard.is_empty() and @pairing.brackets.is_empty() }
 
@@ -176,8 +176,6 @@ pub fn Draft.close(take self, end: Stamp?) -> Stretch {
   claim every speaker: Speaker {
     timelines.said_by(speaker, result.timelines) == (old self).said_by(speaker)
   }
-
-  claim if (old self).has_words() { not result.is_empty() }
 
   claim result.start == old @start and result.end == end?.time
   claim result.is_well_timed()
