@@ -1,7 +1,7 @@
 import ./src/samples { survey }
 
-fn read(text: Str) -> List<Stretch> {
-  var reader = Reader(survey())
+fn read(text: Str, notation: Notation = survey()) -> List<Stretch> {
+  var reader = Reader(notation)
   released = reader.push(text)
   released + reader.finish()
 }
@@ -100,6 +100,12 @@ test "an interrupted turn is joined" {
   text = "A: mshit l=\nB: fin?=\nA: =ssou9=\nB: =ah\nA: =lbare7\nA: safi"
   expect read(text).map(turns) == [["A1 mshit l ssou9 lbare7", "A6 safi", "B2 fin? ah"]]
   expect problems(text).is_empty()
+}
+
+test "a turn may break off after a word that ends as the mark begins" {
+  notation = Notation { ..survey(), turn_breaks: "--", turn_resumes: "--" }
+  expect read("A: mshit l---\nB: fin?\nA: --ssou9", notation).map(turns)
+    == [["A1 mshit l- ssou9", "B2 fin?"]]
 }
 
 test "a turn that goes on after a timestamp keeps its first line" {
