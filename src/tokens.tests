@@ -43,6 +43,26 @@ test "a continuation mark only counts at the edge of the speech" {
   expect shown("+a&", notation) == "+a&"
 }
 
+// Every text of up to three characters, from two that are both letters and parts of marks.
+fn short_texts() -> List<Text> {
+  letters: List<Text> = ["-", "ـ"]
+  pairs = letters.flat_map(first => letters.map(second => first + second))
+  letters + pairs + pairs.flat_map(pair => letters.map(last => pair + last))
+}
+
+test "any word comes back whole from between any two continuation marks" {
+  for turn_resumes in short_texts() {
+    for turn_breaks in short_texts() {
+      notation = Notation { ..survey(), turn_breaks, turn_resumes }
+      for word in short_texts() {
+        expect shown("{turn_resumes}{word}{turn_breaks}", notation) == "resumes {word} breaks"
+        expect shown("{turn_resumes}{word}a", notation) == "resumes {word}a"
+        expect shown("a{word}{turn_breaks}", notation) == "a{word} breaks"
+      }
+    }
+  }
+}
+
 test "an invisible character stays in its word, and hides no mark" {
   expect shown("\u{200f}=wa\u{200f}h=\u{200f}") == "invisible resumes wa\u{200f}h breaks invisible"
 }
