@@ -89,10 +89,11 @@ fn longest_mark(text: [u8], notation: Notation) -> (Kind, Size)? {
     if beats(text, brackets.close, size) { (kind, size) = (:closes(index), brackets.close.size) }
   }
 
+  // A continuation mark is letters until `settle` finds it at an edge of the speech.
   resumes = notation.turn_resumes
   breaks = notation.turn_breaks
-  if beats(text, resumes, size) { (kind, size) = (:resumes, resumes.size) }
-  if beats(text, breaks, size) { (kind, size) = (:breaks, breaks.size) }
+  if beats(text, resumes, size) { (kind, size) = (:letters, resumes.size) }
+  if beats(text, breaks, size) { (kind, size) = (:letters, breaks.size) }
   if size > 0 { (kind, size) } else { none }
 }
 
@@ -113,8 +114,8 @@ fn settle(tokens: [Token], line: [u8], notation: Notation) -> List<Token> {
 
   claim every token in result { is_spelled(token, line, notation) }
 
-  first = tokens.find_where(may_be_letters)
-  last = tokens.find_last_where(may_be_letters)
+  first = tokens.find_where(token => token.kind is :letters)
+  last = tokens.find_last_where(token => token.kind is :letters)
   var settled = List<Token>()
   for index, token in tokens {
     invariant if index == 0 {
@@ -123,22 +124,36 @@ fn settle(tokens: [Token], line: [u8], notation: Notation) -> List<Token> {
       covers(settled, tokens[0].start, tokens[index - 1].end)
     }
 
-    text = line[token.start..token.end]
-    kind: Kind = match token.kind {
-      :resumes | :breaks if index == first and text == notation.turn_resumes.bytes => :resumes
-      :resumes | :breaks if index == last and text == notation.turn_breaks.bytes => :breaks
-      :resumes | :breaks => :letters
-      :invisible if ends_in_letters(settled) => :letters
-      else => token.kind
-    }
+    if token.kind is :letters {
+      text = line[token.start..token.end]
+      (head, tail) = turn_mark_sizes(text, index == first, index == last, notation)
+      word = Token { kind: :letters, start: token.start + head, end: token.end - tail }
+      if head > 0 {
+        settled.push(Token { ..token, kind: :resumes, end: word.start })
+      }
 
-    add(edit settled, Token { ..token, kind })
+      if word.start < word.end { add(edit settled, word) }
+      if tail > 0 {
+        settled.push(Token { ..token, kind: :breaks, start: word.end })
+      }
+    } else if token.kind is :invisible and ends_in_letters(settled) {
+      add(edit settled, Token { ..token, kind: :letters })
+    } else {
+      settled.push(token)
+    }
   }
 
   settled
 }
 
-fn may_be_letters(token: Token) -> Bool { token.kind is :letters | :resumes | :breaks }
+// Returns how many bytes at the start of a run of letters resume a turn, and how many at its end
+// break one off. If the two marks would share a byte, only the longer one counts.
+fn turn_mark_sizes(text: [u8], is_first: Bool, is_last: Bool, notation: Notation) -> (Size, Size) {
+  Notation { turn_resumes, turn_breaks, .. } = notation
+  head = if is_first and text.starts_with(turn_resumes) { turn_resumes.size } else { 0 }
+  tail = if is_last and text.ends_with(turn_breaks) { turn_breaks.size } else { 0 }
+  if head + tail <= text.size { (head, tail) } else if head >= tail { (head, 0) } else { (0, tail) }
+}
 
 fn ends_in_letters(tokens: [Token]) -> Bool {
   tokens.last() is some(last) and last.kind is :letters

@@ -63,6 +63,11 @@ test "any word comes back whole from between any two continuation marks" {
   }
 }
 
+test "of two continuation marks that would share a character, the longer one counts" {
+  expect shown("==", Notation { ..survey(), turn_breaks: "==" }) == "breaks"
+  expect shown("==", Notation { ..survey(), turn_resumes: "==" }) == "resumes"
+}
+
 test "an invisible character stays in its word, and hides no mark" {
   expect shown("\u{200f}=wa\u{200f}h=\u{200f}") == "invisible resumes wa\u{200f}h breaks invisible"
 }
