@@ -4,7 +4,7 @@ import ./lines { Opening }
 import ./notation { Notation }
 import ./timelines { Said }
 import ./times { Millis }
-import ./tokens { Token, covers, is_spelled }
+import ./tokens { Token, covers, has_turn_marks_outside, is_spelled }
 
 // A line as it was typed, and how it was split.
 pub spec data Reading { text: [u8], opening: Opening, tokens: List<Token> }
@@ -28,10 +28,11 @@ pub spec fn Reading.has_bracket_at(self, column: Int) -> Bool {
 }
 
 // Whether each byte of the line is in one token or in the name's label, and each token that isn't
-// letters is just what its kind says.
+// letters is just what its kind says. No continuation mark is taken from among the letters.
 pub spec fn Reading.loses_no_letter(self, notation: Notation) -> Bool {
   @text.size <= Size.max_items()
     and (every token in @tokens { is_spelled(token, @text, notation) })
+    and has_turn_marks_outside(@tokens)
     and match @opening {
       :named(name) => any lead in 0..=@tokens.size { @has_label_after(lead, name, notation) }
       :indented | :nameless => covers(@tokens, 0, @text.size)

@@ -25,7 +25,7 @@ pub fn is_invisible(c: Char) -> Bool { c is '\u{200e}' | '\u{200f}' | '\u{61c}' 
 pub fn split(line: Str, start: Size, notation: Notation) -> List<Token> {
   require start <= line.size and line.is_boundary(start)
 
-  claim covers(result, start, line.size)
+  claim covers(result, start, line.size) and has_turn_marks_outside(result)
   claim every token in result { is_spelled(token, line, notation) }
 
   var tokens = List<Token>(), at = start
@@ -46,6 +46,18 @@ pub spec fn covers(tokens: [Token], start: Int, end: Int) -> Bool {
   tokens[0].start == start
     and tokens[tokens.size - 1].end == end
     and every at in 1..tokens.size { tokens[at - 1].end == tokens[at].start }
+}
+
+// Whether no letter comes before a mark that resumes a turn, or after one that breaks it off.
+pub spec fn has_turn_marks_outside(tokens: [Token]) -> Bool {
+  every at, token in tokens {
+    (if token.kind is :resumes {
+      every before in 0..at { tokens[before].kind is not :letters }
+    })
+      and if token.kind is :breaks {
+        every after in at + 1..tokens.size { tokens[after].kind is not :letters }
+      }
+  }
 }
 
 // Whether a token that's taken out of the words is exactly what its kind says.
@@ -70,6 +82,7 @@ spec fn spells(text: [u8], kind: Kind, notation: Notation) -> Bool {
 // A timestamp comes first, then the longest mark, and then a single character.
 fn first_token(text: [u8], notation: Notation) -> (Kind, Size) {
   claim result.1 <= text.size and spells(text[..result.1], result.0, notation)
+  claim result.0 is not :resumes | :breaks
 
   if notation.timestamp_at(text) is some((time, size)) { return (:timestamp(time), size) }
   if longest_mark(text, notation) is some(mark) { return mark }
@@ -80,7 +93,7 @@ fn first_token(text: [u8], notation: Notation) -> (Kind, Size) {
 
 fn longest_mark(text: [u8], notation: Notation) -> (Kind, Size)? {
   claim if result is some((kind, size)) {
-    size <= text.size and spells(text[..size], kind, notation)
+    size <= text.size and spells(text[..size], kind, notation) and kind is not :resumes | :breaks
   }
 
   var kind = Kind.letters, size: Size = 0
@@ -104,6 +117,7 @@ fn beats(text: [u8], mark: Str, size: Size) -> Bool { mark.size > size and text.
 // follows.
 fn settle(tokens: [Token], line: [u8], notation: Notation) -> List<Token> {
   proved require every token in tokens { is_spelled(token, line, notation) }
+  proved require every token in tokens { token.kind is not :resumes | :breaks }
   proved require every at in 1..tokens.size { tokens[at - 1].end == tokens[at].start }
 
   claim if tokens.is_empty() {
@@ -113,6 +127,7 @@ fn settle(tokens: [Token], line: [u8], notation: Notation) -> List<Token> {
   }
 
   claim every token in result { is_spelled(token, line, notation) }
+  claim has_turn_marks_outside(result)
 
   first = tokens.find_where(token => token.kind is :letters)
   last = tokens.find_last_where(token => token.kind is :letters)
@@ -122,6 +137,12 @@ fn settle(tokens: [Token], line: [u8], notation: Notation) -> List<Token> {
       settled.is_empty()
     } else {
       covers(settled, tokens[0].start, tokens[index - 1].end)
+    }
+
+    invariant has_turn_marks_outside(settled)
+    invariant every done in settled {
+      (if done.kind is :letters { first is some(at) and at < index })
+        and if done.kind is :breaks { last is some(at) and at < index }
     }
 
     if token.kind is :letters {
