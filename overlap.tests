@@ -65,6 +65,20 @@ test "a direction mark or a byte order mark hides nothing, and stays only after 
   expect problems(text).is_empty()
 }
 
+test "a line that an editor has wrapped in a change of direction is read as any other" {
+  (open, close) = each(("\u{202b}", "\u{202c}"), ("\u{2067}", "\u{2069}"))
+  text = "A: wah=\n{open}<0:05>{close}\n{open}A: =la={close}\nA: =safi"
+  expect read(text).map(turns) == [["A1 wah"], ["A1 la safi"]] and problems(text).is_empty()
+}
+
+test "a direction mark inside a timestamp doesn't make it a word" {
+  expect timings("A: wah <\u{200e}0:05> la") == ["wah before(5000)", "la after(5000)"]
+}
+
+test "a direction mark in a lengthened word doesn't make its start a name" {
+  expect read("wa:\u{200f}h safi").map(turns) == [["?1 wa:\u{200f}h safi"]]
+}
+
 test "a joiner, a soft hyphen or a tatweel is a letter, even at the start of a word" {
   letter = each("\u{200c}", "\u{200d}", "\u{ad}", "\u{640}")
   expect read("A: {letter}wah {letter}").map(turns) == [["A1 {letter}wah {letter}"]]
