@@ -1,6 +1,7 @@
 // Works out whose speech a line holds, and where each part of it is.
 
 import unicode
+import ./invisibles { first_visible, is_invisible }
 import ./notation { Notation }
 import ./readings { Reading }
 import ./timelines { Said }
@@ -102,8 +103,7 @@ fn has_bad_timestamp(line: [u8], token: Token, notation: Notation) -> Bool {
 fn split_off_name(text: Str, notation: Notation, known_names: Set<Text>) -> (Opening, List<Token>) {
   claim Reading { text, opening: result.0, tokens: result.1 }.loses_no_letter(notation)
 
-  is_indented = text.char_list().first_where(c => not tokens.is_invisible(c)) is some(first)
-    and first.is_space()
+  is_indented = first_visible(text) is some(first) and first.is_space()
 
   // Timestamps may come before the name.
   whole = tokens.split(text, 0, notation)
@@ -150,7 +150,7 @@ fn is_plain(name: Str, notation: Notation) -> Bool {
 
 fn has_space_at_join(mark: Str, speech: Str) -> Bool {
   (mark.char_list().last() is some(last) and last.is_space())
-    or (speech.bytes.decode_char(0).map(((first, _)) => is_blank(first)) else true)
+    or (first_visible(speech)?.is_space() else true)
 }
 
 fn trim_blanks(text: Str) -> Str {
@@ -159,4 +159,4 @@ fn trim_blanks(text: Str) -> Str {
   unicode.trim_where(text, is_blank)
 }
 
-fn is_blank(c: Char) -> Bool { c.is_space() or tokens.is_invisible(c) }
+fn is_blank(c: Char) -> Bool { c.is_space() or is_invisible(c) }

@@ -57,13 +57,9 @@ pub fn Notation.validate(self) fails BadNotation {
     if brackets[..index].has(mark) or turn_marks.has(mark) { fail :repeated_mark(mark) }
   }
 
-  if @timestamp.open.bytes.all(byte => times.characters.has(byte)) {
-    fail :mark_like_time(@timestamp.open)
-  }
-
-  if @timestamp.close.get(0) is some(byte) and times.characters.has(byte) {
-    fail :mark_like_time(@timestamp.close)
-  }
+  Brackets { open, close } = @timestamp
+  if times.size_at(open) == open.size { fail :mark_like_time(open) }
+  if times.size_at(close) > 0 { fail :mark_like_time(close) }
 }
 
 // Returns the time and the size of the timestamp that `text` begins with.
@@ -71,7 +67,7 @@ pub fn Notation.timestamp_at(self, text: [u8]) -> (Millis, Size)? {
   claim if result is some((time, size)) { size <= text.size and @is_timestamp(text[..size], time) }
 
   inside = try text.strip_prefix(@timestamp.open)
-  time_size = inside.skip(0, times.characters)
+  time_size = times.size_at(inside)
   rest = try inside[time_size..].strip_prefix(@timestamp.close)
 
   // With no closing mark, "@0:01.53afak" would lose its 3 to the time.
@@ -81,20 +77,22 @@ pub fn Notation.timestamp_at(self, text: [u8]) -> (Millis, Size)? {
     return none
   }
 
-  (try times.parse(inside[..time_size]), text.size - rest.size)
+  (try times.parse(times.visible(inside[..time_size])), text.size - rest.size)
 }
 
-// Whether the text has a timestamp's marks, with this time and nothing else between them.
+// Whether the text has a timestamp's marks, with this time and nothing else visible between them.
 pub spec fn Notation.is_timestamp(self, text: [u8], time: Millis) -> Bool {
   Brackets { open, close } = @timestamp
-  open.size + close.size <= text.size
-    and text[..open.size] == open.bytes
+  if text.size < open.size + close.size { return false }
+  inside = text[open.size..text.size - close.size]
+  text[..open.size] == open.bytes
     and text[text.size - close.size..] == close.bytes
-    and (every at in open.size..text.size - close.size { text[at] is '0'..='9' | ':' | '.' | ',' })
-    and if times.parse(text[open.size..text.size - close.size]) returns parsed { parsed == time }
+    and times.has_only_a_time(inside)
+    and if times.parse(times.visible(inside)) returns parsed { parsed == time }
 }
 
 // Whether `text` begins as a timestamp does, whether or not it goes on to be one.
 pub fn Notation.begins_like_timestamp(self, text: [u8]) -> Bool {
-  text.strip_prefix(@timestamp.open) is some(inside) and times.begins_like_time(inside)
+  text.strip_prefix(@timestamp.open) is some(inside)
+    and times.begins_like_time(times.visible(inside[..times.size_at(inside)]))
 }

@@ -22,6 +22,7 @@ test "a mark that could never be found is refused" {
   expect with_timestamp("<", " >").validate() fails :space_in_mark(" >")
   expect with_timestamp("0", ">").validate() fails :mark_like_time("0")
   expect with_timestamp("<", ".>").validate() fails :mark_like_time(".>")
+  expect with_timestamp("<", "\u{200e}>").validate() fails :mark_like_time("\u{200e}>")
 }
 
 test "a mark with two meanings is refused" {

@@ -1,13 +1,38 @@
 // Reads the times that timestamps hold.
 
+import ./invisibles { is_in_invisible, is_invisible }
+
 // Milliseconds since the recording began.
 pub type Millis = Int where it >= 0
 
 // The characters that a time is written with.
-pub const characters = ascii_set("0123456789:.,")
+const characters = ascii_set("0123456789:.,")
 
 const digits = ascii_set("0123456789")
 const decimal_marks = ascii_set(".,")
+
+// Returns how many bytes at the start of the text are a time's characters, or invisible ones.
+pub fn size_at(text: [u8]) -> Size {
+  claim result <= text.size and has_only_a_time(text[..result])
+
+  var end = text.skip(0, characters)
+  while text.decode_char(end) is some((c, size)) and is_invisible(c) {
+    invariant 0 <= end <= text.size and has_only_a_time(text[..end])
+
+    end = text.skip(end + size, characters)
+  }
+
+  end
+}
+
+pub spec fn has_only_a_time(text: [u8]) -> Bool {
+  every at, byte in text {
+    byte is '0'..='9' | ':' | '.' | ',' or is_in_invisible(text, at)
+  }
+}
+
+// Leaves out the invisible characters of a text that `size_at` has measured.
+pub fn visible(text: [u8]) -> List<u8> { text.filter(byte => characters.has(byte)) }
 
 // Reads h:mm:ss or m:ss, with or without a fraction, or else seconds with a fraction. Digits alone
 // are never a time, since "3" and "7" are also letters.

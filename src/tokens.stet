@@ -1,5 +1,6 @@
 // Splits a line of speech into letters, white space and the notation's marks.
 
+import ./invisibles { is_invisible }
 import ./notation { Notation }
 import ./times { Millis }
 
@@ -16,10 +17,6 @@ pub type Kind =
 
 // A token only points into its line, so nothing here can respell a word.
 pub data Token { kind: Kind, start: Size, end: Size }
-
-// Editors add direction marks to lines that mix Arabic and Latin script, and a byte order mark to
-// a file. They mustn't hide a mark or a name.
-pub fn is_invisible(c: Char) -> Bool { c is '\u{200e}' | '\u{200f}' | '\u{61c}' | '\u{feff}' }
 
 // Splits the part of the line that begins at the byte `start`.
 pub fn split(line: Str, start: Size, notation: Notation) -> List<Token> {

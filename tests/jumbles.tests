@@ -2,6 +2,7 @@
 // what the answer is.
 
 import random
+import unicode
 import /src/notation { Notation }
 import /src/stretches { Stretch }
 import /src/timelines { Speaker, Word }
@@ -162,17 +163,21 @@ fn after_blanks(text: Str) -> Str {
   rest
 }
 
-fn is_blank(c: Char) -> Bool {
-  c.is_space() or c is '\u{200e}' | '\u{200f}' | '\u{61c}' | '\u{feff}'
+fn is_blank(c: Char) -> Bool { c.is_space() or is_invisible(c) }
+
+fn is_invisible(c: Char) -> Bool {
+  c is '\u{200e}' | '\u{200f}' | '\u{61c}' | '\u{feff}'
+    or c is '\u{202a}'..='\u{202e}' | '\u{2066}'..='\u{2069}'
 }
 
 fn after_timestamp(text: Str, notation: Notation) -> Str? {
   from text
 
   inside = try text.strip_prefix(notation.timestamp.open)
-  size = inside.skip(0, ascii_set("0123456789:.,"))
-  if inside[..size].find_in(ascii_set(":.,")) is none { return none }
-  inside[size..].strip_prefix(notation.timestamp.close)
+  (time, rest) =
+    unicode.split_prefix_where(inside, c => c is '0'..='9' | ':' | '.' | ',' or is_invisible(c))
+  if time.find_in(ascii_set(":.,")) is none { return none }
+  rest.strip_prefix(notation.timestamp.close)
 }
 
 // No estimate strays outside its stretch, and no word is left without times unexplained.
