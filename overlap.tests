@@ -182,6 +182,17 @@ test "a second kind of bracket brings in a third voice" {
   expect overlaps(text) == ["a|b", "a|c"] and problems(text).is_empty()
 }
 
+test "three voices begin and end together, in whichever order their brackets are typed" {
+  line = "A: {each("[⌈", "⌈[")}a{each("⌉]", "]⌉")}"
+  expect timings("<0:00>\n{line}\nB: [b]\nC: c <0:03> ⌈d⌉ <0:05> e\n<0:10>")
+    == ["a 3-5", "b 3-5", "c 0-3", "d 3-5", "e 5-10"]
+}
+
+test "overlaps that begin together for one speaker, and apart for the other, are reported" {
+  expect problems("A: ⌈[a⌉]\nB: [b ⌈c⌉]") == ["2 crossed_overlap(1:5)", "2 crossed_overlap(1:4)"]
+  expect problems("A: [⌈a⌉]\nB: [b ⌈c⌉]") == ["2 crossed_overlap(1:4)", "2 crossed_overlap(1:5)"]
+}
+
 test "a word's overlaps are in order, however its brackets were opened" {
   found = read("A: [a] ⌈b⌉\nB: ⌈[c]⌉").flat_map(words)
   expect found.map(word => word.overlaps) == [[0], [1], [0, 1]]
