@@ -144,18 +144,23 @@ fn same_instants(nodes: [Node]) -> List<(Int, Int)> {
     }
   }
 
-  // Neighbors are taken two at a time, from the left.
-  var at = 1
-  while at < nodes.size {
-    if are_timed_bracket(nodes[at - 1], nodes[at]) {
+  // Neighbors are taken two at a time, from the left, and a row of brackets counts as one.
+  var is_taken = false
+  for at in 1..nodes.size {
+    if are_in_a_row(nodes[at - 1], nodes[at]) {
       same.push((at - 1, at))
-      at += 1
+    } else {
+      is_taken = not is_taken and are_timed_bracket(nodes[at - 1], nodes[at])
+      if is_taken { same.push((at - 1, at)) }
     }
-
-    at += 1
   }
 
   same
+}
+
+fn are_in_a_row(a: Node, b: Node) -> Bool {
+  a.place.line == b.place.line
+    and (a.item, b.item) is (:opens(_), :opens(_)) | (:closes(_), :closes(_))
 }
 
 fn are_timed_bracket(a: Node, b: Node) -> Bool {

@@ -75,6 +75,54 @@ test "estimates lie between their bounds, and keep the order of their words" {
   expect estimate_count > 1000
 }
 
+test "the two sides of an overlap begin together and end together" {
+  var compared = 0
+  for seed in 0..seeds {
+    script = scripts.make_up(seed)
+    stretches = read(script.text, script.notation)
+    for section in model.sections(script.rows) {
+      nodes = section.nodes
+      estimates = nodes.map(node => estimate_of(stretches, node))
+      for at, node in nodes {
+        other = node.partner else continue
+        if word_beside(nodes, at, 1) is some(a) and word_beside(nodes, other, 1) is some(b) {
+          if estimates[a] is some(ours) and estimates[b] is some(theirs) {
+            expect ours.start == theirs.start
+            compared += 1
+          }
+        }
+
+        our_end = node.closer else continue
+        their_end = nodes[other].closer else continue
+        if word_beside(nodes, our_end, -1) is some(a)
+            and word_beside(nodes, their_end, -1) is some(b) {
+          if estimates[a] is some(ours) and estimates[b] is some(theirs) {
+            expect ours.end == theirs.end
+            compared += 1
+          }
+        }
+      }
+    }
+  }
+
+  expect compared > 1000
+}
+
+// Steps into a bracket, past others that face the same way, to a word on the same line.
+fn word_beside(nodes: [model.Node], bracket: Int, step: Int) -> Int? {
+  var at = bracket + step
+  while nodes.get(at) is some(node) and node.place.line == nodes[bracket].place.line {
+    match node.item {
+      :word(_) => return at
+      :opens(_) if step > 0 => at += step
+      :closes(_) if step < 0 => at += step
+      else => break
+    }
+  }
+
+  none
+}
+
 test "a timestamp that runs backward names the latest one that it has to follow" {
   for seed in 0..seeds {
     script = scripts.make_up(seed)
