@@ -14,6 +14,9 @@ import ./warnings { Warning }
 // A word or an instant, by its number.
 pub type Event = Size
 
+// Which end of an overlap a bracket is.
+pub type Edge = opening | closing
+
 type Mark = bracket | timestamp
 
 pub type Order {
@@ -26,6 +29,8 @@ pub type Order {
   last_events: Map<Speaker, Event> = Map(),
   // The last event's mark, if it's on this line and has no other mark beside it.
   lone_mark: Mark? = none,
+  // Which way the last bracket faces, if it's on this line and nothing has followed it.
+  last_edge: Edge? = none,
 }
   claim @exchange_start < @letters.size
   claim every _, last in @last_events { last < @letters.size }
@@ -60,7 +65,7 @@ pub spec fn Order.has_timestamp(self, time: Millis) -> Bool {
   any pin in @pins { pin.stamp.time == time }
 }
 
-pub fn Order.begin_line(edit self) { @lone_mark = none }
+pub fn Order.begin_line(edit self) { @forget_marks() }
 
 // Makes all that's added later follow all that has been added so far.
 pub fn Order.end_exchange(edit self) {
@@ -71,17 +76,24 @@ pub fn Order.end_exchange(edit self) {
   @letters.push(0)
   @links.push(Link { before: @exchange_start, after: end })
   for _, last in @last_events { @links.push(Link { before: last, after: end }) }
-  (@exchange_start, @last_events, @lone_mark) = (end, Map(), none)
+  (@exchange_start, @last_events) = (end, Map())
+  @forget_marks()
 }
 
 pub fn Order.add_word(edit self, speaker: Speaker, letters: Size) -> Event {
-  @lone_mark = none
+  @forget_marks()
   @add_event(speaker, letters)
 }
 
-pub fn Order.add_bracket(edit self, speaker: Speaker) -> Event { @add_mark(speaker, :bracket) }
+// Brackets in a row that face the same way mark one point in the speech, so they're one event.
+pub fn Order.add_bracket(edit self, speaker: Speaker, edge: Edge) -> Event {
+  if @last_edge == edge { return @letters.size - 1 }
+  @last_edge = edge
+  @add_mark(speaker, :bracket)
+}
 
 pub fn Order.add_timestamp(edit self, speaker: Speaker, stamp: Stamp) {
+  @last_edge = none
   event = @add_mark(speaker, :timestamp)
   @pins.push(Pin { event, stamp })
 }
@@ -101,6 +113,9 @@ fn Order.add_mark(edit self, speaker: Speaker, mark: Mark) -> Event {
   @lone_mark = mark
   @add_event(speaker, 0)
 }
+
+// Keeps the next mark from sharing an event with the last one.
+fn Order.forget_marks(edit self) { (@lone_mark, @last_edge) = (none, none) }
 
 fn Order.add_event(edit self, speaker: Speaker, letters: Size) -> Event {
   event = @letters.size

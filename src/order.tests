@@ -19,11 +19,11 @@ test "one exchange follows another" {
 test "a timestamp beside a bracket bounds the other speaker too" {
   var order = Order(none)
   before = order.add_word("A", 3)
-  bracket = order.add_bracket("A")
+  bracket = order.add_bracket("A", :opening)
   after = order.add_word("A", 3)
   order.begin_line()
   order.add_timestamp("B", stamp(40))
-  order.tie(bracket, order.add_bracket("B"))
+  order.tie(bracket, order.add_bracket("B", :opening))
   timings = order.solve(none).timings
   expect timings[before] == :before(40) and timings[after] == :after(40)
 }
@@ -46,9 +46,9 @@ test "a timestamp that runs backward is reported with the one that it contradict
 
 test "a word can't lie between two instants that are the same" {
   var order = Order(stamp(0))
-  first = order.add_bracket("A")
+  first = order.add_bracket("A", :opening)
   inside = order.add_word("A", 3)
-  order.tie(first, order.add_bracket("A"))
+  order.tie(first, order.add_bracket("A", :opening))
   outside = order.add_word("A", 3)
   solution = order.solve(stamp(100))
   expect solution.is_tangled[first] and solution.timings[inside] == :impossible

@@ -146,14 +146,14 @@ pub fn Draft.open_bracket(edit self, speaker: Speaker, kind: Size, place: Place)
     @has_bracket_at(other) == ((old self).has_bracket_at(other) or other == place)
   }
 
-  @pairing.open(kind, speaker, place, @order.add_bracket(speaker))
+  @pairing.open(kind, speaker, place, @order.add_bracket(speaker, :opening))
 }
 
 pub fn Draft.close_bracket(edit self, speaker: Speaker, kind: Size, place: Place) {
   claim @is_amid_overlap() == (old self).is_amid_overlap()
   claim every other: Place { @has_bracket_at(other) == (old self).has_bracket_at(other) }
 
-  @pairing.close(kind, speaker, place, @order.add_bracket(speaker))
+  @pairing.close(kind, speaker, place, @order.add_bracket(speaker, :closing))
 }
 
 pub fn Draft.add_timestamp(edit self, speaker: Speaker, stamp: Stamp) {
