@@ -104,6 +104,12 @@ test "words with no speaker are kept, and given to nobody" {
   expect problems(text) == ["1 no_speaker", "3 no_speaker"]
 }
 
+test "a paragraph with a speaker mark in it isn't taken for a name" {
+  paragraph = "{"wah ".repeat(500)}gal: safi"
+  expect problems(paragraph) == ["1 no_speaker"]
+  expect read(paragraph).map(turns) == [["?1 {paragraph}"]]
+}
+
 test "a damaged timestamp is reported, and kept as it was typed" {
   text = "A: wah <3\nA: <0:75> la<1:2O>"
   expect read(text).map(turns) == [["A1 wah <3", "A2 <0:75> la<1:2O>"]]
