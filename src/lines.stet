@@ -8,6 +8,10 @@ import ./timelines { Said }
 import ./tokens { Kind, Token }
 import ./warnings { Place }
 
+// In characters. Each word and overlap has a copy of its speaker's name, so with no limit, memory
+// could grow with the square of a line's length.
+const longest_name = 200
+
 pub type Opening =
   // The line begins with this speaker's name.
   | named(Text)
@@ -71,6 +75,7 @@ pub fn read(text: Str, number: Int, notation: Notation, known_names: Set<Text>) 
 
   claim result.number == number and result.reading.text == text.bytes
   claim result.reading.loses_no_letter(notation) and result.is_as_read()
+  claim if result.opening is :named(name) { name.char_count() <= longest_name }
 
   (opening, found) = split_off_name(text, notation, known_names)
   spec reading = Reading { text, opening, tokens: found }
@@ -102,6 +107,7 @@ fn has_bad_timestamp(line: [u8], token: Token, notation: Notation) -> Bool {
 
 fn split_off_name(text: Str, notation: Notation, known_names: Set<Text>) -> (Opening, List<Token>) {
   claim Reading { text, opening: result.0, tokens: result.1 }.loses_no_letter(notation)
+  claim if result.0 is :named(name) { name.char_count() <= longest_name }
 
   is_indented = first_visible(text) is some(first) and first.is_space()
 

@@ -36,6 +36,12 @@ test "a name may have a direction mark in it, but no other mark" {
   expect opening("l=7aj: safi") == :named("l=7aj")
 }
 
+test "a name may have 200 characters, in any script" {
+  name = each("a", "ش").repeat(200)
+  expect opening("{name}: wah") == :named(name)
+  expect opening("{name}a: wah") == :nameless
+}
+
 test "names are compared exactly" {
   var known_names = Set<Text>()
   known_names.add("amina")
