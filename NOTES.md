@@ -25,7 +25,7 @@ SPEC.md is a brief, so these were decided here. The survey's own conventions may
 - If the notation's timestamps have no closing mark, white space or the line's end has to follow each one.
 - Where two marks could match, a timestamp wins, and then the longer mark.
 - A continuation mark is a letter unless it's before a line's first letter or after its last. The outermost characters are the mark, so if it's `--`, then `l---` is the word `l-` breaking off.
-- The text before a line's first speaker mark is a name if two of these hold: it's at the margin, white space follows the mark, and it has been a name before. A name has no overlap bracket or timestamp in it, and neither begins by resuming a turn nor ends by breaking one off. Names are compared exactly.
+- The text before a line's first speaker mark is a name if two of these hold: it's at the margin, white space follows the mark, and it has been a name before. A name has at most 200 characters and no overlap bracket or timestamp in it, and neither begins by resuming a turn nor ends by breaking one off. Names are compared exactly.
 - A line with no name that isn't indented under another gets a warning, and its words go to a timeline with no speaker. There are no comment or header lines, so an importer passes a blank line for each.
 - A bracket that's never closed still pairs. It covers its speaker's words until their next bracket of its kind, or the end of the exchange.
 - A line with a resuming mark stays in the exchange if its speaker has a bracket open there, even when the mark gets a warning because no turn was broken off.

@@ -118,7 +118,7 @@ fn split_off_name(text: Str, notation: Notation, known_names: Set<Text>) -> (Ope
 
   (typed_name, rest) = text[whole[lead].start..].cut_text(notation.speaker_end)
   name = trim_blanks(typed_name)
-  if rest is some(speech) and is_plain(name, notation) {
+  if rest is some(speech) and name.char_count() <= longest_name and is_plain(name, notation) {
     is_spaced = has_space_at_join(notation.speaker_end, speech)
     if is_name(is_indented, is_spaced, known_names.has(name)) {
       spoken = tokens.split(text, text.size - speech.size, notation)
