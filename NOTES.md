@@ -29,7 +29,7 @@ SPEC.md is a brief, so these were decided here. The survey's own conventions may
 - A line with no name that isn't indented under another gets a warning, and its words go to a timeline with no speaker. There are no comment or header lines, so an importer passes a blank line for each.
 - A bracket that's never closed still pairs. It covers its speaker's words until their next bracket of its kind, or the end of the exchange.
 - A line with a resuming mark stays in the exchange if its speaker has a bracket open there, even when the mark gets a warning because no turn was broken off.
-- Overlaps that cross stay paired and get warnings. The words caught between them have no times.
+- Overlaps that cross stay paired and get warnings. The words caught between them have no times, and the two sides' other words needn't begin or end together there.
 - A byte order mark, or any of Unicode's direction marks, embeddings and isolates, stays if it follows a word's letters or is inside a name, and is otherwise dropped. It changes nothing else, unless it splits a mark of several characters.
 - Lines end with LF or CR LF. A stretch with no words, overlaps or warnings isn't released.
 - A warning about a name, a continuation mark or a damaged timestamp comes with the stretch that's open when the line that reveals it begins. So one about a turn that's never resumed may come stretches after its own line.

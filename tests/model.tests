@@ -135,14 +135,21 @@ pub fn precedence(nodes: [Node]) -> List<List<Bool>> {
   precedes
 }
 
-fn same_instants(nodes: [Node]) -> List<(Int, Int)> {
-  var same = List<(Int, Int)>()
+// Returns the two opening brackets of each overlap, and its two closing ones if it has both.
+pub fn partners(nodes: [Node]) -> List<(Int, Int)> {
+  var found = List<(Int, Int)>()
   for at, node in nodes {
     if node.partner is some(other) {
-      same.push((at, other))
-      if node.closer is some(a) and nodes[other].closer is some(b) { same.push((a, b)) }
+      found.push((at, other))
+      if node.closer is some(a) and nodes[other].closer is some(b) { found.push((a, b)) }
     }
   }
+
+  found
+}
+
+fn same_instants(nodes: [Node]) -> List<(Int, Int)> {
+  var same = partners(nodes)
 
   // Neighbors are taken two at a time, from the left, and a row of brackets counts as one.
   var is_taken = false

@@ -75,31 +75,23 @@ test "estimates lie between their bounds, and keep the order of their words" {
   expect estimate_count > 1000
 }
 
-test "the two sides of an overlap begin together and end together" {
+test "the two sides of an overlap begin together and end together, unless that's impossible" {
   var compared = 0
   for seed in 0..seeds {
     script = scripts.make_up(seed)
     stretches = read(script.text, script.notation)
     for section in model.sections(script.rows) {
       nodes = section.nodes
-      estimates = nodes.map(node => estimate_of(stretches, node))
-      for at, node in nodes {
-        other = node.partner else continue
-        if word_beside(nodes, at, 1) is some(a) and word_beside(nodes, other, 1) is some(b) {
-          if estimates[a] is some(ours) and estimates[b] is some(theirs) {
-            expect ours.start == theirs.start
-            compared += 1
-          }
-        }
+      precedes = model.precedence(nodes)
+      times = List.filled_by(nodes.size, at => {
+        if model.limits(nodes, precedes, at).is_on_loop { return none }
+        time_inside(stretches, nodes, at)
+      })
 
-        our_end = node.closer else continue
-        their_end = nodes[other].closer else continue
-        if word_beside(nodes, our_end, -1) is some(a)
-            and word_beside(nodes, their_end, -1) is some(b) {
-          if estimates[a] is some(ours) and estimates[b] is some(theirs) {
-            expect ours.end == theirs.end
-            compared += 1
-          }
+      for (a, b) in model.partners(nodes) {
+        if times[a] is some(ours) and times[b] is some(theirs) {
+          expect ours == theirs
+          compared += 1
         }
       }
     }
@@ -108,15 +100,19 @@ test "the two sides of an overlap begin together and end together" {
   expect compared > 1000
 }
 
-// Steps into a bracket, past others that face the same way, to a word on the same line.
-fn word_beside(nodes: [model.Node], bracket: Int, step: Int) -> Int? {
-  var at = bracket + step
+// Steps into a bracket, past others that face the same way, to a word on the same line. Returns
+// that word's start or end, whichever is nearer.
+fn time_inside(stretches: [Stretch], nodes: [model.Node], bracket: Int) -> Int? {
+  is_opening = nodes[bracket].item is :opens(_)
+  var at = bracket
   while nodes.get(at) is some(node) and node.place.line == nodes[bracket].place.line {
     match node.item {
-      :word(_) => return at
-      :opens(_) if step > 0 => at += step
-      :closes(_) if step < 0 => at += step
-      else => break
+      :opens(_) if is_opening => at += 1
+      :closes(_) if not is_opening => at -= 1
+      else => {
+        time = try estimate_of(stretches, node)
+        return if is_opening { time.start } else { time.end }
+      }
     }
   }
 
