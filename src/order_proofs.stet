@@ -19,8 +19,10 @@ proof fn ends_bound_every_event(slots: [Slot], links: [Link]) {
     bounds.is_at_least(slot.earliest, slots[0].earliest)
       and bounds.is_at_most(slot.latest, slots[slots.size - 1].latest)
   } by {
-    // Walk back along the links to the first event, and forward to the last.
+    // Walk back along the links to the first event.
     follows_first(slots, links, event)
+
+    // Walk forward along them to the last.
     leads_to_last(slots, links, event)
   }
 }
