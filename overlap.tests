@@ -1,4 +1,4 @@
-import ./src/samples { survey }
+import ./src/samples { survey, with_overlap }
 
 fn read(text: Str, notation: Notation = survey()) -> List<Stretch> {
   var reader = Reader(notation)
@@ -282,4 +282,72 @@ test "each warning says where it is and what's wrong" {
     "6:1: this time is earlier than the one at 3:1, which it has to follow",
     "2:14: this turn breaks off, and is never resumed",
   ]
+}
+
+// Shows each stretch's ends in seconds, and the places of its overlaps and warnings.
+fn outlines(text: Str) -> List<Text> {
+  read(text, with_overlap("\{", "}")).map(stretch => {
+    ends = [stretch.start, stretch.end].map(end => end.map(time => "{time / 1000}") else "?")
+    pairs = stretch.overlaps.map(each => "{each.first.place} with {each.second.place}")
+    warnings = stretch.warnings.map(warning => "{warning.place} {warning.problem}")
+    ([ends.join("-")] + pairs + warnings).join(", ")
+  })
+}
+
+test "a stray bracket doesn't pair past the timestamp that leads the next line" {
+  (second, third) = each(
+    ("<0:20> B: wah w [fin]", "<0:22> A: [f rbat]"),
+    ("B: <0:20> wah w [fin]", "A: <0:22> [f rbat]"),
+  )
+
+  top = "<0:10> A: mshit [l ssou9]\n{second}"
+  text = "{top}\n{third}\n<0:25>"
+  expect outlines(text) == ["10-20, 1:17 unpaired_bracket", "20-25, 2:17 with 3:11"]
+  expect timings(text) == [
+    "mshit 10-14",
+    "l 14-15",
+    "ssou9 15-20",
+    "wah 20-21",
+    "w 21-22",
+    "fin 22-25",
+    "f 22-22",
+    "rbat 22-25",
+  ]
+
+  var reader = Reader(survey())
+  expect reader.push(top).is_empty()
+  expect reader.push("\n").map(turns) == [["A1 mshit l ssou9"]]
+}
+
+test "a leading timestamp closes the stretch unless its line begins inside an overlap" {
+  line = each("<0:12> B: \{ah} [fin]", "<0:12> B: =ah [fin]", "B: = <0:12> ah [fin]")
+  expect outlines("<0:10> A: mshit [l ssou9]\n{line}")[0].starts_with("10-12, 1:17 unpaired")
+}
+
+test "a line begins inside an overlap if any bracket before its first letter answers one" {
+  text = "<0:10> A: mshit [l ssou9]\n<0:12> B: \{[ah]}\nC: \{fin}\n<0:15>"
+  expect outlines(text) == ["10-15, 1:17 with 2:12, 2:11 with 3:4"]
+  expect timings(text.replace("\{", "⌈").replace("}", "⌉")).has("ah 12-15")
+}
+
+test "a line begins inside an overlap if it resumes a turn that has a bracket open" {
+  text = "<0:10> A: mshit [l ssou9=\nB: [ah wakha]\n<0:12> A: =dyal rbat]\n<0:15>"
+  expect outlines(text) == ["10-15, 1:17 with 2:4"]
+  expect read(text).map(turns) == [["A1 mshit l ssou9 dyal rbat", "B2 ah wakha"]]
+
+  dyal = words(read(text)[0]).first_where(word => word.text == "dyal") else never
+  expect dyal.timing is :estimated(time) and (time.earliest, time.latest) == (12_000, 15_000)
+}
+
+test "a timestamp after a letter or a bracket doesn't lead its line" {
+  top = "<0:10> A: mshit [l ssou9]"
+  expect outlines("{top}\nB: wah <0:12> [fin]\n<0:15>") == ["10-15, 1:17 with 2:15"]
+  expect outlines("{top}\nB: ] <0:12> wah [fin]\n<0:15>")
+    == ["10-15, 1:17 with 2:17, 2:4 unopened_bracket"]
+}
+
+test "a timestamp doesn't lead a line that has no name" {
+  top = "<0:10> A: mshit [l ssou9]"
+  expect outlines("{top}\n  <0:12> wah\nB: [fin]\n<0:15>") == ["10-15, 1:17 with 3:4"]
+  expect outlines("{top}\n<0:12> wah [fin]\n<0:15>") == ["10-15, 1:17 with 2:12, 2:1 no_speaker"]
 }
