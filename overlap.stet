@@ -91,6 +91,7 @@ fn Reader.end_line(edit self) {
   claim if (old self).has_every_word() { @has_every_word() }
   claim if (old self).cites_only_written_times() { @cites_only_written_times() }
   claim if (old self).has_every_bracket() { @has_every_bracket() }
+  claim if (old self).honors_fresh_starts() { @honors_fresh_starts() }
 
   text = replace(edit @unfinished_line, "")
   @line_number += 1
@@ -103,6 +104,7 @@ fn Reader.end_line(edit self) {
 fn Reader.read_timestamps(edit self, line: Line) {
   claim @has_same_input(old self) and identical(@turns, old @turns) and @has_added(old self, [])
   claim @has_new_times_from(old self, line) and @keeps_brackets_of(old self)
+  claim @keeps_cuts_of(old self, line.number)
 
   // A timestamp on a line of its own always closes the stretch.
   claim if line.pieces.any(piece => piece.kind is :timestamp(_)) { @draft.is_blank() }
@@ -113,10 +115,15 @@ fn Reader.read_timestamps(edit self, line: Line) {
 }
 
 fn Reader.read_speech(edit self, line: Line) {
+  proved require line.is_as_read()
+
+  spec is_fresh = line.starts_afresh() and (old self).is_above(line.number)
+
   claim @has_same_input(old self) and @has_added(old self, line.pieces)
   claim @has_new_times_from(old self, line)
   claim @keeps_brackets_of(old self) and @holds_brackets_in(line.pieces)
   claim @turns.speaker() == (old @turns).speaker_of(line)
+  claim @keeps_cuts_of(old self, line.number) and if is_fresh { @is_cut_at(line.number) }
 
   if line.opening is :named(name) { @names.add(name) }
   var warnings = line.bad_timestamps.map(place => Warning { place, problem: :bad_timestamp })
@@ -129,6 +136,14 @@ fn Reader.read_speech(edit self, line: Line) {
     invariant @has_same_input(old self) and @turns.speaker() == turn.speaker
     invariant @has_added(old self, line.pieces[..at]) and @has_new_times_from(old self, line)
     invariant @keeps_brackets_of(old self) and @holds_brackets_in(line.pieces[..at])
+    invariant @keeps_cuts_of(old self, line.number)
+    invariant if is_fresh {
+      if any done in 0..at { line.pieces[done].kind is :timestamp(_) } {
+        @is_cut_at(line.number)
+      } else {
+        @is_above(line.number) and not @draft.is_amid_overlap()
+      }
+    }
 
     match piece.kind {
       :letters => {
@@ -155,6 +170,12 @@ fn Reader.close_stretch(edit self, end: Stamp?) {
   // No bracket is carried over into the next stretch, and no word is left behind.
   claim @draft.is_blank() and @keeps_brackets_of(old self)
 
+  claim every line: Int {
+    if (old self).is_cut_at(line) or (old self).is_above(line) {
+      @is_cut_at(line) and @is_above(line)
+    }
+  }
+
   // A stretch that has an unmatched bracket is released, however little else is in it.
   claim (old @closed).is_prefix_of(@closed)
   claim (old @draft).pairing.are_reported_in(
@@ -168,5 +189,9 @@ fn Reader.close_stretch(edit self, end: Stamp?) {
   }
 
   stretch = replace(edit @draft, Draft(end)).close(end)
+  prove every line: Int {
+    if (old self).is_cut_at(line) or (old self).is_above(line) { not stretch.pairs_across(line) }
+  }
+
   if not stretch.is_empty() { @closed.push(stretch) }
 }

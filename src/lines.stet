@@ -49,6 +49,10 @@ pub spec fn Line.is_as_read(self) -> Bool {
     }
 }
 
+pub spec fn Line.starts_afresh(self) -> Bool {
+  @is_as_read() and tokens.has_turn_marks_outside(@reading.tokens) and @reading.starts_afresh()
+}
+
 pub spec fn words_in(pieces: [Piece]) -> [Said] {
   pieces
     .filter(piece => piece.kind is :letters)

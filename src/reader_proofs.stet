@@ -8,7 +8,8 @@ pub fn read_all(chunks: [Text], notation: Notation) -> List<Stretch> fails BadNo
   spec text = chunks.flat_map(chunk => chunk.bytes)
 
   // Each speaker's words come back once each, letter for letter, and in the order they were typed.
-  // Every bound is a written timestamp, and an opening bracket is paired or reported.
+  // Every bound is a written timestamp, and an opening bracket is paired or reported. No pair
+  // reaches back past a line that begins with a timestamp, a name and a word.
   claim if succeeds { transcripts.are_faithful(result, text, notation) }
 
   // An estimate lies between its own bounds, and those lie between its stretch's timestamps.
@@ -37,6 +38,7 @@ spec fn Reader.accounts_for(self, text: [u8]) -> Bool {
     and @has_every_word()
     and @cites_only_written_times()
     and @has_every_bracket()
+    and @honors_fresh_starts()
 }
 
 // Whether each word in the lines that have been read is in a stretch, or else in the draft.
@@ -103,6 +105,35 @@ spec fn Reader.holds_brackets_in(self, pieces: [Piece]) -> Bool {
     if piece.kind is :opens(_) {
       @draft.is_amid_overlap() and @draft.has_bracket_at(piece.place)
     }
+  }
+}
+
+spec fn Reader.honors_fresh_starts(self) -> Bool {
+  every line: Int {
+    (if transcripts.starts_afresh(line, @readings) { @is_cut_at(line) })
+      and if line > @readings.size { @is_above(line) }
+  }
+}
+
+// Whether no brackets have been paired across the start of this line, and none can be any more.
+spec fn Reader.is_cut_at(self, line: Int) -> Bool {
+  not transcripts.are_pairing_across(@released + @closed, line) and every place: Place {
+    if @draft.has_bracket_at(place) { place.line >= line }
+  }
+}
+
+// Whether no brackets have been paired across the start of this line, and the draft's are above it.
+spec fn Reader.is_above(self, line: Int) -> Bool {
+  not transcripts.are_pairing_across(@released + @closed, line) and every place: Place {
+    if @draft.has_bracket_at(place) { place.line < line }
+  }
+}
+
+// Whether what was so of `before` is still so, if only the line with this number was read since.
+spec fn Reader.keeps_cuts_of(self, before: Reader, number: Int) -> Bool {
+  every line: Int {
+    (if line <= number and before.is_cut_at(line) { @is_cut_at(line) })
+      and if line > number and before.is_above(line) { @is_above(line) }
   }
 }
 

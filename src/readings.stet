@@ -27,6 +27,14 @@ pub spec fn Reading.has_bracket_at(self, column: Int) -> Bool {
   any token in @tokens { token.kind is :opens(_) and @said(token, 0).column == column }
 }
 
+// Whether the line begins with a name and a timestamp, in either order, and then a word.
+pub spec fn Reading.starts_afresh(self) -> Bool {
+  @opening is :named(_)
+    and @tokens.find_where(token => not is_wordless(token)) is some(word)
+    and @tokens[word].kind is :letters
+    and any at in 0..word { @tokens[at].kind is :timestamp(_) }
+}
+
 // Whether each byte of the line is in one token or in the name's label, and each token that isn't
 // letters is just what its kind says. No continuation mark is taken from among the letters.
 pub spec fn Reading.loses_no_letter(self, notation: Notation) -> Bool {

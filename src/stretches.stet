@@ -61,6 +61,13 @@ pub spec fn Stretch.settles(self, place: Place) -> Bool {
   }
 }
 
+// Whether some overlap has just one of its two brackets above this line.
+pub spec fn Stretch.pairs_across(self, line: Int) -> Bool {
+  any overlap in @overlaps {
+    (overlap.first.place.line < line) != (overlap.second.place.line < line)
+  }
+}
+
 // A word whose time and overlaps aren't known yet.
 type Heard {
   turn: TurnId,
@@ -103,6 +110,8 @@ pub spec fn Draft.has_bracket_at(self, place: Place) -> Bool {
 // An exchange is a run of lines that may be simultaneous. Any other line begins a new one, and so
 // follows all that came before it.
 pub fn Draft.begin_line(edit self, speaker: Speaker, line: Line) {
+  claim if line.starts_afresh() { not @is_amid_overlap() }
+
   if not @is_in_exchange(speaker, line) {
     @order.end_exchange()
     @pairing.end_exchange()
@@ -206,6 +215,10 @@ pub fn Draft.close(take self, end: Stamp?) -> Stretch {
 
   claim result.overlaps.size == (old @pairing).pairs().size
   claim every bracket in brackets { result.settles(bracket.place) }
+  claim every overlap in result.overlaps {
+    (old self).has_bracket_at(overlap.first.place)
+      and (old self).has_bracket_at(overlap.second.place)
+  }
 
   pairs = @pairing.pairs()
   for (first, second) in pairs {

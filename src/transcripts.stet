@@ -14,6 +14,7 @@ pub spec data Transcript { lines: List<Reading> }
 // Whether the text can be split, with no letter lost, so that each speaker's words in the stretches
 // are just those in their lines, in the same order and at the same places. Each time that a stretch
 // gives as written has to be a timestamp's, and each opening bracket has to be paired or reported.
+// No pair may reach back past the start of a line that begins with a timestamp, a name and a word.
 pub spec fn are_faithful(stretches: [Stretch], text: [u8], notation: Notation) -> Bool {
   any transcript: Transcript { transcript.explains(stretches, text, notation) }
 }
@@ -35,9 +36,20 @@ pub spec fn Transcript.explains(
     and (every time: Millis {
       if are_citing(stretches, time) { is_written(time, @lines) }
     })
-    and every place: Place {
+    and (every place: Place {
       if is_bracket(place, @lines) { are_settling(stretches, place) }
+    })
+    and every line: Int {
+      if starts_afresh(line, @lines) { not are_pairing_across(stretches, line) }
     }
+}
+
+pub spec fn starts_afresh(line: Int, lines: [Reading]) -> Bool {
+  1 <= line <= lines.size and lines[line - 1].starts_afresh()
+}
+
+pub spec fn are_pairing_across(stretches: [Stretch], line: Int) -> Bool {
+  any stretch in stretches { stretch.pairs_across(line) }
 }
 
 pub spec fn is_bracket(place: Place, lines: [Reading]) -> Bool {

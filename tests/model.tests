@@ -77,9 +77,22 @@ fn continues_word(row: Row, index: Int) -> Bool {
 
 fn stays_in_exchange(row: Row, nodes: [Node], exchange: Int) -> Bool {
   if row.opening is :silent { return false }
-  answers = row.items.any(typed => waiting(nodes, exchange, row.speaker, typed.item) is not none)
+  answer =
+    row.items.find_where(typed => waiting(nodes, exchange, row.speaker, typed.item) is not none)
   has_open = [0, 1].any(kind => still_open(nodes, exchange, row.speaker, kind) is not none)
-  row.opening is :indented or answers or (row.place_of(:resumes) is not none and has_open)
+  resumes_overlap = row.place_of(:resumes) is not none and has_open
+  if is_led_by_timestamp(row) {
+    return resumes_overlap
+      or (answer is some(at) and not row.items[..at].any(typed => typed.item is :word(_)))
+  }
+
+  row.opening is :indented or answer is not none or resumes_overlap
+}
+
+fn is_led_by_timestamp(row: Row) -> Bool {
+  row.opening is :named
+    and row.items.find_where(typed => typed.item is :timestamp(_)) is some(at)
+    and not row.items[..at].any(typed => typed.item is :word(_) | :opens(_) | :closes(_))
 }
 
 fn waiting(nodes: [Node], exchange: Int, speaker: Text?, item: Item) -> Int? {

@@ -48,6 +48,28 @@ test "every stretch has the turns, overlaps, bounds and warnings that the model 
   expect counts.size == 9 and counts.all((_, count) => count > 100)
 }
 
+test "no overlap reaches back past a line that begins with a timestamp, a name and a word" {
+  var tempted = 0
+  for seed in 0..seeds {
+    script = scripts.make_up(seed)
+    stretches = read(script.text, script.notation)
+    overlaps = stretches.flat_map(stretch => stretch.overlaps)
+    for above, row in script.rows {
+      items = row.items.map(typed => typed.item)
+      if row.opening is not :named or items is not [:timestamp(_), :word(_), ..] { continue }
+      expect overlaps.all(each => each.second.place.line <= above or each.first.place.line > above)
+
+      has_stray_above = stretches.flat_map(stretch => stretch.warnings).any(warning => {
+        warning.place.line == above and warning.problem is :unpaired_bracket
+      })
+
+      if has_stray_above and items.any(item => item is :opens(_)) { tempted += 1 }
+    }
+  }
+
+  expect tempted > 100
+}
+
 fn estimate_of(stretches: [Stretch], node: model.Node) -> Estimate? {
   word = try words_of(stretches, node.speaker).first_where(word => word.place == node.place)
   if word.timing is :estimated(time) { time } else { none }
