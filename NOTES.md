@@ -3,7 +3,6 @@
 ## Open questions
 SPEC.md is a brief, so these were decided here. The survey's own conventions may differ.
 
-1. **Does every timestamp close a stretch?** One on a line of its own does. One in a line of speech does too, unless an opening bracket came before it in the same exchange. Otherwise `<0:03> B: [wah]` would cut B's bracket off from its partner on the line above. That has two costs. If timestamps are only typed after overlaps, at the ends of their lines, no stretch is released until the file ends. And a stray bracket pairs with the next line's, even past a timestamp that begins that line, so later pairs shift and the warning lands on the last bracket left. The alternative is that a timestamp before a name always closes the stretch.
 2. **What does a timestamp that runs backward do?** It gets a warning and still closes the stretch, whose words then have no times. The next stretch starts from it, so that one slip doesn't spoil the rest of the file.
 3. **How are three voices at once written?** Brackets pair two by two, so a third voice needs a second kind of bracket. A third bracket of the same kind waits for a partner of its own.
 4. **Can a continuation mark join two speakers,** as `=` does for latching in some conventions? No. It only joins a speaker's own lines, and both marks of a latch get warnings.
@@ -19,9 +18,12 @@ SPEC.md is a brief, so these were decided here. The survey's own conventions may
 4. A bracket without a partner is reported at its own line, and no bracket is paired across a closed stretch.
 5. An ordering that can't have happened gets a warning.
 6. A stretch is released as soon as the line that closes it ends, however the file was cut into chunks.
+7. A line that begins with a timestamp, a name and a word never has a bracket paired with one above it.
 
 ## Other rules
 - The timestamps "around" a word are those that its order puts around it. Within an exchange, another speaker's timestamp only bounds it through their overlaps, wherever that was typed.
+- A timestamp may lead its line from either side of a resuming mark. It never leads a line that has no name.
+- If timestamps are only typed after overlaps, at the ends of their lines, no stretch is released until the file ends.
 - Words before the first timestamp or after the last get one bound and no estimate. The recording isn't assumed to start at 0.
 - Equal timestamps with words between them are taken to be rounded. Those words take no time, and there's no warning.
 - Digits alone, as in `<3>`, are letters and never a time. A fraction may follow a point or a comma, and is cut to milliseconds.

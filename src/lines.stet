@@ -73,6 +73,18 @@ pub fn Line.place_of(self, kind: Kind) -> Place? {
   @pieces.first_where(piece => piece.kind == kind)?.place
 }
 
+// Whether the line has a name, and a timestamp before its first letter and its first bracket.
+pub fn Line.has_leading_timestamp(self) -> Bool {
+  @opening is :named(_)
+    and @pieces.first_where(piece => piece.kind is not :space | :invisible | :resumes | :breaks)
+      is some(first)
+    and first.kind is :timestamp(_)
+}
+
+pub fn Line.before_first_letter(self) -> [Piece] {
+  @pieces[..(@pieces.find_where(piece => piece.kind is :letters) else @pieces.size)]
+}
+
 // `known_names` are those that earlier lines began with.
 pub fn read(text: Str, number: Int, notation: Notation, known_names: Set<Text>) -> Line {
   from text

@@ -121,7 +121,15 @@ pub fn Draft.begin_line(edit self, speaker: Speaker, line: Line) {
 }
 
 fn Draft.is_in_exchange(self, speaker: Speaker, line: Line) -> Bool {
-  answers_bracket = line.pieces.any(piece => {
+  // A leading timestamp closes the stretch unless its line begins inside an overlap, so a bracket
+  // later in that line has nothing above it to answer.
+  answering = if line.has_leading_timestamp() {
+    line.before_first_letter()
+  } else {
+    line.pieces[..]
+  }
+
+  answers_bracket = answering.any(piece => {
     piece.kind is :opens(kind) and @pairing.partner_for(kind, speaker) is not none
   })
 
