@@ -3,13 +3,8 @@
 ## Open questions
 SPEC.md is a brief, so these were decided here. The survey's own conventions may differ.
 
-2. **What does a timestamp that runs backward do?** It gets a warning and still closes the stretch, whose words then have no times. The next stretch starts from it, so that one slip doesn't spoil the rest of the file.
 3. **How are three voices at once written?** Brackets pair two by two, so a third voice needs a second kind of bracket. A third bracket of the same kind waits for a partner of its own.
-4. **Can a continuation mark join two speakers,** as `=` does for latching in some conventions? No. It only joins a speaker's own lines, and both marks of a latch get warnings.
-5. **Does a timestamp that closes a stretch also time the bracket after it?** No, it only begins the next stretch. So with `A: a <0:03> [b]` above `B: c [d]`, c is put after 0:03 and the overlap after c, with no warning. If the typist meant that the overlap begins at 0:03, all three are timed too late. The alternative is that such a timestamp times the bracket and leaves the stretch open.
 6. **Can the importer list the speakers?** It doesn't, so names are guessed, by the rule below, and a wrong guess gets no warning. A new name that's indented, as when names are right-aligned, is read as a word of the speaker above. At the margin, `w gal: safi` and `<0;05> A: wah` make new speakers, and so does a name with another case or a direction mark inside it. With a list, all of these could be read rightly or reported.
-7. **Does a resuming mark count if no turn was broken off?** It gets a warning and joins no turn. But if its speaker has a bracket open, the line stays in the exchange, as though the first mark was just forgotten. The alternative is to end the exchange, and report that bracket as unclosed.
-8. **Can a turn break off inside a word?** No, so `sa=` and `=lam` are spelled `sa lam`. Joining them would also join `l=` and `=ssou9`.
 
 ## Rules that must always hold
 1. What I typed comes back letter for letter. Only white space, speakers' names and the notation's marks are taken out.
@@ -25,6 +20,8 @@ SPEC.md is a brief, so these were decided here. The survey's own conventions may
 - A timestamp may lead its line from either side of a resuming mark. It never leads a line that has no name.
 - If timestamps are only typed after overlaps, at the ends of their lines, no stretch is released until the file ends.
 - Words before the first timestamp or after the last get one bound and no estimate. The recording isn't assumed to start at 0.
+- A timestamp that runs backward gets a warning and still closes the stretch, whose words then have no times. The next stretch starts from it, so that one slip doesn't spoil the rest of the file.
+- A timestamp that closes a stretch only begins the next one, and doesn't time a bracket after it. So with `A: a <0:03> [b]` above `B: c [d]`, c is put after 0:03 and the overlap after c, with no warning.
 - Equal timestamps with words between them are taken to be rounded. Those words take no time, and there's no warning.
 - Digits alone, as in `<3>`, are letters and never a time. A fraction may follow a point or a comma, and is cut to milliseconds.
 - Something that begins like a timestamp but isn't one gets a warning, and is kept as it was typed.
@@ -34,6 +31,9 @@ SPEC.md is a brief, so these were decided here. The survey's own conventions may
 - The text before a line's first speaker mark is a name if two of these hold: it's at the margin, white space follows the mark, and it has been a name before. A name has at most 200 characters and no overlap bracket or timestamp in it, and neither begins by resuming a turn nor ends by breaking one off. Names are compared exactly.
 - A line with no name that isn't indented under another gets a warning, and its words go to a timeline with no speaker. There are no comment or header lines, so an importer passes a blank line for each.
 - A bracket that's never closed still pairs. It covers its speaker's words until their next bracket of its kind, or the end of the exchange.
+- A continuation mark only joins a speaker's own lines. Where `=` is typed to latch two speakers, both marks get warnings.
+- A turn can't break off inside a word, so `sa=` and `=lam` are spelled `sa lam`.
+- A resuming mark with no broken turn gets a warning and joins no turn. But if its speaker has a bracket open, the line stays in the exchange, as though the first mark was just forgotten.
 - A resuming mark on an indented line is taken out with no warning, whether or not the line above broke off.
 - A timestamp between a closing and an opening bracket times the first of them, however it's spaced, unless that has a timestamp already.
 - Overlaps that cross stay paired and get warnings. The words caught between them have no times, and the two sides' other words needn't begin or end together there.
