@@ -13,9 +13,18 @@ import ./src/transcripts { Transcript }
 import ./src/turns { Turns }
 import ./src/warnings { Place, Warning }
 
+// A listed name that could never be read as one in the reader's notation.
+pub data BadName { name: Text }
+
+pub BadName is Shown {
+  fn text(self) -> Text { "\"{@name}\" could never be read as a speaker's name" }
+}
+
 // Reads one transcript. It holds the open stretch, and forgets each one that it releases.
 pub unique type Reader {
   notation: Notation,
+  // The importer's list, which is empty if it gave none.
+  speakers: Set<Text> = Set(),
   unfinished_line: Text = "",
   line_number: Int = 0,
   names: Set<Text> = Set(),
@@ -36,6 +45,20 @@ export fn Reader.new(notation: Notation) -> Reader fails BadNotation {
 
   notation.validate()
   Reader { notation }
+}
+
+// Makes a reader that takes only these names for speakers. An empty list is the same as no list.
+export fn Reader.with_speakers(notation: Notation, speakers: [Text]) -> Reader
+    fails BadNotation | BadName {
+  claim if succeeds { result.is_faithful() and result.notation == notation }
+  claim if succeeds { result.pushed.is_empty() and result.released.is_empty() }
+
+  notation.validate()
+  for name in speakers {
+    if not lines.can_be_name(name, notation) { fail BadName { name } }
+  }
+
+  Reader { notation, speakers: Set.of(speakers) }
 }
 
 // Reads the next part of the transcript, which may end anywhere in a line. Returns the stretches

@@ -351,3 +351,32 @@ test "a timestamp doesn't lead a line that has no name" {
   expect outlines("{top}\n  <0:12> wah\nB: [fin]\n<0:15>") == ["10-15, 1:17 with 3:4"]
   expect outlines("{top}\n<0:12> wah [fin]\n<0:15>") == ["10-15, 1:17 with 2:12, 2:1 no_speaker"]
 }
+
+test "a list is refused for its first name that could never be read" {
+  expect Reader.with_speakers(survey(), ["Amina", "3ziz:", "[B]"]) fails BadName { name: "3ziz:" }
+  expect "{BadName { name: "3ziz:" }}" == "\"3ziz:\" could never be read as a speaker's name"
+
+  bad = each(
+    "",
+    "Amina ",
+    "=A",
+    "a".repeat(201),
+    "[B]",
+    "A=",
+    "\u{200f}A",
+    "A\nB",
+    "A <1.5>",
+    "<1.2.3",
+  )
+  expect Reader.with_speakers(survey(), ["Amina", bad]) fails BadName { name } and name == bad
+}
+
+test "a list may repeat a name, and have any that a line could begin with" {
+  _ = Reader.with_speakers(survey(), ["Amina", "Amina"])
+  _ = Reader.with_speakers(survey(), ["ش".repeat(200), "Si \u{200f}Mo", "l=7aj", "<3"])
+}
+
+test "a bad notation is refused before its list is looked at" {
+  notation = Notation { ..survey(), speaker_end: "" }
+  expect Reader.with_speakers(notation, ["Amina"]) fails BadNotation.empty_mark
+}

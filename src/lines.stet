@@ -164,6 +164,15 @@ table is_name(is_indented: Bool, is_spaced: Bool, is_known: Bool) -> Bool {
   _     | _     | _    => false
 }
 
+// Whether any line could be read as beginning with this name.
+pub fn can_be_name(text: Str, notation: Notation) -> Bool {
+  text.char_count() <= longest_name
+    and is_plain(text, notation)
+    and trim_blanks(text) == text
+    and not text.contains(notation.speaker_end)
+    and not text.has('\n')
+}
+
 fn is_plain(name: Str, notation: Notation) -> Bool {
   not name.is_empty() and tokens.split(name, 0, notation).all(token => {
     token.kind is :letters | :space | :invisible and not has_bad_timestamp(name, token, notation)

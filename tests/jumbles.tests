@@ -3,7 +3,9 @@
 
 import random
 import unicode
+import /overlap { Reader }
 import /src/notation { Notation }
+import /src/samples { survey }
 import /src/stretches { Stretch }
 import /src/timelines { Speaker, Word }
 import ./scripts { notations, read }
@@ -75,6 +77,34 @@ test "long jumbles of a few fragments are read without harm" {
     fragments = List.filled_by(rng.below(40), _ => few[rng.below(few.size)])
     check(fragments, notations[round % notations.size])
   }
+}
+
+test "a name may be listed just if a line can be typed that's read as that speaker's" {
+  // With these marks, a name may end as the mark begins, or have no space in it.
+  odd_marks = ["::", ": ", " "].map(speaker_end => Notation { ..survey(), speaker_end })
+  var rng = random.new(2), accepted = 0
+  for notation in notations + odd_marks {
+    for _ in 0..3000 {
+      fragments =
+        List.filled_by(rng.below(5), _ => common_fragments[rng.below(common_fragments.size)])
+      name =
+        fragments.map(fragment => spell(fragment, notation)).join(["", "", "A", ":"][rng.below(4)])
+      is_read = ["", "\u{a0}"].any(gap => {
+        spoken = read("{name}{gap}{notation.speaker_end} wah", notation).flat_map(words_by_speaker)
+        spoken.any(((speaker, _)) => speaker == name)
+      })
+
+      expect is_listable(name, notation) == is_read
+      if is_read { accepted += 1 }
+    }
+  }
+
+  expect accepted > 1000
+}
+
+fn is_listable(name: Text, notation: Notation) -> Bool {
+  _ = Reader.with_speakers(notation, [name]) catch _ { return false }
+  true
 }
 
 fn check(fragments: [Fragment], notation: Notation) {
