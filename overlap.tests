@@ -380,3 +380,40 @@ test "a bad notation is refused before its list is looked at" {
   notation = Notation { ..survey(), speaker_end: "" }
   expect Reader.with_speakers(notation, ["Amina"]) fails BadNotation.empty_mark
 }
+
+const listed: List<Text> = ["Amina", "3ziz", "Si Mo"]
+
+fn read_with(speakers: [Text], text: Str) -> List<Stretch> {
+  var reader = Reader.with_speakers(survey(), speakers)
+  released = reader.push(text)
+  released + reader.finish()
+}
+
+test "a listed name is known from the first line on" {
+  speakers = each(listed, listed.reversed(), listed + listed)
+  [stretch] = read_with(speakers, " 3ziz: salam\nAmina: labas\n  w gal: safi") else never
+  expect turns(stretch) == ["3ziz1 salam", "Amina2 labas w gal: safi"]
+  expect stretch.timelines.size == 2 and stretch.warnings.is_empty()
+  expect read_with(speakers, "3ziz:salam").map(turns) == [["3ziz1 salam"]]
+}
+
+const mistyped = "Amina: salam\namina: wah\n<0;05> 3ziz: ah\nw gal: safi"
+
+test "text that isn't on the list is kept as speech, and reported at the margin" {
+  [stretch] = read_with(listed, mistyped) else never
+  expect turns(stretch) == ["Amina1 salam", "?2 amina: wah", "?3 <0;05> 3ziz: ah", "?4 w gal: safi"]
+  expect stretch.warnings.map(warning => "{warning.place} {warning.problem}")
+    == ["2:1 no_speaker", "3:1 no_speaker", "4:1 no_speaker"]
+}
+
+test "an indented line goes on from the one above, unless a listed name and a space begin it" {
+  speech = each("amina: wah", "Amina:wah")
+  [stretch] = read_with(listed, "3ziz: salam\n {speech}") else never
+  expect turns(stretch) == ["3ziz1 salam {speech}"] and stretch.warnings.is_empty()
+}
+
+test "with no list, or an empty one, names are guessed" {
+  [stretch] = read(mistyped) else never
+  expect turns(stretch) == ["Amina1 salam", "amina2 wah", "<0;05> 3ziz3 ah", "w gal4 safi"]
+  expect stretch.warnings.is_empty() and read_with([], mistyped) == [stretch]
+}
