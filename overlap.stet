@@ -37,7 +37,10 @@ pub unique type Reader {
   released: ProofOnly<List<Stretch>> = proof_only([]),
 }
   claim @line_number == @readings.size
-  claim every stretch in @closed { stretch.is_well_timed() }
+  claim every stretch in @closed { stretch.is_well_timed() and @allows_speakers_of(stretch) }
+  claim every speaker: Speaker {
+    if @draft.has_speaker(speaker) or @turns.speaker() == speaker { @allows(speaker) }
+  }
 
 export fn Reader.new(notation: Notation) -> Reader fails BadNotation {
   claim if succeeds { result.is_faithful() and result.notation == notation }
@@ -52,6 +55,7 @@ export fn Reader.with_speakers(notation: Notation, speakers: [Text]) -> Reader
     fails BadNotation | BadName {
   claim if succeeds { result.is_faithful() and result.notation == notation }
   claim if succeeds { result.pushed.is_empty() and result.released.is_empty() }
+  claim if succeeds { result.lists(speakers) }
 
   notation.validate()
   for name in speakers {
@@ -64,9 +68,9 @@ export fn Reader.with_speakers(notation: Notation, speakers: [Text]) -> Reader
 // Reads the next part of the transcript, which may end anywhere in a line. Returns the stretches
 // that were closed by the lines that it completes.
 export fn Reader.push(edit self, chunk: Str) -> List<Stretch> {
-  claim every stretch in result { stretch.is_well_timed() }
+  claim every stretch in result { stretch.is_well_timed() and @allows_speakers_of(stretch) }
   claim @pushed == old @pushed + chunk.bytes and @released == old @released + result
-  claim @notation == old @notation
+  claim @notation == old @notation and identical(@speakers, old @speakers)
   claim if (old self).is_faithful() { @is_faithful() }
 
   var rest = chunk
@@ -85,7 +89,10 @@ export fn Reader.push(edit self, chunk: Str) -> List<Stretch> {
 
 // Ends the transcript, and returns the stretches that are left.
 export fn Reader.finish(take self) -> List<Stretch> {
-  claim every stretch in result { stretch.is_well_timed() }
+  claim every stretch in result {
+    stretch.is_well_timed() and (old self).allows_speakers_of(stretch)
+  }
+
   claim if (old self).is_faithful() {
     transcripts.are_faithful(old @released + result, old @pushed, old @notation)
   }
@@ -111,6 +118,7 @@ fn Reader.end_line(edit self) {
     and last.text == (old @unfinished_line).bytes
     and identical(@readings, old @readings + [last])
   claim identical((@notation, @pushed, @released), (old @notation, old @pushed, old @released))
+  claim identical(@speakers, old @speakers)
   claim if (old self).has_every_word() { @has_every_word() }
   claim if (old self).cites_only_written_times() { @cites_only_written_times() }
   claim if (old self).has_every_bracket() { @has_every_bracket() }
@@ -139,6 +147,7 @@ fn Reader.read_timestamps(edit self, line: Line) {
 
 fn Reader.read_speech(edit self, line: Line) {
   proved require line.is_as_read()
+  proved require if line.opening is :named(name) { @allows(name) }
 
   spec is_fresh = line.starts_afresh() and (old self).is_above(line.number)
 

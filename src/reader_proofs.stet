@@ -4,7 +4,8 @@ part of overlap
 
 // Makes the calls that an importer does, with the text cut into any chunks. It's here for its
 // claims, and nothing calls it.
-pub fn read_all(chunks: [Text], notation: Notation) -> List<Stretch> fails BadNotation {
+pub fn read_all(chunks: [Text], notation: Notation, speakers: [Text]) -> List<Stretch>
+    fails BadNotation | BadName {
   spec text = chunks.flat_map(chunk => chunk.bytes)
 
   // Each speaker's words come back once each, letter for letter, and in the order they were typed.
@@ -17,10 +18,19 @@ pub fn read_all(chunks: [Text], notation: Notation) -> List<Stretch> fails BadNo
     every stretch in result { stretch.is_well_timed() }
   }
 
-  var reader = Reader(notation), released = List<Stretch>()
+  // With a list, no word or overlap is given to a name that isn't on it.
+  claim if succeeds and not speakers.is_empty() {
+    every name: Text {
+      if any stretch in result { stretch.has_speaker(name) } { speakers.has(name) }
+    }
+  }
+
+  var reader = Reader.with_speakers(notation, speakers), released = List<Stretch>()
   for at, chunk in chunks {
     invariant reader.is_faithful() and reader.notation == notation and reader.released == released
     invariant reader.pushed == chunks[..at].flat_map(done => done.bytes)
+    invariant reader.lists(speakers)
+    invariant every stretch in released { reader.allows_speakers_of(stretch) }
 
     released.append(reader.push(chunk))
   }
@@ -134,6 +144,21 @@ spec fn Reader.keeps_cuts_of(self, before: Reader, number: Int) -> Bool {
   every line: Int {
     (if line <= number and before.is_cut_at(line) { @is_cut_at(line) })
       and if line > number and before.is_above(line) { @is_above(line) }
+  }
+}
+
+spec fn Reader.lists(self, speakers: [Text]) -> Bool {
+  @speakers.is_empty() == speakers.is_empty()
+    and every name: Text { @speakers.has(name) == speakers.has(name) }
+}
+
+spec fn Reader.allows(self, speaker: Speaker) -> Bool {
+  if speaker is some(name) { @speakers.is_empty() or @speakers.has(name) }
+}
+
+spec fn Reader.allows_speakers_of(self, stretch: Stretch) -> Bool {
+  every speaker: Speaker {
+    if stretch.has_speaker(speaker) { @allows(speaker) }
   }
 }
 

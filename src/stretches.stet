@@ -68,6 +68,13 @@ pub spec fn Stretch.pairs_across(self, line: Int) -> Bool {
   }
 }
 
+// Whether this speaker has a timeline here, or a side of an overlap.
+pub spec fn Stretch.has_speaker(self, speaker: Speaker) -> Bool {
+  (any timeline in @timelines { timeline.speaker == speaker }) or any overlap in @overlaps {
+    overlap.first.speaker == speaker or overlap.second.speaker == speaker
+  }
+}
+
 // A word whose time and overlaps aren't known yet.
 type Heard {
   turn: TurnId,
@@ -105,6 +112,11 @@ pub spec fn Draft.is_blank(self) -> Bool { @heard.is_empty() and @pairing.bracke
 
 pub spec fn Draft.has_bracket_at(self, place: Place) -> Bool {
   any bracket in @pairing.brackets { bracket.place == place }
+}
+
+pub spec fn Draft.has_speaker(self, speaker: Speaker) -> Bool {
+  (any word in @heard { word.turn.speaker == speaker })
+    or any bracket in @pairing.brackets { bracket.speaker == speaker }
 }
 
 // An exchange is a run of lines that may be simultaneous. Any other line begins a new one, and so
@@ -192,6 +204,10 @@ pub fn Draft.close(take self, end: Stamp?) -> Stretch {
 
   claim every speaker: Speaker {
     timelines.said_by(speaker, result.timelines) == (old self).said_by(speaker)
+  }
+
+  claim every speaker: Speaker {
+    if result.has_speaker(speaker) { (old self).has_speaker(speaker) }
   }
 
   claim result.start == old @start and result.end == end?.time
@@ -282,6 +298,10 @@ fn finish_timelines(words: [Heard], pairs: [(Size, Size)], solution: Solution) -
 
   claim every timeline in result {
     every word in timeline.words() { solution.timings.has(word.timing) }
+  }
+
+  claim every timeline in result {
+    any word in words { word.turn.speaker == timeline.speaker }
   }
 
   spoken = finish_words(words, pairs, solution)

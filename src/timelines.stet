@@ -96,6 +96,8 @@ pub fn arrange(spoken: [Spoken]) -> List<Timeline> {
     result.any(timeline => timeline.speaker == each.turn.speaker)
   }
 
+  claim every timeline in result { spoken.any(each => each.turn.speaker == timeline.speaker) }
+
   claim every a in 0..result.size {
     every b in 0..a { result[a].speaker != result[b].speaker }
   }

@@ -109,7 +109,12 @@ fn is_listable(name: Text, notation: Notation) -> Bool {
 
 fn check(fragments: [Fragment], notation: Notation) {
   text = fragments.map(fragment => spell(fragment, notation)).join("")
-  stretches = read(text, notation)
+  check_text(text, notation, [])
+  check_text(text, notation, ["A", "واه"])
+}
+
+fn check_text(text: Str, notation: Notation, listed: [Text]) {
+  stretches = read(text, notation, listed)
   spoken = stretches.flat_map(words_by_speaker)
   for _, own in spoken.group_by(((speaker, _)) => speaker) {
     expect own.map(((_, word)) => (word.place.line, word.place.column)).is_sorted()
@@ -118,10 +123,20 @@ fn check(fragments: [Fragment], notation: Notation) {
   lines = text.split('\n').list()
   expect spoken.all(((_, word)) => 1 <= word.place.line <= lines.size)
   for index, line in lines {
-    check_line(line, spoken.filter(((_, word)) => word.place.line == index + 1), notation)
+    check_line(line, spoken.filter(((_, word)) => word.place.line == index + 1), notation, listed)
   }
 
-  for stretch in stretches { check_times(stretch) }
+  for stretch in stretches {
+    check_times(stretch)
+    if not listed.is_empty() { check_speakers(stretch, listed) }
+  }
+}
+
+fn check_speakers(stretch: Stretch, listed: [Text]) {
+  sides = stretch.overlaps.flat_map(overlap => [overlap.first, overlap.second])
+  for speaker in stretch.timelines.map(each => each.speaker) + sides.map(each => each.speaker) {
+    if speaker is some(name) { expect listed.has(name) }
+  }
 }
 
 fn words_by_speaker(stretch: Stretch) -> List<(Speaker, Word)> {
@@ -131,7 +146,7 @@ fn words_by_speaker(stretch: Stretch) -> List<(Speaker, Word)> {
 }
 
 // Each word is what was typed at its place, and no letter is left between the words.
-fn check_line(line: Str, spoken: [(Speaker, Word)], notation: Notation) {
+fn check_line(line: Str, spoken: [(Speaker, Word)], notation: Notation, listed: [Text]) {
   chars = line.char_list()
   var gaps = List<Text>(), done = 0
   for (speaker, word) in spoken {
@@ -146,9 +161,12 @@ fn check_line(line: Str, spoken: [(Speaker, Word)], notation: Notation) {
   tail = without_marks(chars[done..], notation)
   Notation { turn_resumes, turn_breaks, .. } = notation
   if spoken.is_empty() {
-    // No timeline says whose line this is, so any text before a speaker mark may be a name.
+    // No timeline says whose line this is, so any text before a speaker mark may be a name, unless
+    // there's a list.
     unspoken: List<Text> = ["", turn_resumes, turn_breaks, turn_resumes + turn_breaks]
-    expect unspoken.has(tail) or unspoken.has(after_name(line, notation) else tail)
+    labels = listed.map(name => without_marks("{name}{notation.speaker_end}".char_list(), notation))
+    is_named = listed.is_empty() or labels.any(label => tail.starts_with(label))
+    expect unspoken.has(tail) or (is_named and unspoken.has(after_name(line, notation) else tail))
     return
   }
 

@@ -9,7 +9,8 @@ import ./model
 import ./model_stretches
 import ./scripts { read }
 
-const seeds: u64 = 8000
+// A third of these conversations have a list of speakers.
+const seeds: u64 = 12_000
 
 fn words_of(stretches: [Stretch], speaker: Text?) -> List<Word> {
   timelines = stretches.flat_map(stretch => stretch.timelines)
@@ -20,7 +21,7 @@ fn words_of(stretches: [Stretch], speaker: Text?) -> List<Word> {
 test "each speaker's words come back as they were typed, and in order" {
   for seed in 0..seeds {
     script = scripts.make_up(seed)
-    stretches = read(script.text, script.notation)
+    stretches = read(script.text, script.notation, script.listed)
     for speaker, rows in script.rows.group_by(row => row.speaker) {
       typed = rows.flat_map(row => row.items).filter(each => each.item is :word(_))
       expect words_of(stretches, speaker).map(word => (scripts.Item.word(word.text), word.place))
@@ -33,7 +34,7 @@ test "every stretch has the turns, overlaps, bounds and warnings that the model 
   var counts = Map<Text, Int>()
   for seed in 0..seeds {
     script = scripts.make_up(seed)
-    stretches = read(script.text, script.notation)
+    stretches = read(script.text, script.notation, script.listed)
     expect stretches.map(model_stretches.outline)
       == model.sections(script.rows).filter_map(model_stretches.expected)
 
@@ -52,7 +53,7 @@ test "no overlap reaches back past a line that begins with a timestamp, a name a
   var tempted = 0
   for seed in 0..seeds {
     script = scripts.make_up(seed)
-    stretches = read(script.text, script.notation)
+    stretches = read(script.text, script.notation, script.listed)
     overlaps = stretches.flat_map(stretch => stretch.overlaps)
     for above, row in script.rows {
       items = row.items.map(typed => typed.item)
@@ -79,7 +80,7 @@ test "estimates lie between their bounds, and keep the order of their words" {
   var estimate_count = 0
   for seed in 0..seeds {
     script = scripts.make_up(seed)
-    stretches = read(script.text, script.notation)
+    stretches = read(script.text, script.notation, script.listed)
     for section in model.sections(script.rows) {
       precedes = model.precedence(section.nodes)
       estimates = section.nodes.map(node => estimate_of(stretches, node))
@@ -101,7 +102,7 @@ test "the two sides of an overlap begin together and end together, unless that's
   var compared = 0
   for seed in 0..seeds {
     script = scripts.make_up(seed)
-    stretches = read(script.text, script.notation)
+    stretches = read(script.text, script.notation, script.listed)
     for section in model.sections(script.rows) {
       nodes = section.nodes
       precedes = model.precedence(nodes)
@@ -145,7 +146,7 @@ test "a timestamp that runs backward names the latest one that it has to follow"
   for seed in 0..seeds {
     script = scripts.make_up(seed)
     sections = model.sections(script.rows)
-    for stretch in read(script.text, script.notation) {
+    for stretch in read(script.text, script.notation, script.listed) {
       for warning in stretch.warnings {
         :time_runs_backward(named) = warning.problem else continue
         expect sections.any(section => is_latest_before(section.nodes, named, warning.place))
@@ -168,14 +169,15 @@ test "a stretch is released by the call that ends its closing line, wherever the
       model.sections(script.rows).filter(each => model_stretches.expected(each) is not none)
     closing_lines = sections.filter_map(section => section.end?.place.line)
     for longest in [1, 8, 80] {
-      var reader = Reader(script.notation), released = List<Stretch>(), ended_lines = 0
+      var reader = Reader.with_speakers(script.notation, script.listed)
+      var released = List<Stretch>(), ended_lines = 0
       for chunk in cut_up(script.text, longest, seed) {
         released.append(reader.push(chunk))
         ended_lines += chunk.count("\n")
         expect released.size == closing_lines.count(line => line <= ended_lines)
       }
 
-      expect released + reader.finish() == read(script.text, script.notation)
+      expect released + reader.finish() == read(script.text, script.notation, script.listed)
     }
   }
 }

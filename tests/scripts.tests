@@ -22,10 +22,11 @@ pub fn Row.place_of(self, item: Item) -> Place? {
   @items.first_where(typed => typed.item == item)?.place
 }
 
-pub data Script { notation: Notation, rows: List<Row>, text: Text }
+// `listed` is the importer's list of speakers, which may be empty.
+pub data Script { notation: Notation, listed: List<Text>, rows: List<Row>, text: Text }
 
-pub fn read(text: Str, notation: Notation) -> List<Stretch> {
-  var reader = Reader(notation)
+pub fn read(text: Str, notation: Notation, listed: [Text] = []) -> List<Stretch> {
+  var reader = Reader.with_speakers(notation, listed)
   released = reader.push(text)
   released + reader.finish()
 }
@@ -61,6 +62,7 @@ pub const notations: List<Notation> = [
 ]
 
 const speakers: List<Text> = ["A", "3ziz", "أمينة", "Si Driss"]
+const unlisted: List<Text> = ["a", "3ziz 3ziz", "أمينه", "Si", "Si\u{200f} Driss", "w gal"]
 const invisibles: List<Text> = ["\u{200e}", "\u{200f}", "\u{61c}", "\u{feff}"]
 
 // A word is only used in the notations where it has no bracket.
@@ -89,7 +91,8 @@ type Typist {
   rng: random.Rng,
   time: Int = 10_000,
   speaker: Text? = none,
-  names: Set<Text> = Set(),
+  names: Set<Text>,
+  has_list: Bool,
   // The line that's being typed, and what's meant by it.
   line_number: Int = 0,
   line: Text = "",
@@ -98,7 +101,10 @@ type Typist {
 
 pub fn make_up(seed: u64) -> Script {
   notation = notations[Int(seed) % notations.size]
-  var typist = Typist { notation, rng: random.new(seed) }, rows = List<Row>(), text = ""
+  has_list = seed % 3 == 2
+  listed: List<Text> = if has_list { speakers } else { [] }
+  var typist = Typist { notation, rng: random.new(seed), names: Set.of(listed), has_list }
+  var rows = List<Row>(), text = ""
   line_end = typist.one_of(["\n", "\r\n"])
   for _ in 0..typist.rng.between(1, 14) {
     if rows.size > 0 { text.add(line_end) }
@@ -107,7 +113,7 @@ pub fn make_up(seed: u64) -> Script {
   }
 
   if typist.one_in(2) { text.add(line_end) }
-  Script { notation, rows, text }
+  Script { notation, listed, rows, text }
 }
 
 fn Typist.type_line(edit self) -> Row {
@@ -131,6 +137,10 @@ fn Typist.type_line(edit self) -> Row {
     :silent => if @one_in(3) { @type_space() }
   }
 
+  if @has_list and opening is :indented | :nameless and not items.has(:resumes) and @one_in(2) {
+    @type_unlisted_name()
+  }
+
   for at, item in items { @type_item(item, may_space: at > 0) }
   if @one_in(3) { @type_space() }
   Row { opening, speaker: @speaker, items: @items }
@@ -152,6 +162,17 @@ fn Typist.type_name(edit self) {
   if liberty != 1 { @type_space() }
   @names.add(name)
   @speaker = name
+}
+
+// A name that isn't on the list is speech, and so is its mark.
+fn Typist.type_unlisted_name(edit self) {
+  label = @one_of(unlisted) + @notation.speaker_end
+  for word in label.words() {
+    @type_item(:word(word), may_space: false)
+    @line.add(" ")
+  }
+
+  if @notation.speaker_end == "\t" { @line.add("\t") }
 }
 
 fn Typist.type_item(edit self, item: Item, may_space: Bool) {
