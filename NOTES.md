@@ -1,23 +1,23 @@
 # Notes
 
 ## Open questions
-SPEC.md is a brief, so these were decided here. The survey's own conventions may differ.
+SPEC.md is a brief, so this was decided here. The survey's own conventions may differ.
 
-3. **How are three voices at once written?** Brackets pair two by two, so a third voice needs a second kind of bracket. A third bracket of the same kind waits for a partner of its own.
-6. **Can the importer list the speakers?** It doesn't, so names are guessed, by the rule below, and a wrong guess gets no warning. A new name that's indented, as when names are right-aligned, is read as a word of the speaker above. At the margin, `w gal: safi` and `<0;05> A: wah` make new speakers, and so does a name with another case or a direction mark inside it. With a list, all of these could be read rightly or reported.
+**How are three voices at once written?** Brackets pair two by two, so a third voice needs a second kind of bracket. A third bracket of the same kind waits for a partner of its own.
 
 ## Rules that must always hold
-1. What I typed comes back letter for letter. Only white space, speakers' names and the notation's marks are taken out.
+1. What I typed comes back letter for letter. That's so with or without a list of speakers. Only white space, speakers' names and the notation's marks are taken out.
 2. Each speaker's words come back once each, in the order that I typed them.
 3. An estimated time lies between the written timestamps around it. Where one is missing, or they contradict each other, there's no estimate.
 4. A bracket without a partner is reported at its own line, and no bracket is paired across a closed stretch.
 5. An ordering that can't have happened gets a warning.
 6. A stretch is released as soon as the line that closes it ends, however the file was cut into chunks.
 7. A line that begins with a timestamp, a name and a word never has a bracket paired with one above it.
+8. If I list the speakers, no word or overlap is ever given to a name that isn't on my list.
 
 ## Other rules
 - The timestamps "around" a word are those that its order puts around it. Within an exchange, another speaker's timestamp only bounds it through their overlaps, wherever that was typed.
-- A timestamp may lead its line from either side of a resuming mark. It never leads a line that has no name.
+- A timestamp may lead its line from either side of a resuming mark. It never leads a line that has no name, such as one whose name isn't on the list.
 - If timestamps are only typed after overlaps, at the ends of their lines, no stretch is released until the file ends.
 - Words before the first timestamp or after the last get one bound and no estimate. The recording isn't assumed to start at 0.
 - A timestamp that runs backward gets a warning and still closes the stretch, whose words then have no times. The next stretch starts from it, so that one slip doesn't spoil the rest of the file.
@@ -28,7 +28,10 @@ SPEC.md is a brief, so these were decided here. The survey's own conventions may
 - If the notation's timestamps have no closing mark, white space or the line's end has to follow each one.
 - Where two marks could match, a timestamp wins, and then the longer mark.
 - A continuation mark is a letter unless it's before a line's first letter or after its last. The outermost characters are the mark, so if it's `--`, then `l---` is the word `l-` breaking off.
-- The text before a line's first speaker mark is a name if two of these hold: it's at the margin, white space follows the mark, and it has been a name before. A name has at most 200 characters and no overlap bracket or timestamp in it, and neither begins by resuming a turn nor ends by breaking one off. Names are compared exactly.
+- The text before a line's first speaker mark is a name if two of these hold: it's at the margin, white space follows the mark, and it has been a name before. A name has at most 200 characters and no overlap bracket or timestamp in it, and neither begins by resuming a turn nor ends by breaking one off. Names are trimmed of white space and invisible characters, and compared exactly.
+- With no list, a wrong guess at a name gets no warning. A new name that's indented is read as a word of the speaker above, and `w gal: safi` at the margin makes a new speaker.
+- Every listed name counts as having been a name before, from the first line on. A listed speaker who says nothing in a stretch has no timeline there. Repeating a name changes nothing, and the list's order only decides which bad name an error gives.
+- A listed name is refused if it's empty, has white space or an invisible character at an end, holds the speaker mark, a line break or a damaged timestamp, or breaks the rule for names above. A bad notation is reported before a bad name.
 - A line with no name that isn't indented under another gets a warning, and its words go to a timeline with no speaker. There are no comment or header lines, so an importer passes a blank line for each.
 - A bracket that's never closed still pairs. It covers its speaker's words until their next bracket of its kind, or the end of the exchange.
 - A continuation mark only joins a speaker's own lines. Where `=` is typed to latch two speakers, both marks get warnings.

@@ -126,7 +126,7 @@ fn Reader.end_line(edit self) {
 
   text = replace(edit @unfinished_line, "")
   @line_number += 1
-  line = lines.read(text, @line_number, @notation, @names)
+  line = lines.read(text, @line_number, @notation, @names, @speakers)
   @readings = proof_only(@readings + [line.reading])
   proof lines.pieces_have_the_words(line, line.pieces.size)
   if line.opening is :silent { @read_timestamps(line) } else { @read_speech(line) }

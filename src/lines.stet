@@ -85,15 +85,23 @@ pub fn Line.before_first_letter(self) -> [Piece] {
   @pieces[..(@pieces.find_where(piece => piece.kind is :letters) else @pieces.size)]
 }
 
-// `known_names` are those that earlier lines began with.
-pub fn read(text: Str, number: Int, notation: Notation, known_names: Set<Text>) -> Line {
+// `known_names` are those that earlier lines began with. If `listed` has any names, those are known
+// too, and no other text is a name.
+pub fn read(
+  text: Str,
+  number: Int,
+  notation: Notation,
+  known_names: Set<Text>,
+  listed: Set<Text>,
+) -> Line {
   from text
 
   claim result.number == number and result.reading.text == text.bytes
   claim result.reading.loses_no_letter(notation) and result.is_as_read()
   claim if result.opening is :named(name) { name.char_count() <= longest_name }
+  claim if result.opening is :named(name) { listed.is_empty() or listed.has(name) }
 
-  (opening, found) = split_off_name(text, notation, known_names)
+  (opening, found) = split_off_name(text, notation, known_names, listed)
   spec reading = Reading { text, opening, tokens: found }
   var line = Line { number, opening, pieces: [], bad_timestamps: [], reading: proof_only(reading) }
   var column = 1, counted = 0
@@ -121,9 +129,15 @@ fn has_bad_timestamp(line: [u8], token: Token, notation: Notation) -> Bool {
   false
 }
 
-fn split_off_name(text: Str, notation: Notation, known_names: Set<Text>) -> (Opening, List<Token>) {
+fn split_off_name(
+  text: Str,
+  notation: Notation,
+  known_names: Set<Text>,
+  listed: Set<Text>,
+) -> (Opening, List<Token>) {
   claim Reading { text, opening: result.0, tokens: result.1 }.loses_no_letter(notation)
   claim if result.0 is :named(name) { name.char_count() <= longest_name }
+  claim if result.0 is :named(name) { listed.is_empty() or listed.has(name) }
 
   is_indented = first_visible(text) is some(first) and first.is_space()
 
@@ -136,7 +150,8 @@ fn split_off_name(text: Str, notation: Notation, known_names: Set<Text>) -> (Ope
   name = trim_blanks(typed_name)
   if rest is some(speech) and name.char_count() <= longest_name and is_plain(name, notation) {
     is_spaced = has_space_at_join(notation.speaker_end, speech)
-    if is_name(is_indented, is_spaced, known_names.has(name)) {
+    is_allowed = listed.is_empty() or listed.has(name)
+    if is_allowed and is_name(is_indented, is_spaced, known_names.has(name) or listed.has(name)) {
       spoken = tokens.split(text, text.size - speech.size, notation)
 
       // The name and its mark fill the gap between the two runs of tokens.

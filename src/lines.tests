@@ -4,7 +4,7 @@ import ./samples { survey, with_timestamp }
 fn opening(text: Str, notation: Notation = survey()) -> Opening {
   var known_names = Set<Text>()
   known_names.add("Amina")
-  read(text, 1, notation, known_names).opening
+  read(text, 1, notation, known_names, Set()).opening
 }
 
 test "a name comes before the first speaker mark" {
@@ -15,7 +15,7 @@ test "a name comes before the first speaker mark" {
 }
 
 test "a timestamp may come before the name" {
-  line = read("<0:05> B: wah", 1, survey(), Set())
+  line = read("<0:05> B: wah", 1, survey(), Set(), Set())
   expect line.opening == :named("B")
   expect line.pieces.map(piece => piece.kind) == [:timestamp(5000), :space, :space, :letters]
 }
@@ -45,11 +45,11 @@ test "a name may have 200 characters, in any script" {
 test "names are compared exactly" {
   var known_names = Set<Text>()
   known_names.add("amina")
-  expect read(each("Amina:wah", "amin:wah"), 1, survey(), known_names).opening == :nameless
+  expect read(each("Amina:wah", "amin:wah"), 1, survey(), known_names, Set()).opening == :nameless
 }
 
 test "a damaged timestamp is found even if it begins with an overlap's bracket" {
-  line = read("A: [0:75] [wah]", 1, with_timestamp("[", "]"), Set())
+  line = read("A: [0:75] [wah]", 1, with_timestamp("[", "]"), Set(), Set())
   expect line.bad_timestamps == [Place { line: 1, column: 4 }]
 }
 
@@ -58,7 +58,7 @@ test "a line without speech is silent" {
 }
 
 test "columns count characters, and not bytes" {
-  line = read("أمينة: ⌈واه⌉", 7, survey(), Set())
+  line = read("أمينة: ⌈واه⌉", 7, survey(), Set(), Set())
   expect line.pieces.map(piece => piece.place.column) == [7, 8, 9, 12]
   expect line.pieces.all(piece => piece.place.line == 7)
 }
