@@ -17,13 +17,15 @@ pub fn survey_notation() -> Notation {
     }
 }
 
-/// Reads a transcript, and hands over each stretch as soon as it's closed.
+/// Reads a transcript, and hands over each stretch as soon as it's closed. If `speakers` is
+/// empty, their names are guessed.
 pub fn import(
     mut input: impl BufRead,
     notation: &Notation,
+    speakers: &[String],
     mut on_stretch: impl FnMut(Stretch) -> Result<(), Box<dyn Error>>,
 ) -> Result<(), Box<dyn Error>> {
-    let mut reader = Reader::new(notation)?;
+    let mut reader = Reader::with_speakers(notation, speakers)?;
     let mut line = String::new();
     for number in 1u64.. {
         line.clear();

@@ -1,4 +1,5 @@
-//! Prints the timelines of a transcript, which is the named file or else standard input.
+//! Prints the timelines of a transcript, which is the named file or else standard input. Each
+//! `--speaker NAME` lists someone who is on the recording.
 
 use std::error::Error;
 use std::fs::File;
@@ -9,22 +10,37 @@ use std::process::ExitCode;
 use importer::{import, survey_notation};
 use stet_overlap::{Stretch, Timing, Word};
 
+const USAGE: &str = "usage: importer [--speaker NAME]... [FILE]";
+
 fn main() -> ExitCode {
-    let paths: Vec<PathBuf> = std::env::args_os().skip(1).map(PathBuf::from).collect();
-    let notation = survey_notation();
-    let outcome = match &paths[..] {
-        [] => import(io::stdin().lock(), &notation, print),
-        [path] => File::open(path)
-            .map_err(|error| format!("{}: {error}", path.display()).into())
-            .and_then(|file| import(BufReader::new(file), &notation, print)),
-        _ => Err("usage: importer [FILE]".into()),
-    };
-    match outcome {
+    match run() {
         Ok(()) => ExitCode::SUCCESS,
         Err(error) => {
             eprintln!("{error}");
             ExitCode::FAILURE
         }
+    }
+}
+
+fn run() -> Result<(), Box<dyn Error>> {
+    let (mut speakers, mut paths) = (Vec::new(), Vec::new());
+    let mut args = std::env::args_os().skip(1);
+    while let Some(arg) = args.next() {
+        if arg == "--speaker" {
+            let name = args.next().ok_or(USAGE)?;
+            speakers.push(name.into_string().map_err(|name| format!("{name:?} isn't UTF-8"))?);
+        } else {
+            paths.push(PathBuf::from(arg));
+        }
+    }
+
+    let notation = survey_notation();
+    match &paths[..] {
+        [] => import(io::stdin().lock(), &notation, &speakers, print),
+        [path] => File::open(path)
+            .map_err(|error| format!("{}: {error}", path.display()).into())
+            .and_then(|file| import(BufReader::new(file), &notation, &speakers, print)),
+        _ => Err(USAGE.into()),
     }
 }
 

@@ -2,20 +2,49 @@
 
 use std::process::{Command, Output};
 
-fn run(path: &str) -> Output {
-    Command::new(env!("CARGO_BIN_EXE_importer")).arg(path).output().unwrap()
+fn run(args: &[&str]) -> Output {
+    Command::new(env!("CARGO_BIN_EXE_importer")).args(args).output().unwrap()
 }
 
 #[test]
 fn prints_the_timelines_and_warnings_of_a_file() {
-    let output = run("souk.txt");
+    let output = run(&["souk.txt"]);
     assert!(output.status.success());
     assert_eq!(String::from_utf8(output.stdout).unwrap(), include_str!("souk.expected"));
 }
 
 #[test]
 fn names_a_file_that_it_cannot_open() {
-    let output = run("missing.txt");
+    let output = run(&["missing.txt"]);
     assert_eq!(output.status.code(), Some(1));
     assert!(output.stderr.starts_with(b"missing.txt: "));
+}
+
+#[test]
+fn takes_any_number_of_speakers_on_either_side_of_the_file() {
+    let output =
+        run(&["--speaker", "3ziz", "souk.txt", "--speaker", "Si Mo", "--speaker", "Amina"]);
+    assert!(output.status.success());
+    assert_eq!(String::from_utf8(output.stdout).unwrap(), include_str!("souk.expected"));
+}
+
+#[test]
+fn reports_the_lines_of_a_speaker_who_is_not_listed() {
+    let printed = String::from_utf8(run(&["--speaker", "Amina", "souk.txt"]).stdout).unwrap();
+    assert!(printed.contains("  ?, from line 3: 3ziz: fin?\n"), "{printed}");
+    assert!(printed.contains("  warning at 3:1: this line has no speaker\n"), "{printed}");
+}
+
+#[test]
+fn names_the_first_speaker_that_could_never_be_read() {
+    let output = run(&["--speaker", "Amina", "--speaker", "3ziz:", "--speaker", "[B]"]);
+    assert_eq!(output.status.code(), Some(1));
+    assert_eq!(output.stderr, b"\"3ziz:\" could never be read as a speaker's name\n");
+}
+
+#[test]
+fn refuses_a_speaker_flag_with_no_name() {
+    let output = run(&["souk.txt", "--speaker"]);
+    assert_eq!(output.status.code(), Some(1));
+    assert!(output.stderr.starts_with(b"usage: ") && output.stdout.is_empty());
 }

@@ -5,7 +5,7 @@ use stet_overlap::{stet, BadNotation, Place, Problem, Reader, Stretch, Timing, W
 
 fn read(text: &str) -> Vec<Stretch> {
     let mut stretches = Vec::new();
-    import(text.as_bytes(), &survey_notation(), |stretch| {
+    import(text.as_bytes(), &survey_notation(), &[], |stretch| {
         stretches.push(stretch);
         Ok(())
     })
@@ -43,7 +43,8 @@ fn an_ambiguous_notation_is_refused() {
 
 #[test]
 fn text_that_is_not_utf8_is_refused_at_its_line() {
-    let error = import(&b"A: wah\nB: caf\xe9\n"[..], &survey_notation(), |_| Ok(())).unwrap_err();
+    let text = b"A: wah\nB: caf\xe9\n";
+    let error = import(&text[..], &survey_notation(), &[], |_| Ok(())).unwrap_err();
     assert!(error.to_string().starts_with("line 2: "), "{error}");
 }
 
