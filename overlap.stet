@@ -169,6 +169,8 @@ fn Reader.read_speech(edit self, line: Line) {
     invariant @has_added(old self, line.pieces[..at]) and @has_new_times_from(old self, line)
     invariant @keeps_brackets_of(old self) and @holds_brackets_in(line.pieces[..at])
     invariant @keeps_cuts_of(old self, line.number)
+
+    // On a fresh line, nothing keeps the first timestamp from closing the stretch.
     invariant if is_fresh {
       if any done in 0..at { line.pieces[done].kind is :timestamp(_) } {
         @is_cut_at(line.number)

@@ -156,6 +156,8 @@ fn split_off_name(
 
       // The name and its mark fill the gap between the two runs of tokens.
       spec label = text.bytes[whole[lead].start..text.size - speech.size]
+
+      // The cut was at the first mark, so the label has no other.
       prove label == typed_name.bytes + notation.speaker_end.bytes
       prove every at in 0..typed_name.size { not appears_at(label, notation.speaker_end, at) }
       prove readings.is_label(label, name, notation.speaker_end)

@@ -29,7 +29,6 @@ pub fn read_all(chunks: [Text], notation: Notation, speakers: [Text]) -> List<St
   for at, chunk in chunks {
     invariant reader.is_faithful() and reader.notation == notation and reader.released == released
     invariant reader.pushed == chunks[..at].flat_map(done => done.bytes)
-    invariant reader.lists(speakers)
     invariant every stretch in released { reader.allows_speakers_of(stretch) }
 
     released.append(reader.push(chunk))
@@ -118,6 +117,7 @@ spec fn Reader.holds_brackets_in(self, pieces: [Piece]) -> Bool {
   }
 }
 
+// Whether no pair reaches back past a line that starts afresh, or on to one that isn't read yet.
 spec fn Reader.honors_fresh_starts(self) -> Bool {
   every line: Int {
     (if transcripts.starts_afresh(line, @readings) { @is_cut_at(line) })
