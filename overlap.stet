@@ -42,6 +42,7 @@ pub unique type Reader {
     if @draft.has_speaker(speaker) or @turns.speaker() == speaker { @allows(speaker) }
   }
 
+// Makes a reader that guesses the speakers' names.
 export fn Reader.new(notation: Notation) -> Reader fails BadNotation {
   claim if succeeds { result.is_faithful() and result.notation == notation }
   claim if succeeds { result.pushed.is_empty() and result.released.is_empty() }
