@@ -3,17 +3,19 @@
 ## Open questions
 SPEC.md is a brief, so this was decided here. The survey's own conventions may differ.
 
-**How are three voices at once written?** Brackets pair two by two, so a third voice needs a second kind of bracket. A third bracket of the same kind waits for a partner of its own.
+**Which characters are "invisible" in a bracket's position?** Those that the reader already calls so: the byte order mark, and the direction marks, embeddings and isolates. A joiner, a non-joiner, a zero-width space or a soft hyphen is a letter, so it's one wide, though an editor may show nothing for it.
 
 ## Rules that must always hold
 1. What I typed comes back letter for letter. That's so with or without a list of speakers. Only white space, speakers' names and the notation's marks are taken out.
 2. Each speaker's words come back once each, in the order that I typed them.
 3. An estimated time lies between the written timestamps around it. Where one is missing, or they contradict each other, there's no estimate.
-4. A bracket without a partner is reported at its own line, and no bracket is paired across a closed stretch.
+4. Every opening bracket is in exactly one overlap, or else is reported at its own line. No overlap reaches across a closed stretch.
 5. An ordering that can't have happened gets a warning.
 6. A stretch is released as soon as the line that closes it ends, however the file was cut into chunks.
 7. A line that begins with a timestamp, a name and a word never has a bracket paired with one above it.
 8. If I list the speakers, no word or overlap is ever given to a name that isn't on my list.
+9. In a lined-up transcript, an overlap's opening brackets are all of one kind and at one position, and no speaker is in it twice.
+10. If I don't say that a transcript is lined up, positions change no answer, and every overlap has two sides.
 
 ## Other rules
 - The timestamps "around" a word are those that its order puts around it. Within an exchange, another speaker's timestamp only bounds it through their overlaps, wherever that was typed.
@@ -33,13 +35,16 @@ SPEC.md is a brief, so this was decided here. The survey's own conventions may d
 - Every listed name counts as having been a name before, from the first line on. A listed speaker who says nothing in a stretch has no timeline there. Repeating a name changes nothing, and the list's order only decides which bad name an error gives.
 - A listed name is refused if it's empty, has white space or an invisible character at an end, holds the speaker mark, a line break or a damaged timestamp, or breaks the rule for names above. A bad notation is reported before a bad name.
 - A line with no name that isn't indented under another gets a warning, and its words go to a timeline with no speaker. There are no comment or header lines, so an importer passes a blank line for each.
-- A bracket that's never closed still pairs. It covers its speaker's words until their next bracket of its kind, or the end of the exchange.
+- A bracket that's never closed still pairs or joins. It covers its speaker's words until their next bracket of its kind, or the end of the exchange. The sides of its overlap that are closed still end together, even if it's the first.
+- In a lined-up transcript, only the nearest bracket above with the same kind and position is tried. If that can't be joined, none further up is, and the new bracket is the nearest for those below.
+- In deciding whether a line is lined up by chance, all that comes back as a word is speech, so a damaged timestamp or a name that isn't listed is too. A name, a timestamp, a continuation mark or a closing bracket isn't.
+- All lines with no name count as one speaker's, so two of them never share an overlap.
 - A continuation mark only joins a speaker's own lines. Where `=` is typed to latch two speakers, both marks get warnings.
 - A turn can't break off inside a word, so `sa=` and `=lam` are spelled `sa lam`.
 - A resuming mark with no broken turn gets a warning and joins no turn. But if its speaker has a bracket open, the line stays in the exchange, as though the first mark was just forgotten.
 - A resuming mark on an indented line is taken out with no warning, whether or not the line above broke off.
 - A timestamp between a closing and an opening bracket times the first of them, however it's spaced, unless that has a timestamp already.
-- Overlaps that cross stay paired and get warnings. The words caught between them have no times, and the two sides' other words needn't begin or end together there.
-- A byte order mark, or any of Unicode's direction marks, embeddings and isolates, stays if it follows a word's letters or is inside a name, and is otherwise dropped. It changes nothing else, unless it splits a mark of several characters.
+- Overlaps that cross keep their sides, and each side but the first gets a warning that names the first. The words caught between them have no times, and the sides' other words needn't begin or end together there.
+- A byte order mark, or any of Unicode's direction marks, embeddings and isolates, stays if it follows a word's letters or is inside a name, and is otherwise dropped. It has no width, and changes nothing else, unless it splits a mark of several characters.
 - Lines end with LF or CR LF. A lone CR is white space, so an importer has to convert a file whose lines end with it. A stretch with no words, overlaps or warnings isn't released.
 - A warning about a name, a continuation mark or a damaged timestamp comes with the stretch that's open when the line that reveals it begins. So one about a turn that's never resumed may come stretches after its own line.
