@@ -7,6 +7,7 @@ import ./readings { Reading }
 import ./timelines { Said }
 import ./tokens { Kind, Token }
 import ./warnings { Place }
+import ./widths
 
 // In characters. Each word and overlap has a copy of its speaker's name, so with no limit, memory
 // could grow with the square of a line's length.
@@ -22,8 +23,9 @@ pub type Opening =
   // The line is blank, or has only timestamps.
   | silent
 
-// A token, with what was typed for it.
-pub data Piece { kind: Kind, text: Str, place: Place }
+// A token, with what was typed for it. Its position is the width of all that's before it on its
+// line.
+pub data Piece { kind: Kind, text: Str, place: Place, position: Size }
 
 pub data Line {
   number: Int,
@@ -104,16 +106,23 @@ pub fn read(
   (opening, found) = split_off_name(text, notation, known_names, listed)
   spec reading = Reading { text, opening, tokens: found }
   var line = Line { number, opening, pieces: [], bad_timestamps: [], reading: proof_only(reading) }
-  var column = 1, counted = 0
+  var column = 1, position: Size = 0, counted = 0
   for at, token in found {
     invariant 0 <= counted <= text.size and column == 1 + text.bytes[..counted].char_count()
     invariant line.pieces.size == at
 
     proof readings.char_counts_add_up(text, counted, token.start)
     column += text[counted..token.start].char_count()
+    position = widths.advance(position, text[counted..token.start])
     counted = token.start
     place = Place { line: number, column }
-    line.pieces.push(Piece { kind: token.kind, text: text[token.start..token.end], place })
+    line.pieces.push(Piece {
+      kind: token.kind,
+      text: text[token.start..token.end],
+      place,
+      position,
+    })
+
     if has_bad_timestamp(text, token, notation) { line.bad_timestamps.push(place) }
   }
 

@@ -62,3 +62,9 @@ test "columns count characters, and not bytes" {
   expect line.pieces.map(piece => piece.place.column) == [7, 8, 9, 12]
   expect line.pieces.all(piece => piece.place.line == 7)
 }
+
+test "a position counts the name and the timestamps, by their width" {
+  line = read("\u{200f}<0:05> Zine\u{301}b:\t[شْنُو] [ah]", 1, survey(), Set(), Set())
+  opening = line.pieces.filter(piece => piece.kind is :opens(_))
+  expect opening.map(piece => (piece.position, piece.place.column)) == [(16, 17), (22, 25)]
+}
