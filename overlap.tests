@@ -288,7 +288,7 @@ test "each warning says where it is and what's wrong" {
 fn outlines(text: Str) -> List<Text> {
   read(text, with_overlap("\{", "}")).map(stretch => {
     ends = [stretch.start, stretch.end].map(end => end.map(time => "{time / 1000}") else "?")
-    pairs = stretch.overlaps.map(each => "{each.first.place} with {each.second.place}")
+    pairs = stretch.overlaps.map(each => each.sides().map(side => "{side.place}").join(" with "))
     warnings = stretch.warnings.map(warning => "{warning.place} {warning.problem}")
     ([ends.join("-")] + pairs + warnings).join(", ")
   })

@@ -12,7 +12,12 @@ pub data Bracket {
   place: Place,
   opens_at: Event,
   closes_at: Event? = none,
-  partner: Size? = none,
+  // The first bracket of its overlap, which may be this one. It's none while this one is alone.
+  first_side: Size? = none,
+}
+
+pub spec fn Bracket.overlaps(self, other: Bracket) -> Bool {
+  @first_side is not none and @first_side == other.first_side
 }
 
 // A bracket is known by its position in `brackets`.
@@ -27,23 +32,38 @@ pub type Pairing {
   // For each speaker and kind, the bracket that's open.
   unclosed: Map<Speaker, Map<Size, Size>> = Map(),
 }
-  // No bracket has two partners, or one of another kind or of its own speaker.
+  // An overlap begins with its first side, and has at least one more.
   claim every at, bracket in @brackets {
-    if bracket.partner is some(other) {
-      other < @brackets.size
-        and @brackets[other].partner == at
-        and @brackets[other].kind == bracket.kind
-        and @brackets[other].speaker != bracket.speaker
+    if bracket.first_side is some(first) { first <= at and @brackets[first].first_side == first }
+  }
+  claim every at, bracket in @brackets {
+    if bracket.first_side == at {
+      any later in at + 1..@brackets.size { @brackets[later].first_side == at }
+    }
+  }
+  // Its brackets are all of one kind, and no speaker is in it twice.
+  claim every at, bracket in @brackets {
+    every before in 0..at {
+      other = @brackets[before]
+      if bracket.overlaps(other) {
+        bracket.kind == other.kind and bracket.speaker != other.speaker
+      }
+    }
+  }
+  // It has no third side.
+  claim every at, bracket in @brackets {
+    every before in 0..at {
+      if bracket.overlaps(@brackets[before]) { bracket.first_side == before }
     }
   }
   claim every kind, at in @waiting {
-    at < @brackets.size and @brackets[at].kind == kind and @brackets[at].partner is none
+    at < @brackets.size and @brackets[at].kind == kind and @brackets[at].first_side is none
   }
   // `waiting` overlooks no bracket of this exchange, and holds none from an earlier one.
   claim @first_in_exchange <= @brackets.size
   claim every _, at in @waiting { at >= @first_in_exchange }
   claim every at, bracket in @brackets {
-    if at >= @first_in_exchange and bracket.partner is none {
+    if at >= @first_in_exchange and bracket.first_side is none {
       @waiting.get(bracket.kind) is some(first)
         and first <= at
         and @brackets[first].speaker == bracket.speaker
@@ -79,7 +99,7 @@ pub fn Pairing.partner_for(self, kind: Size, speaker: Speaker) -> Size? {
 // The first bracket in this exchange that's of this kind, from another speaker, and still waiting.
 spec fn Pairing.first_to_answer(self, kind: Size, speaker: Speaker) -> Int? {
   offset = try @brackets[@first_in_exchange..].find_where(bracket => {
-    bracket.kind == kind and bracket.speaker != speaker and bracket.partner is none
+    bracket.kind == kind and bracket.speaker != speaker and bracket.first_side is none
   })
 
   @first_in_exchange + offset
@@ -109,22 +129,21 @@ pub fn Pairing.open(edit self, kind: Size, speaker: Speaker, place: Place, event
   spec answered = (old self).first_to_answer(kind, speaker)
   claim @brackets.last() is some(new)
     and (new.kind, new.speaker) == (kind, speaker)
-    and new.partner == answered
+    and new.first_side == answered
     and new.closes_at is none
   claim every at, bracket in old @brackets {
-    @brackets[at] == Bracket { ..bracket, partner: @brackets[at].partner }
-      and (answered == at or @brackets[at].partner == bracket.partner)
+    @brackets[at] == if answered == at { Bracket { ..bracket, first_side: at } } else { bracket }
   }
 
   claim @unopened == old @unopened
 
   added = @brackets.size
   partner = @partner_for(kind, speaker)
-  @brackets.push(Bracket { kind, speaker, place, opens_at: event, partner })
+  @brackets.push(Bracket { kind, speaker, place, opens_at: event, first_side: partner })
   @unclosed.get_or_insert(speaker, Map())[kind] = added
   if partner is some(first) {
-    @brackets[first].partner = added
-    next = @brackets[first..].find_where(other => other.kind == kind and other.partner is none)
+    @brackets[first].first_side = first
+    next = @brackets[first..].find_where(other => other.kind == kind and other.first_side is none)
     match next {
       some(offset) => @waiting[kind] = first + offset
       none => _ = @waiting.swap_remove(kind)
@@ -155,26 +174,40 @@ pub fn Pairing.close(edit self, kind: Size, speaker: Speaker, place: Place, even
   }
 }
 
-// Returns each two partners, in the order of the first one's place.
-pub fn Pairing.pairs(self) -> List<(Size, Size)> {
-  claim every pair in result {
-    pair.0 < pair.1 and pair.0 < @brackets.size and @brackets[pair.0].partner == pair.1
-  }
-
-  claim every at, bracket in @brackets {
-    if bracket.partner is some(other) and at < other {
-      any pair in result { pair.0 == at and pair.1 == other }
+// Returns the brackets of each overlap. Those are in the order typed, and so are the first ones.
+pub fn Pairing.overlaps(self) -> List<List<Size>> {
+  claim every sides in result { sides.size >= 2 and @are_sides_of(sides[0], sides) }
+  claim every bracket in @brackets {
+    if bracket.first_side is some(first) {
+      any sides in result { sides[0] == first }
     }
   }
 
-  claim every at in 1..result.size { result[at - 1].0 < result[at].0 }
-
-  var pairs = List<(Size, Size)>()
-  for first, bracket in @brackets {
-    if bracket.partner is some(second) and first < second { pairs.push((first, second)) }
+  claim every later, sides in result {
+    every at in 0..later { result[at][0] < sides[0] }
   }
 
-  pairs
+  var overlaps = List.filled(@brackets.size, List<Size>())
+  for at, bracket in @brackets {
+    if bracket.first_side is some(first) { overlaps[first].push(at) }
+  }
+
+  overlaps.retain(sides => not sides.is_empty())
+  overlaps
+}
+
+// Whether these are just the brackets of the overlap that begins at `first`, once each and in
+// order.
+pub spec fn Pairing.are_sides_of(self, first: Int, sides: [Size]) -> Bool {
+  (every side in sides {
+    side < @brackets.size and @brackets[side].first_side == first
+  })
+    and (every at, bracket in @brackets {
+      if bracket.first_side == first { sides.has(at) }
+    })
+    and every later, side in sides {
+      every at in 0..later { sides[at] < side }
+    }
 }
 
 // Returns a warning for each bracket that's unmatched.
@@ -186,7 +219,7 @@ pub fn Pairing.unmatched(self) -> List<Warning> {
   for bracket in @brackets {
     place = bracket.place
     if bracket.closes_at is none { warnings.push(Warning { place, problem: :unclosed_bracket }) }
-    if bracket.partner is none { warnings.push(Warning { place, problem: :unpaired_bracket }) }
+    if bracket.first_side is none { warnings.push(Warning { place, problem: :unpaired_bracket }) }
   }
 
   warnings
@@ -200,7 +233,7 @@ pub spec fn Pairing.are_reported_in(self, warnings: [Warning]) -> Bool {
 
 spec fn is_reported(bracket: Bracket, warnings: [Warning]) -> Bool {
   place = bracket.place
-  (bracket.partner is not none or warnings.has(Warning { place, problem: :unpaired_bracket }))
+  (bracket.first_side is not none or warnings.has(Warning { place, problem: :unpaired_bracket }))
     and (bracket.closes_at is not none
       or warnings.has(Warning { place, problem: :unclosed_bracket }))
 }
@@ -209,7 +242,7 @@ spec fn is_reported(bracket: Bracket, warnings: [Warning]) -> Bool {
 pub spec fn Pairing.deserves(self, warning: Warning) -> Bool {
   place = warning.place
   match warning.problem {
-    :unpaired_bracket => @brackets.any(each => each.place == place and each.partner is none)
+    :unpaired_bracket => @brackets.any(each => each.place == place and each.first_side is none)
     :unclosed_bracket => @brackets.any(each => each.place == place and each.closes_at is none)
     :unopened_bracket => @unopened.has(place)
     else => false

@@ -14,14 +14,14 @@ fn Pairing.problems(self) -> List<Text> {
 test "brackets pair in the order that they were typed" {
   var pairing = Pairing()
   pairing.say([("A", 0), ("A", 0), ("B", 0), ("C", 0), ("C", 0), ("A", 0)])
-  expect pairing.pairs() == [(0, 2), (1, 3), (4, 5)]
+  expect pairing.overlaps() == [[0, 2], [1, 3], [4, 5]]
   expect pairing.problems().is_empty()
 }
 
 test "a bracket pairs with neither its own speaker nor another kind" {
   var pairing = Pairing()
   pairing.say([("A", 0), ("A", 0), ("B", 1), ("C", 0)])
-  expect pairing.pairs() == [(0, 3)]
+  expect pairing.overlaps() == [[0, 3]]
   expect pairing.problems() == ["2 unpaired_bracket", "3 unpaired_bracket"]
 }
 
@@ -31,7 +31,7 @@ test "a bracket stops waiting when its exchange ends" {
   pairing.end_exchange()
   expect not pairing.exchange_has_brackets()
   pairing.say([("B", 0), ("A", 0)])
-  expect pairing.pairs() == [(1, 2)] and pairing.problems() == ["1 unpaired_bracket"]
+  expect pairing.overlaps() == [[1, 2]] and pairing.problems() == ["1 unpaired_bracket"]
 }
 
 test "a bracket is closed only by its own speaker and kind" {

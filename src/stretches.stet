@@ -11,12 +11,30 @@ import ./warnings { Place, Problem, Warning }
 // One speaker's opening bracket.
 pub data Side { speaker: Speaker, place: Place }
 
-// Two speakers talking at once. `first` is the one that was typed first.
-pub data Overlap { first: Side, second: Side }
+// Two or more speakers talking at once. `first`, `second` and `others` are in the order typed.
+pub data Overlap { first: Side, second: Side, others: List<Side> }
 
-spec fn Overlap.joins(self, first: Bracket, second: Bracket) -> Bool {
-  (@first.speaker, @first.place) == (first.speaker, first.place)
-    and (@second.speaker, @second.place) == (second.speaker, second.place)
+// Returns all of the overlap's sides, in the order that they were typed.
+export fn Overlap.sides(self) -> List<Side> {
+  claim result == @all_sides()
+
+  [@first, @second] + @others
+}
+
+pub spec fn Overlap.all_sides(self) -> [Side] { [@first, @second] + @others }
+
+// Whether the sides are just these brackets, in this order.
+spec fn Overlap.is_made_of(self, sides: [Size], brackets: [Bracket]) -> Bool {
+  @all_sides().size == sides.size and every at, each in @all_sides() {
+    brackets.get(sides[at]) is some(bracket)
+      and (each.speaker, each.place) == (bracket.speaker, bracket.place)
+  }
+}
+
+pub spec fn Overlap.has_no_speaker_twice(self) -> Bool {
+  every later, each in @all_sides() {
+    every at in 0..later { @all_sides()[at].speaker != each.speaker }
+  }
 }
 
 // A finished part of the conversation, which nothing later in the transcript can change.
@@ -57,21 +75,23 @@ pub spec fn Stretch.cites(self, time: Millis) -> Bool {
 // Whether an opening bracket at this place is in an overlap, or else is reported as unpaired.
 pub spec fn Stretch.settles(self, place: Place) -> Bool {
   @warnings.has(Warning { place, problem: :unpaired_bracket }) or any overlap in @overlaps {
-    overlap.first.place == place or overlap.second.place == place
+    any each in overlap.all_sides() { each.place == place }
   }
 }
 
-// Whether some overlap has just one of its two brackets above this line.
+// Whether some overlap has some of its brackets above this line, but not all.
 pub spec fn Stretch.pairs_across(self, line: Int) -> Bool {
   any overlap in @overlaps {
-    (overlap.first.place.line < line) != (overlap.second.place.line < line)
+    any each in overlap.all_sides() {
+      (overlap.first.place.line < line) != (each.place.line < line)
+    }
   }
 }
 
 // Whether this speaker has a timeline here, or a side of an overlap.
 pub spec fn Stretch.has_speaker(self, speaker: Speaker) -> Bool {
   (any timeline in @timelines { timeline.speaker == speaker }) or any overlap in @overlaps {
-    overlap.first.speaker == speaker or overlap.second.speaker == speaker
+    any each in overlap.all_sides() { each.speaker == speaker }
   }
 }
 
@@ -224,74 +244,66 @@ pub fn Draft.close(take self, end: Stamp?) -> Stretch {
 
   claim every warning in old @warnings { result.warnings.has(warning) }
 
-  // The overlaps are this stretch's pairs of brackets, and each joins two speakers.
-  claim every at, bracket in brackets {
-    if bracket.partner is some(other) and at < other {
-      any overlap in result.overlaps { overlap.joins(bracket, brackets[other]) }
-    }
-  }
-
-  claim every overlap in result.overlaps {
-    overlap.first.speaker != overlap.second.speaker and any bracket in brackets {
-      bracket.partner is some(other) and overlap.joins(bracket, brackets[other])
-    }
-  }
-
-  claim result.overlaps.size == (old @pairing).pairs().size
+  // The overlaps are just this stretch's, and no speaker is in one twice.
+  spec joined = (old @pairing).overlaps()
+  claim result.overlaps.size == joined.size
+    and every at, overlap in result.overlaps { overlap.is_made_of(joined[at], brackets) }
+  claim every overlap in result.overlaps { overlap.has_no_speaker_twice() }
   claim every bracket in brackets { result.settles(bracket.place) }
   claim every overlap in result.overlaps {
-    (old self).has_bracket_at(overlap.first.place)
-      and (old self).has_bracket_at(overlap.second.place)
+    every each in overlap.all_sides() { (old self).has_bracket_at(each.place) }
   }
 
-  pairs = @pairing.pairs()
-  for (first, second) in pairs {
-    for (a, b) in shared_instants(@pairing.brackets[first], @pairing.brackets[second]) {
-      @order.tie(a, b)
-    }
+  overlaps = @pairing.overlaps()
+  for sides in overlaps {
+    for (a, b) in shared_instants(@pairing.brackets, sides) { @order.tie(a, b) }
   }
 
   solution = (take @order).solve(end)
   warnings = @warnings
     + @pairing.unmatched()
-    + crossings(@pairing.brackets, pairs, solution)
+    + crossings(@pairing.brackets, overlaps, solution)
     + solution.warnings
 
   prove (old @pairing).are_reported_in(warnings)
   Stretch {
     start: @start,
     end: end?.time,
-    timelines: finish_timelines(@heard, pairs, solution),
-    overlaps: pairs.map(((first, second)) => {
-      Overlap { first: side(@pairing.brackets[first]), second: side(@pairing.brackets[second]) }
-    }),
+    timelines: finish_timelines(@heard, overlaps, solution),
+    overlaps: overlaps.map(sides => finish_overlap(@pairing.brackets, sides)),
     warnings: warnings.sorted_by(warning => (warning.place.line, warning.place.column)),
   }
 }
 
-// Partners begin together, and they end together if both were closed.
-fn shared_instants(first: Bracket, second: Bracket) -> List<(Event, Event)> {
-  var instants: List<(Event, Event)> = [(first.opens_at, second.opens_at)]
-  if first.closes_at is some(a) and second.closes_at is some(b) { instants.push((a, b)) }
+// An overlap's sides all begin together, and all that were closed end together.
+fn shared_instants(brackets: [Bracket], sides: [Size]) -> List<(Event, Event)> {
+  var instants = List<(Event, Event)>()
+  for at in sides[1..] {
+    instants.push((brackets[sides[0]].opens_at, brackets[at].opens_at))
+  }
+
+  ends = sides.filter_map(at => brackets[at].closes_at)
+  for at in 1..ends.size { instants.push((ends[0], ends[at])) }
   instants
 }
 
-fn crossings(brackets: [Bracket], pairs: [(Size, Size)], solution: Solution) -> List<Warning> {
+fn crossings(brackets: [Bracket], overlaps: [List<Size>], solution: Solution) -> List<Warning> {
   claim every warning in result { warning.problem is :crossed_overlap(_) }
 
   var warnings = List<Warning>()
-  for (first, second) in pairs {
-    instants = shared_instants(brackets[first], brackets[second])
-    if instants.any(((event, _)) => solution.is_tangled[event]) {
-      problem = Problem.crossed_overlap(brackets[first].place)
-      warnings.push(Warning { place: brackets[second].place, problem })
+  for sides in overlaps {
+    if shared_instants(brackets, sides).any(((event, _)) => solution.is_tangled[event]) {
+      problem = Problem.crossed_overlap(brackets[sides[0]].place)
+      for at in sides[1..] {
+        warnings.push(Warning { place: brackets[at].place, problem })
+      }
     }
   }
 
   warnings
 }
 
-fn finish_timelines(words: [Heard], pairs: [(Size, Size)], solution: Solution) -> List<Timeline> {
+fn finish_timelines(words: [Heard], overlaps: [List<Size>], solution: Solution) -> List<Timeline> {
   claim every speaker: Speaker {
     timelines.said_by(speaker, result) == heard_from(speaker, words)
   }
@@ -304,7 +316,7 @@ fn finish_timelines(words: [Heard], pairs: [(Size, Size)], solution: Solution) -
     any word in words { word.turn.speaker == timeline.speaker }
   }
 
-  spoken = finish_words(words, pairs, solution)
+  spoken = finish_words(words, overlaps, solution)
   prove every speaker: Speaker {
     timelines.spoken_by(speaker, spoken) == heard_from(speaker, words)
   } by {
@@ -329,24 +341,33 @@ spec fn is_finished(heard: Heard, spoken: Spoken) -> Bool {
   spoken.turn == heard.turn and spoken.word.text == heard.text and spoken.word.place == heard.place
 }
 
-fn finish_words(words: [Heard], pairs: [(Size, Size)], solution: Solution) -> List<Spoken> {
+fn finish_words(words: [Heard], overlaps: [List<Size>], solution: Solution) -> List<Spoken> {
   claim result.size == words.size
   claim every at, each in result {
     is_finished(words[at], each) and solution.timings.has(each.word.timing)
   }
 
   var overlap_of = Map<Size, Size>()
-  for overlap, (first, second) in pairs {
-    overlap_of[first] = overlap
-    overlap_of[second] = overlap
+  for overlap, sides in overlaps {
+    for bracket in sides { overlap_of[bracket] = overlap }
   }
 
   words.map(heard => {
     Heard { turn, text, place, continues_word, event, brackets } = heard
-    overlaps = brackets.filter_map(bracket => overlap_of.get(bracket)).sorted()
+    said_in = brackets.filter_map(bracket => overlap_of.get(bracket)).sorted()
     timing = solution.timings[event]
-    Spoken { turn, word: Word { text, place, continues_word, overlaps, timing } }
+    Spoken { turn, word: Word { text, place, continues_word, overlaps: said_in, timing } }
   })
+}
+
+fn finish_overlap(brackets: [Bracket], sides: [Size]) -> Overlap {
+  claim result.is_made_of(sides, brackets)
+
+  Overlap {
+    first: side(brackets[sides[0]]),
+    second: side(brackets[sides[1]]),
+    others: sides[2..].map(at => side(brackets[at])),
+  }
 }
 
 fn side(bracket: Bracket) -> Side { Side { speaker: bracket.speaker, place: bracket.place } }

@@ -133,7 +133,7 @@ fn check_text(text: Str, notation: Notation, listed: [Text]) {
 }
 
 fn check_speakers(stretch: Stretch, listed: [Text]) {
-  sides = stretch.overlaps.flat_map(overlap => [overlap.first, overlap.second])
+  sides = stretch.overlaps.flat_map(overlap => overlap.sides())
   for speaker in stretch.timelines.map(each => each.speaker) + sides.map(each => each.speaker) {
     if speaker is some(name) { expect listed.has(name) }
   }

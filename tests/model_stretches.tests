@@ -49,7 +49,11 @@ pub fn expected(section: Section) -> Stretch? {
     start: section.start?.time(),
     end: section.end?.time(),
     timelines,
-    overlaps: pairs.map(((a, b)) => Overlap { first: side(nodes[a]), second: side(nodes[b]) }),
+    overlaps: pairs.map(((a, b)) => Overlap {
+      first: side(nodes[a]),
+      second: side(nodes[b]),
+      others: [],
+    }),
     warnings,
   })
 }
