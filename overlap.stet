@@ -5,6 +5,7 @@ part src/reader_proofs
 import ./src/bounds { Stamp }
 import ./src/lines { Line, Piece }
 import ./src/notation { BadNotation, Notation }
+import ./src/pairing { Layout, Stance }
 import ./src/readings { Reading }
 import ./src/stretches { Draft, Stretch }
 import ./src/timelines { Said, Speaker, TurnId, Word }
@@ -29,7 +30,7 @@ pub unique type Reader {
   line_number: Int = 0,
   names: Set<Text> = Set(),
   turns: Turns = Turns(),
-  draft: Draft = Draft(none),
+  draft: Draft,
   closed: List<Stretch> = [],
   // What the claims need to remember. None of this is built.
   pushed: ProofOnly<List<u8>> = proof_only([]),
@@ -48,7 +49,7 @@ export fn Reader.new(notation: Notation) -> Reader fails BadNotation {
   claim if succeeds { result.pushed.is_empty() and result.released.is_empty() }
 
   notation.validate()
-  Reader { notation }
+  Reader { notation, draft: Draft(none, :free) }
 }
 
 // Makes a reader that takes only these names for speakers. An empty list is the same as no list.
@@ -58,12 +59,27 @@ export fn Reader.with_speakers(notation: Notation, speakers: [Text]) -> Reader
   claim if succeeds { result.pushed.is_empty() and result.released.is_empty() }
   claim if succeeds { result.lists(speakers) }
 
+  new_reader(notation, speakers, :free)
+}
+
+// Makes a reader for a transcript that shows who overlaps whom by typing one bracket under another.
+// Any number of voices can then make one overlap. If `speakers` is empty, the names are guessed.
+export fn Reader.lined_up(notation: Notation, speakers: [Text]) -> Reader
+    fails BadNotation | BadName {
+  claim if succeeds { result.is_faithful() and result.notation == notation }
+  claim if succeeds { result.pushed.is_empty() and result.released.is_empty() }
+  claim if succeeds { result.lists(speakers) }
+
+  new_reader(notation, speakers, :lined_up)
+}
+
+fn new_reader(notation: Notation, speakers: [Text], layout: Layout) -> Reader {
   notation.validate()
   for name in speakers {
     if not lines.can_be_name(name, notation) { fail BadName { name } }
   }
 
-  Reader { notation, speakers: Set.of(speakers) }
+  Reader { notation, speakers: Set.of(speakers), draft: Draft(none, layout) }
 }
 
 // Reads the next part of the transcript, which may end anywhere in a line. Returns the stretches
@@ -164,6 +180,7 @@ fn Reader.read_speech(edit self, line: Line) {
   @draft.warn(warnings)
   @draft.begin_line(turn.speaker, line)
 
+  is_line_led_by_speech = line.is_led_by_speech()
   var is_in_word = false
   for at, piece in line.pieces {
     invariant @has_same_input(old self) and @turns.speaker() == turn.speaker
@@ -186,7 +203,10 @@ fn Reader.read_speech(edit self, line: Line) {
         is_in_word = true
       }
       :space => is_in_word = false
-      :opens(kind) => @draft.open_bracket(turn.speaker, kind, piece.place)
+      :opens(kind) => {
+        stance = Stance { position: piece.position, is_line_led_by_speech }
+        @draft.open_bracket(turn.speaker, kind, piece.place, stance)
+      }
       :closes(kind) => @draft.close_bracket(turn.speaker, kind, piece.place)
       :timestamp(time) => {
         stamp = Stamp { time, place: piece.place }
@@ -223,7 +243,8 @@ fn Reader.close_stretch(edit self, end: Stamp?) {
     if @cites(time) { (old self).cites(time) or end?.time == time }
   }
 
-  stretch = replace(edit @draft, Draft(end)).close(end)
+  next = Draft(end, @draft.pairing.layout)
+  stretch = replace(edit @draft, next).close(end)
   prove every line: Int {
     if (old self).is_cut_at(line) or (old self).is_above(line) { not stretch.pairs_across(line) }
   }

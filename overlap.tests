@@ -284,14 +284,14 @@ test "each warning says where it is and what's wrong" {
   ]
 }
 
-// Shows each stretch's ends in seconds, and the places of its overlaps and warnings.
-fn outlines(text: Str) -> List<Text> {
-  read(text, with_overlap("\{", "}")).map(stretch => {
-    ends = [stretch.start, stretch.end].map(end => end.map(time => "{time / 1000}") else "?")
-    pairs = stretch.overlaps.map(each => each.sides().map(side => "{side.place}").join(" with "))
-    warnings = stretch.warnings.map(warning => "{warning.place} {warning.problem}")
-    ([ends.join("-")] + pairs + warnings).join(", ")
-  })
+fn outlines(text: Str) -> List<Text> { read(text, with_overlap("\{", "}")).map(outline) }
+
+// Shows a stretch's ends in seconds, and the places of its overlaps and warnings.
+fn outline(stretch: Stretch) -> Text {
+  ends = [stretch.start, stretch.end].map(end => end.map(time => "{time / 1000}") else "?")
+  joined = stretch.overlaps.map(each => each.sides().map(side => "{side.place}").join(" with "))
+  warnings = stretch.warnings.map(warning => "{warning.place} {warning.problem}")
+  ([ends.join("-")] + joined + warnings).join(", ")
 }
 
 test "a stray bracket doesn't pair past the timestamp that leads the next line" {
@@ -416,4 +416,165 @@ test "with no list, or an empty one, names are guessed" {
   [stretch] = read(mistyped) else never
   expect turns(stretch) == ["Amina1 salam", "amina2 wah", "<0;05> 3ziz3 ah", "w gal4 safi"]
   expect stretch.warnings.is_empty() and read_with([], mistyped) == [stretch]
+}
+
+fn read_lined_up(text: Str, speakers: [Text] = []) -> List<Stretch> {
+  var reader = Reader.lined_up(with_overlap("\{", "}"), speakers)
+  released = reader.push(text)
+  released + reader.finish()
+}
+
+fn word_in(stretch: Stretch, text: Str) -> Word {
+  words(stretch).first_where(word => word.text == text) else panic("the word was typed")
+}
+
+fn time_of(stretch: Stretch, text: Str) -> timelines.Estimate {
+  :estimated(time) = word_in(stretch, text).timing else panic("the word has an estimate")
+  time
+}
+
+test "brackets that are lined up make one overlap of three voices" {
+  text = """
+    <0:10>
+    A: mshit [l ssou9]
+    B:       [ah]
+    C:       [fin]
+    A: f rbat [7da ddar]
+    B:        [ah wakha]
+    <0:20>
+    """
+  [stretch] = read_lined_up(text) else never
+  expect outline(stretch) == "10-20, 2:10 with 3:10 with 4:10, 5:11 with 6:11"
+  expect stretch.overlaps[0].sides().map(side => side.speaker) == ["A", "B", "C"]
+  for word in ["l", "ssou9", "ah", "fin"] { expect word_in(stretch, word).overlaps == [0] }
+
+  start = time_of(stretch, "l").start
+  end = time_of(stretch, "ssou9").end
+  for word in ["ah", "fin"] {
+    expect time_of(stretch, word).start == start and time_of(stretch, word).end == end
+  }
+
+  expect end <= time_of(stretch, "f").start
+  expect outlines(text) == ["10-20, 2:10 with 3:10, 4:10 with 5:11, 6:11 unpaired_bracket"]
+}
+
+test "a bracket joins only the one that it's under, and none if it's a space off" {
+  text = """
+    A: mshit [l ssou9] w [shrit]
+    B:                   [ah]
+    C:                    [fin]
+    """
+  expect read_lined_up(text).map(outline)
+    == ["?-?, 1:22 with 2:22, 1:10 unpaired_bracket, 3:23 unpaired_bracket"]
+}
+
+test "a bracket doesn't join by chance, or with its own speaker or another kind" {
+  text = """
+    A: mshit [l ssou9]
+    B:       [ah]
+    C: w ana [l dar]
+    A:       [fin]
+    B:       [wakha]
+    A:       [safi]
+    C:       \{ah}
+    """
+  overlaps = "1:10 with 2:10, 3:10 with 4:10 with 5:10"
+  expect read_lined_up(text).map(outline)
+    == ["?-?, {overlaps}, 6:10 unpaired_bracket, 7:10 unpaired_bracket"]
+}
+
+test "brackets are lined up by their width, and their places still count characters" {
+  word = "\u{634}\u{652}\u{646}\u{64f}\u{648}"
+  text = "A: {word} w [hada]\n\u{200f}B:       [ah]\nC:\t [fin]"
+  [stretch] = read_lined_up(text) else never
+  expect outline(stretch) == "?-?, 1:12 with 2:11 with 3:5" and words(stretch)[0].text == word
+}
+
+test "a leading timestamp closes the stretch unless a bracket joins before the first letter" {
+  speakers: List<Text> = each([], ["A", "B", "C", "D"])
+  text = """
+    <0:10> A: mshit [l ssou9]
+    <0:12> B:       [ah]
+    <0:12> C:       [fin]
+    <0:15> D:         [safi]
+    """
+  var reader = Reader.lined_up(survey(), speakers)
+  expect reader.push(text).is_empty()
+
+  [first] = reader.push("\n") else never
+  expect outline(first) == "10-15, 1:17 with 2:17 with 3:17"
+  for word in ["ah", "fin"] {
+    expect time_of(first, word).start == 12_000 and time_of(first, word).end == 15_000
+  }
+
+  expect reader.push("<0:18>").is_empty()
+  [second] = reader.finish() else never
+  expect outline(second) == "15-18, 4:19 unpaired_bracket" and turns(second) == ["D4 safi"]
+}
+
+test "the sides that are closed end together, even if the first never is" {
+  text = """
+    <0:10>
+    A: mshit [l ssou9
+    B:       [ah] <0:14> wakha
+    C:       [fin mshiti] nta
+    <0:20>
+    """
+  [stretch] = read_lined_up(text) else never
+  expect outline(stretch) == "10-20, 2:10 with 3:10 with 4:10, 2:10 unclosed_bracket"
+  for word in ["ah", "fin"] {
+    expect time_of(stretch, word).start == time_of(stretch, "l").start
+  }
+
+  for word in ["ah", "mshiti"] { expect time_of(stretch, word).end == 14_000 }
+  for word in ["wakha", "nta"] {
+    expect time_of(stretch, word).start == 14_000 and time_of(stretch, word).end == 20_000
+  }
+
+  expect time_of(stretch, "ssou9").earliest == 10_000 and time_of(stretch, "ssou9").latest == 20_000
+}
+
+test "each side of a crossed overlap but the first is reported, and names the first" {
+  text = """
+    <0:10>
+    A: [salam] w [labas]
+    B:           [ah]
+       [wakha]
+    C: [safi]
+    <0:20>
+    """
+  [stretch] = read_lined_up(text) else never
+  overlaps = "2:4 with 4:4 with 5:4, 2:14 with 3:14"
+  warnings = "3:14 crossed_overlap(2:14), 4:4 crossed_overlap(2:4), 5:4 crossed_overlap(2:4)"
+  expect outline(stretch) == "10-20, {overlaps}, {warnings}"
+  expect words(stretch).size == 6 and words(stretch).all(word => word.timing is :impossible)
+}
+
+test "an overlap of three voices may go on in a resumed turn" {
+  text = """
+    <0:10>
+    A: mshit [l ssou9=
+    B:       [ah]
+    C:       [fin]
+    <0:12> A: =dyal rbat]
+    <0:15>
+    """
+  [stretch] = read_lined_up(text) else never
+  expect outline(stretch) == "10-15, 2:10 with 3:10 with 4:10"
+  expect turns(stretch) == ["A2 mshit l ssou9 dyal rbat", "B3 ah", "C4 fin"]
+  expect time_of(stretch, "dyal").earliest == 12_000 and time_of(stretch, "dyal").latest == 15_000
+  for word in ["ah", "fin", "rbat"] { expect time_of(stretch, word).end == 15_000 }
+}
+
+test "speech before a bracket is only chance if there are two sides, and no bracket before it" {
+  top = "A: [a] w [b]"
+  expect read_lined_up("{top}\nB: wakha [c]").map(outline)
+    == ["?-?, 1:10 with 2:10, 1:4 unpaired_bracket"]
+  expect read_lined_up("{top}\nB: [c]   [d]\nC: [e] w [f]").map(outline)
+    == ["?-?, 1:4 with 2:4 with 3:4, 1:10 with 2:10 with 3:10"]
+}
+
+test "a lined-up reader refuses the same notations and lists" {
+  expect Reader.lined_up(survey(), ["Amina", "3ziz:"]) fails BadName { name: "3ziz:" }
+  expect Reader.lined_up(Notation { ..survey(), speaker_end: "" }, []) fails BadNotation.empty_mark
 }

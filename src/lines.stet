@@ -83,6 +83,12 @@ pub fn Line.has_leading_timestamp(self) -> Bool {
     and first.kind is :timestamp(_)
 }
 
+// Whether a letter comes before any opening bracket that the line has.
+pub fn Line.is_led_by_speech(self) -> Bool {
+  @pieces.first_where(piece => piece.kind is :letters | :opens(_)) is some(first)
+    and first.kind is :letters
+}
+
 pub fn Line.before_first_letter(self) -> [Piece] {
   @pieces[..(@pieces.find_where(piece => piece.kind is :letters) else @pieces.size)]
 }

@@ -5,11 +5,26 @@ import ./order { Event }
 import ./timelines { Speaker }
 import ./warnings { Place, Warning }
 
+// How a transcript shows which brackets go together.
+pub type Layout =
+  // By their order, two by two.
+  | free
+  // By typing one under another.
+  | lined_up
+
+// How an opening bracket stands on its line, which only matters if the transcript is lined up.
+pub data Stance {
+  position: Size,
+  // Whether the line has a letter of speech before its first opening bracket.
+  is_line_led_by_speech: Bool,
+}
+
 // An opening bracket, with its closing one if that has been found.
 pub data Bracket {
   kind: Size,
   speaker: Speaker,
   place: Place,
+  position: Size,
   opens_at: Event,
   closes_at: Event? = none,
   // The first bracket of its overlap, which may be this one. It's none while this one is alone.
@@ -20,15 +35,21 @@ pub spec fn Bracket.overlaps(self, other: Bracket) -> Bool {
   @first_side is not none and @first_side == other.first_side
 }
 
-// A bracket is known by its position in `brackets`.
+// A bracket is known by its index in `brackets`.
 pub type Pairing {
+  pub readonly layout: Layout,
   pub readonly brackets: List<Bracket> = [],
   // The closing brackets that closed nothing.
   pub readonly unopened: List<Place> = [],
   first_in_exchange: Size = 0,
-  // For each kind, the first bracket in this exchange that has no partner. Any others that are
-  // waiting have the same speaker, or they would have paired with it.
+  // If the layout is free: for each kind, the first bracket in this exchange that has no partner.
+  // Any others that are waiting have the same speaker, or they would have paired with it.
   waiting: Map<Size, Size> = Map(),
+  // If it's lined up: for each kind and position, the last bracket in this exchange.
+  lowest: Map<(Size, Size), Size> = Map(),
+  // If it's lined up: the speaker of each bracket in this exchange, with the first side of its
+  // overlap, or with the bracket itself if it's alone.
+  voices: Set<(Size, Speaker)> = Set(),
   // For each speaker and kind, the bracket that's open.
   unclosed: Map<Speaker, Map<Size, Size>> = Map(),
 }
@@ -50,10 +71,15 @@ pub type Pairing {
       }
     }
   }
-  // It has no third side.
+  // If the transcript is lined up, they're all at one position. If not, there are only two.
   claim every at, bracket in @brackets {
     every before in 0..at {
-      if bracket.overlaps(@brackets[before]) { bracket.first_side == before }
+      if bracket.overlaps(@brackets[before]) {
+        match @layout {
+          :lined_up => bracket.position == @brackets[before].position
+          :free => bracket.first_side == before
+        }
+      }
     }
   }
   claim every kind, at in @waiting {
@@ -63,7 +89,7 @@ pub type Pairing {
   claim @first_in_exchange <= @brackets.size
   claim every _, at in @waiting { at >= @first_in_exchange }
   claim every at, bracket in @brackets {
-    if at >= @first_in_exchange and bracket.first_side is none {
+    if @layout is :free and at >= @first_in_exchange and bracket.first_side is none {
       @waiting.get(bracket.kind) is some(first)
         and first <= at
         and @brackets[first].speaker == bracket.speaker
@@ -79,21 +105,38 @@ pub type Pairing {
     }
   }
 
-pub fn Pairing.new() -> Pairing { Pairing {} }
+pub fn Pairing.new(layout: Layout) -> Pairing { Pairing { layout } }
 
 // Gives up on the brackets that are still waiting or open.
 pub fn Pairing.end_exchange(edit self) {
   (@first_in_exchange, @waiting, @unclosed) = (@brackets.size, Map(), Map())
+  (@lowest, @voices) = (Map(), Set())
 }
 
 pub fn Pairing.exchange_has_brackets(self) -> Bool { @brackets.size > @first_in_exchange }
 
-// Returns the bracket that one of this kind, from this speaker, would pair with.
-pub fn Pairing.partner_for(self, kind: Size, speaker: Speaker) -> Size? {
-  claim result == @first_to_answer(kind, speaker)
+// Returns the first side of the overlap that this opening bracket would make or join.
+pub fn Pairing.partner_for(self, kind: Size, speaker: Speaker, stance: Stance) -> Size? {
+  match @layout {
+    :free => @waiting_for(kind, speaker)
+    :lined_up => @joined_by(kind, speaker, stance)
+  }
+}
+
+fn Pairing.waiting_for(self, kind: Size, speaker: Speaker) -> Size? {
+  claim if @layout is :free { result == @first_to_answer(kind, speaker) }
 
   first = try @waiting.get(kind)
   if @brackets[first].speaker != speaker { first } else { none }
+}
+
+fn Pairing.joined_by(self, kind: Size, speaker: Speaker, stance: Stance) -> Size? {
+  nearest = try @lowest.get((kind, stance.position))
+  overlap = @brackets[nearest].first_side
+  if overlap is not none and stance.is_line_led_by_speech { return none }
+
+  first = overlap else nearest
+  if @voices.has((first, speaker)) { none } else { first }
 }
 
 // The first bracket in this exchange that's of this kind, from another speaker, and still waiting.
@@ -121,12 +164,23 @@ pub fn Pairing.open_for(self, speaker: Speaker) -> List<Size> {
 }
 
 // If the speaker has a bracket of this kind open already, that one is left unclosed.
-pub fn Pairing.open(edit self, kind: Size, speaker: Speaker, place: Place, event: Event) {
+pub fn Pairing.open(
+  edit self,
+  kind: Size,
+  speaker: Speaker,
+  place: Place,
+  stance: Stance,
+  event: Event,
+) {
   claim @brackets.map(bracket => bracket.place)
     == (old @brackets).map(bracket => bracket.place) + [place]
 
   // The new bracket pairs if it can, and no other pair is made or broken.
-  spec answered = (old self).first_to_answer(kind, speaker)
+  spec answered = match old @layout {
+    :free => (old self).first_to_answer(kind, speaker)
+    :lined_up => (old self).joined_by(kind, speaker, stance)
+  }
+
   claim @brackets.last() is some(new)
     and (new.kind, new.speaker) == (kind, speaker)
     and new.first_side == answered
@@ -138,11 +192,16 @@ pub fn Pairing.open(edit self, kind: Size, speaker: Speaker, place: Place, event
   claim @unopened == old @unopened
 
   added = @brackets.size
-  partner = @partner_for(kind, speaker)
-  @brackets.push(Bracket { kind, speaker, place, opens_at: event, first_side: partner })
+  position = stance.position
+  partner = @partner_for(kind, speaker, stance)
+  @brackets.push(Bracket { kind, speaker, place, position, opens_at: event, first_side: partner })
   @unclosed.get_or_insert(speaker, Map())[kind] = added
-  if partner is some(first) {
-    @brackets[first].first_side = first
+  if partner is some(first) { @brackets[first].first_side = first }
+
+  if @layout is :lined_up {
+    @lowest[(kind, position)] = added
+    @voices.add((partner else added, speaker))
+  } else if partner is some(first) {
     next = @brackets[first..].find_where(other => other.kind == kind and other.first_side is none)
     match next {
       some(offset) => @waiting[kind] = first + offset

@@ -3,7 +3,7 @@
 import ./bounds { Stamp }
 import ./lines { Line, Piece }
 import ./order { Event, Order, Solution }
-import ./pairing { Bracket, Pairing }
+import ./pairing { Bracket, Layout, Pairing, Stance }
 import ./timelines { Said, Speaker, Spoken, Timeline, TurnId, Word }
 import ./times { Millis }
 import ./warnings { Place, Problem, Warning }
@@ -109,7 +109,7 @@ type Heard {
 pub type Draft {
   start: Millis?,
   order: Order,
-  pub readonly pairing: Pairing = Pairing(),
+  pub readonly pairing: Pairing,
   heard: List<Heard> = [],
   warnings: List<Warning> = [],
 }
@@ -117,7 +117,9 @@ pub type Draft {
   // A bracket isn't known to be unmatched until its stretch closes.
   claim every warning in @warnings { not warning.is_unmatched_bracket() }
 
-pub fn Draft.new(start: Stamp?) -> Draft { Draft { start: start?.time, order: Order(start) } }
+pub fn Draft.new(start: Stamp?, layout: Layout) -> Draft {
+  Draft { start: start?.time, order: Order(start), pairing: Pairing(layout) }
+}
 
 pub spec fn Draft.has_timestamp(self, time: Millis) -> Bool { @order.has_timestamp(time) }
 
@@ -161,8 +163,10 @@ fn Draft.is_in_exchange(self, speaker: Speaker, line: Line) -> Bool {
     line.pieces[..]
   }
 
+  is_line_led_by_speech = line.is_led_by_speech()
   answers_bracket = answering.any(piece => {
-    piece.kind is :opens(kind) and @pairing.partner_for(kind, speaker) is not none
+    stance = Stance { position: piece.position, is_line_led_by_speech }
+    piece.kind is :opens(kind) and @pairing.partner_for(kind, speaker, stance) is not none
   })
 
   resumes_bracket =
@@ -189,13 +193,13 @@ pub fn Draft.add_word(edit self, turn: TurnId, piece: Piece, continues_word: Boo
   @heard.push(Heard { turn, text: piece.text, place: piece.place, continues_word, event, brackets })
 }
 
-pub fn Draft.open_bracket(edit self, speaker: Speaker, kind: Size, place: Place) {
+pub fn Draft.open_bracket(edit self, speaker: Speaker, kind: Size, place: Place, stance: Stance) {
   claim @is_amid_overlap()
   claim every other: Place {
     @has_bracket_at(other) == ((old self).has_bracket_at(other) or other == place)
   }
 
-  @pairing.open(kind, speaker, place, @order.add_bracket(speaker, :opening))
+  @pairing.open(kind, speaker, place, stance, @order.add_bracket(speaker, :opening))
 }
 
 pub fn Draft.close_bracket(edit self, speaker: Speaker, kind: Size, place: Place) {

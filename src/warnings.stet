@@ -22,7 +22,8 @@ pub type Problem =
   | unclosed_bracket
   // This closing bracket has no opening one.
   | unopened_bracket
-  // This bracket pairs with the one at that place, but other overlaps put one before the other.
+  // This bracket's overlap has its first side at that place, but other overlaps keep its sides
+  // from beginning or ending together.
   | crossed_overlap(Place)
   // This timestamp is earlier than the one at that place, which it has to follow.
   | time_runs_backward(Place)
