@@ -70,3 +70,14 @@ test "any direction mark, typed anywhere, changes nothing that can be seen" {
     expect as_seen(everywhere, notation, mark) == plain
   }
 }
+
+test "no direction mark moves a bracket out of line" {
+  text = "A: mshit [l ssou9]\n<1.5> B: [ah]\nC:\t [fin]"
+  for mark in direction_marks() {
+    for at in 0..=text.size {
+      marked = "{text[..at]}{mark}{text[at..]}"
+      overlaps = read(marked, survey(), is_lined_up: true).flat_map(stretch => stretch.overlaps)
+      expect overlaps.map(overlap => overlap.sides().size) == [3]
+    }
+  }
+}

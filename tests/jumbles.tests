@@ -109,12 +109,14 @@ fn is_listable(name: Text, notation: Notation) -> Bool {
 
 fn check(fragments: [Fragment], notation: Notation) {
   text = fragments.map(fragment => spell(fragment, notation)).join("")
-  check_text(text, notation, [])
-  check_text(text, notation, ["A", "واه"])
+  for is_lined_up in [false, true] {
+    check_text(text, notation, [], is_lined_up)
+    check_text(text, notation, ["A", "واه"], is_lined_up)
+  }
 }
 
-fn check_text(text: Str, notation: Notation, listed: [Text]) {
-  stretches = read(text, notation, listed)
+fn check_text(text: Str, notation: Notation, listed: [Text], is_lined_up: Bool) {
+  stretches = read(text, notation, listed, is_lined_up)
   spoken = stretches.flat_map(words_by_speaker)
   for _, own in spoken.group_by(((speaker, _)) => speaker) {
     expect own.map(((_, word)) => (word.place.line, word.place.column)).is_sorted()

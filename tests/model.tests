@@ -3,18 +3,19 @@
 
 import /src/warnings { Place, Warning }
 import ./model_turns
-import ./scripts { Item, Row }
+import ./scripts { Item, Row, Script, Typed }
 
-// A word, a bracket or a timestamp. `partner` and `closer` are the positions of other nodes in its
-// stretch.
+// A word, a bracket or a timestamp. `sides` and `closer` are the indexes of nodes in its stretch.
 pub data Node {
   item: Item,
   place: Place,
+  position: Int,
   speaker: Text?,
   first_line: Int,
   continues_word: Bool,
   exchange: Int,
-  partner: Int? = none,
+  // All the opening brackets of its overlap, if it's one of them.
+  sides: List<Int> = [],
   closer: Int? = none,
 }
 
@@ -31,17 +32,19 @@ pub data Section {
 }
 
 // Returns a section for each stretch, whether or not there's anything in it to release.
-pub fn sections(rows: [Row]) -> List<Section> {
+pub fn sections(script: Script) -> List<Section> {
+  Script { rows, is_lined_up, .. } = script
   var closed = List<Section>(), open = Section {}, exchange = 0
   for at, row in rows {
     if row.opening is :silent and row.items.is_empty() { continue }
     open.line_warnings.append(model_turns.revealed_by(rows, at) + damaged_timestamps(row))
-    if not stays_in_exchange(row, open.nodes, exchange) { exchange += 1 }
+    if not stays_in_exchange(row, open.nodes, exchange, is_lined_up) { exchange += 1 }
     for index, typed in row.items {
       if typed.item is :resumes | :breaks { continue }
       node = Node {
         item: typed.item,
         place: typed.place,
+        position: typed.position,
         speaker: row.speaker,
         first_line: model_turns.first_line(rows, at),
         continues_word: continues_word(row, index),
@@ -55,7 +58,7 @@ pub fn sections(rows: [Row]) -> List<Section> {
         open = Section { start: boundary, nodes: [boundary] }
         exchange += 2
       } else {
-        add(edit open.nodes, node)
+        add(edit open.nodes, node, answered(open.nodes, exchange, row, typed, is_lined_up))
       }
     }
   }
@@ -75,10 +78,10 @@ fn continues_word(row: Row, index: Int) -> Bool {
     and row.items[before + 1..index + 1].all(typed => not typed.follows_space)
 }
 
-fn stays_in_exchange(row: Row, nodes: [Node], exchange: Int) -> Bool {
+fn stays_in_exchange(row: Row, nodes: [Node], exchange: Int, is_lined_up: Bool) -> Bool {
   if row.opening is :silent { return false }
   answer =
-    row.items.find_where(typed => waiting(nodes, exchange, row.speaker, typed.item) is not none)
+    row.items.find_where(typed => not answered(nodes, exchange, row, typed, is_lined_up).is_empty())
   has_open = [0, 1].any(kind => still_open(nodes, exchange, row.speaker, kind) is not none)
   resumes_overlap = row.place_of(:resumes) is not none and has_open
   if is_led_by_timestamp(row) {
@@ -95,14 +98,32 @@ fn is_led_by_timestamp(row: Row) -> Bool {
     and not row.items[..at].any(typed => typed.item is :word(_) | :opens(_) | :closes(_))
 }
 
-fn waiting(nodes: [Node], exchange: Int, speaker: Text?, item: Item) -> Int? {
-  if item is not :opens(_) { return none }
-  nodes.find_where(node => {
+// Returns the brackets that this item would be in an overlap with.
+fn answered(nodes: [Node], exchange: Int, row: Row, typed: Typed, is_lined_up: Bool) -> List<Int> {
+  if typed.item is not :opens(_) { return [] }
+  if is_lined_up { return joined(nodes, exchange, row, typed) }
+  waiting = nodes.find_where(node => {
     node.exchange == exchange
-      and node.item == item
-      and node.speaker != speaker
-      and node.partner is none
+      and node.item == typed.item
+      and node.speaker != row.speaker
+      and node.sides.is_empty()
   })
+
+  if waiting is some(first) { [first] } else { [] }
+}
+
+fn joined(nodes: [Node], exchange: Int, row: Row, typed: Typed) -> List<Int> {
+  nearest = nodes.find_last_where(node => {
+    node.exchange == exchange
+      and node.place.line < typed.place.line
+      and node.item == typed.item
+      and node.position == typed.position
+  }) else return []
+
+  sides: List<Int> = if nodes[nearest].sides.is_empty() { [nearest] } else { nodes[nearest].sides }
+  first_bracket = row.items.find_where(each => each.item is :opens(_)) else never
+  is_by_chance = sides.size >= 2 and row.items[..first_bracket].any(each => each.item is :word(_))
+  if is_by_chance or sides.any(side => nodes[side].speaker == row.speaker) { [] } else { sides }
 }
 
 fn still_open(nodes: [Node], exchange: Int, speaker: Text?, kind: Int) -> Int? {
@@ -113,15 +134,15 @@ fn still_open(nodes: [Node], exchange: Int, speaker: Text?, kind: Int) -> Int? {
   if nodes[last].closer is none { last } else { none }
 }
 
-fn add(edit nodes: List<Node>, node: Node) {
-  partner = waiting(nodes, node.exchange, node.speaker, node.item)
-  if partner is some(first) { nodes[first].partner = nodes.size }
+fn add(edit nodes: List<Node>, node: Node, others: [Int]) {
+  sides: List<Int> = if others.is_empty() { [] } else { others + [nodes.size] }
+  for other in others { nodes[other].sides = sides }
   if node.item is :closes(kind)
       and still_open(nodes, node.exchange, node.speaker, kind) is some(at) {
     nodes[at].closer = nodes.size
   }
 
-  nodes.push(Node { ..node, partner })
+  nodes.push(Node { ..node, sides })
 }
 
 // `result[a][b]` says whether a has to be over by the time that b begins.
@@ -148,11 +169,11 @@ pub fn precedence(nodes: [Node]) -> List<List<Bool>> {
   precedes
 }
 
-// Returns the two opening brackets of each overlap, and its two closing ones if it has both.
+// Returns each two opening brackets of an overlap, and their closing ones if both have one.
 pub fn partners(nodes: [Node]) -> List<(Int, Int)> {
   var found = List<(Int, Int)>()
   for at, node in nodes {
-    if node.partner is some(other) {
+    for other in node.sides.filter(side => side != at) {
       found.push((at, other))
       if node.closer is some(a) and nodes[other].closer is some(b) { found.push((a, b)) }
     }

@@ -35,27 +35,27 @@ pub fn expected(section: Section) -> Stretch? {
   nodes = section.nodes
   precedes = model.precedence(nodes)
   limits = List.filled_by(nodes.size, at => model.limits(nodes, precedes, at))
-  var pairs = List<(Int, Int)>(), warnings = section.line_warnings
+  var overlaps = List<List<Int>>(), warnings = section.line_warnings
   for at, node in nodes {
-    if node.partner is some(other) and at < other { pairs.push((at, other)) }
+    if node.sides.first() == at { overlaps.push(node.sides) }
     for problem in problems(nodes, limits, at) {
       warnings.push(Warning { place: node.place, problem })
     }
   }
 
-  timelines = timelines_of(nodes, limits, pairs)
-  if timelines.is_empty() and pairs.is_empty() and warnings.is_empty() { return none }
+  timelines = timelines_of(nodes, limits, overlaps)
+  if timelines.is_empty() and overlaps.is_empty() and warnings.is_empty() { return none }
   outline(Stretch {
     start: section.start?.time(),
     end: section.end?.time(),
     timelines,
-    overlaps: pairs.map(((a, b)) => Overlap {
-      first: side(nodes[a]),
-      second: side(nodes[b]),
-      others: [],
-    }),
+    overlaps: overlaps.map(sides => overlap_of(sides.map(at => side(nodes[at])))),
     warnings,
   })
+}
+
+fn overlap_of(sides: [Side]) -> Overlap {
+  Overlap { first: sides[0], second: sides[1], others: sides[2..] }
 }
 
 fn side(node: Node) -> Side { Side { speaker: node.speaker, place: node.place } }
@@ -63,7 +63,7 @@ fn side(node: Node) -> Side { Side { speaker: node.speaker, place: node.place } 
 fn problems(nodes: [Node], limits: [Limits], at: Int) -> List<Problem> {
   node = nodes[at]
   var found = List<Problem>()
-  if node.item is :opens(_) and node.partner is none { found.push(:unpaired_bracket) }
+  if node.item is :opens(_) and node.sides.is_empty() { found.push(:unpaired_bracket) }
   if node.item is :opens(_) and node.closer is none { found.push(:unclosed_bracket) }
   if node.item is :closes(_) and not nodes.any(other => other.closer == at) {
     found.push(:unopened_bracket)
@@ -73,22 +73,22 @@ fn problems(nodes: [Node], limits: [Limits], at: Int) -> List<Problem> {
     found.push(runs_backward)
   }
 
-  if node.partner is some(first) and first < at {
-    end_is_on_loop =
-      nodes[first].closer is not none and node.closer is some(end) and limits[end].is_on_loop
+  if node.sides.first() is some(first) and first < at {
+    ends = node.sides.filter_map(side => nodes[side].closer)
+    end_is_on_loop = ends.size >= 2 and ends.any(end => limits[end].is_on_loop)
     if limits[at].is_on_loop or end_is_on_loop { found.push(:crossed_overlap(nodes[first].place)) }
   }
 
   found
 }
 
-fn timelines_of(nodes: [Node], limits: [Limits], pairs: [(Int, Int)]) -> List<Timeline> {
+fn timelines_of(nodes: [Node], limits: [Limits], sides: [List<Int>]) -> List<Timeline> {
   var words = List<(Node, Word)>()
   for at, node in nodes {
     :word(text) = node.item else continue
-    overlaps = List.filled_by(pairs.size, overlap => Size(overlap)).filter(overlap => {
-      is_inside(nodes, at, pairs[overlap].0) or is_inside(nodes, at, pairs[overlap].1)
-    })
+    overlaps = List
+      .filled_by(sides.size, overlap => Size(overlap))
+      .filter(overlap => { sides[overlap].any(bracket => is_inside(nodes, at, bracket)) })
 
     Node { place, continues_word, .. } = node
     words.push((node, Word { text, place, continues_word, overlaps, timing: timing(limits[at]) }))

@@ -1,15 +1,15 @@
 // Checks the rules in NOTES.md on made-up conversations.
 
 import random
-import /overlap { Reader }
 import /src/stretches { Stretch }
 import /src/timelines { Estimate, Word }
 import /src/warnings { Place }
 import ./model
 import ./model_stretches
-import ./scripts { read }
+import ./scripts
 
-// A third of these conversations have a list of speakers.
+// There are this many conversations that are lined up, and as many that aren't. A third of them
+// have a list of speakers.
 const seeds: u64 = 12_000
 
 fn words_of(stretches: [Stretch], speaker: Text?) -> List<Word> {
@@ -19,9 +19,10 @@ fn words_of(stretches: [Stretch], speaker: Text?) -> List<Word> {
 }
 
 test "each speaker's words come back as they were typed, and in order" {
+  is_lined_up = each(false, true)
   for seed in 0..seeds {
-    script = scripts.make_up(seed)
-    stretches = read(script.text, script.notation, script.listed)
+    script = scripts.make_up(seed, is_lined_up)
+    stretches = script.read()
     for speaker, rows in script.rows.group_by(row => row.speaker) {
       typed = rows.flat_map(row => row.items).filter(each => each.item is :word(_))
       expect words_of(stretches, speaker).map(word => (scripts.Item.word(word.text), word.place))
@@ -31,34 +32,40 @@ test "each speaker's words come back as they were typed, and in order" {
 }
 
 test "every stretch has the turns, overlaps, bounds and warnings that the model gives it" {
-  var counts = Map<Text, Int>()
+  is_lined_up = each(false, true)
+  var counts = Map<Text, Int>(), crowded = 0
   for seed in 0..seeds {
-    script = scripts.make_up(seed)
-    stretches = read(script.text, script.notation, script.listed)
+    script = scripts.make_up(seed, is_lined_up)
+    stretches = script.read()
     expect stretches.map(model_stretches.outline)
-      == model.sections(script.rows).filter_map(model_stretches.expected)
+      == model.sections(script).filter_map(model_stretches.expected)
 
     for stretch in stretches {
       places = stretch.warnings.map(warning => (warning.place.line, warning.place.column))
       expect places.is_sorted()
+      crowded += stretch.overlaps.count(overlap => not overlap.others.is_empty())
       for warning in stretch.warnings { counts.increment("{warning.problem}".cut('(').0) }
     }
   }
 
-  // The conversations have to keep making each kind of mistake.
+  // The conversations have to keep making each kind of mistake, and overlaps of three voices.
   expect counts.size == 9 and counts.all((_, count) => count > 100)
+  expect if is_lined_up { crowded > 500 } else { crowded == 0 }
 }
 
 test "no overlap reaches back past a line that begins with a timestamp, a name and a word" {
+  is_lined_up = each(false, true)
   var tempted = 0
   for seed in 0..seeds {
-    script = scripts.make_up(seed)
-    stretches = read(script.text, script.notation, script.listed)
+    script = scripts.make_up(seed, is_lined_up)
+    stretches = script.read()
     overlaps = stretches.flat_map(stretch => stretch.overlaps)
     for above, row in script.rows {
       items = row.items.map(typed => typed.item)
       if row.opening is not :named or items is not [:timestamp(_), :word(_), ..] { continue }
-      expect overlaps.all(each => each.second.place.line <= above or each.first.place.line > above)
+      expect overlaps.all(each => {
+        each.sides().all(side => side.place.line <= above) or each.first.place.line > above
+      })
 
       has_stray_above = stretches.flat_map(stretch => stretch.warnings).any(warning => {
         warning.place.line == above and warning.problem is :unpaired_bracket
@@ -71,17 +78,53 @@ test "no overlap reaches back past a line that begins with a timestamp, a name a
   expect tempted > 100
 }
 
+test "every opening bracket is in just one overlap, or else is reported" {
+  is_lined_up = each(false, true)
+  for seed in 0..seeds {
+    script = scripts.make_up(seed, is_lined_up)
+    settled = script.read().flat_map(stretch => {
+      sides = stretch.overlaps.flat_map(overlap => overlap.sides())
+      unpaired = stretch.warnings.filter(warning => warning.problem is :unpaired_bracket)
+      places = sides.map(side => side.place) + unpaired.map(warning => warning.place)
+      places.sorted_by(place => (place.line, place.column))
+    })
+
+    typed = script.rows.flat_map(row => row.items).filter(each => each.item is :opens(_))
+    expect settled == typed.map(each => each.place)
+  }
+}
+
+test "a lined-up overlap has one kind of bracket at one position, and no speaker twice" {
+  for seed in 0..seeds {
+    script = scripts.make_up(seed, is_lined_up: true)
+    for overlap in script.read().flat_map(stretch => stretch.overlaps) {
+      sides = overlap.sides()
+      brackets = sides.map(side => {
+        row = script.rows[side.place.line - 1]
+        expect row.speaker == side.speaker
+        row.items.first_where(typed => typed.place == side.place) else never
+      })
+
+      expect brackets.all(
+        each => (each.item, each.position) == (brackets[0].item, brackets[0].position)
+      )
+      expect Set.of(sides.map(side => side.speaker)).size == sides.size
+    }
+  }
+}
+
 fn estimate_of(stretches: [Stretch], node: model.Node) -> Estimate? {
   word = try words_of(stretches, node.speaker).first_where(word => word.place == node.place)
   if word.timing is :estimated(time) { time } else { none }
 }
 
 test "estimates lie between their bounds, and keep the order of their words" {
+  is_lined_up = each(false, true)
   var estimate_count = 0
   for seed in 0..seeds {
-    script = scripts.make_up(seed)
-    stretches = read(script.text, script.notation, script.listed)
-    for section in model.sections(script.rows) {
+    script = scripts.make_up(seed, is_lined_up)
+    stretches = script.read()
+    for section in model.sections(script) {
       precedes = model.precedence(section.nodes)
       estimates = section.nodes.map(node => estimate_of(stretches, node))
       for at, estimate in estimates {
@@ -98,12 +141,13 @@ test "estimates lie between their bounds, and keep the order of their words" {
   expect estimate_count > 1000
 }
 
-test "the two sides of an overlap begin together and end together, unless that's impossible" {
+test "the sides of an overlap begin together and end together, unless that's impossible" {
+  is_lined_up = each(false, true)
   var compared = 0
   for seed in 0..seeds {
-    script = scripts.make_up(seed)
-    stretches = read(script.text, script.notation, script.listed)
-    for section in model.sections(script.rows) {
+    script = scripts.make_up(seed, is_lined_up)
+    stretches = script.read()
+    for section in model.sections(script) {
       nodes = section.nodes
       precedes = model.precedence(nodes)
       times = List.filled_by(nodes.size, at => {
@@ -143,10 +187,11 @@ fn time_inside(stretches: [Stretch], nodes: [model.Node], bracket: Int) -> Int? 
 }
 
 test "a timestamp that runs backward names the latest one that it has to follow" {
+  is_lined_up = each(false, true)
   for seed in 0..seeds {
-    script = scripts.make_up(seed)
-    sections = model.sections(script.rows)
-    for stretch in read(script.text, script.notation, script.listed) {
+    script = scripts.make_up(seed, is_lined_up)
+    sections = model.sections(script)
+    for stretch in script.read() {
       for warning in stretch.warnings {
         :time_runs_backward(named) = warning.problem else continue
         expect sections.any(section => is_latest_before(section.nodes, named, warning.place))
@@ -163,13 +208,13 @@ fn is_latest_before(nodes: [model.Node], first: Place, second: Place) -> Bool {
 }
 
 test "a stretch is released by the call that ends its closing line, wherever the chunks end" {
+  is_lined_up = each(false, true)
   for seed in 0..seeds / 5 {
-    script = scripts.make_up(seed)
-    sections =
-      model.sections(script.rows).filter(each => model_stretches.expected(each) is not none)
+    script = scripts.make_up(seed, is_lined_up)
+    sections = model.sections(script).filter(each => model_stretches.expected(each) is not none)
     closing_lines = sections.filter_map(section => section.end?.place.line)
     for longest in [1, 8, 80] {
-      var reader = Reader.with_speakers(script.notation, script.listed)
+      var reader = scripts.reader_for(script.notation, script.listed, is_lined_up)
       var released = List<Stretch>(), ended_lines = 0
       for chunk in cut_up(script.text, longest, seed) {
         released.append(reader.push(chunk))
@@ -177,7 +222,7 @@ test "a stretch is released by the call that ends its closing line, wherever the
         expect released.size == closing_lines.count(line => line <= ended_lines)
       }
 
-      expect released + reader.finish() == read(script.text, script.notation, script.listed)
+      expect released + reader.finish() == script.read()
     }
   }
 }

@@ -13,7 +13,13 @@ pub type Item = word(Text) | opens(Int) | closes(Int) | timestamp(Int) | resumes
 pub type Opening = named | indented | nameless | silent
 
 // `looks_like_time` is for a word that has a damaged timestamp in it.
-pub data Typed { item: Item, place: Place, follows_space: Bool, looks_like_time: Bool }
+pub data Typed {
+  item: Item,
+  place: Place,
+  position: Int,
+  follows_space: Bool,
+  looks_like_time: Bool,
+}
 
 // What the typist meant by one line.
 pub data Row { opening: Opening, speaker: Text?, items: List<Typed> }
@@ -23,12 +29,45 @@ pub fn Row.place_of(self, item: Item) -> Place? {
 }
 
 // `listed` is the importer's list of speakers, which may be empty.
-pub data Script { notation: Notation, listed: List<Text>, rows: List<Row>, text: Text }
+pub data Script {
+  notation: Notation,
+  listed: List<Text>,
+  is_lined_up: Bool,
+  rows: List<Row>,
+  text: Text,
+}
 
-pub fn read(text: Str, notation: Notation, listed: [Text] = []) -> List<Stretch> {
-  var reader = Reader.with_speakers(notation, listed)
+pub fn Script.read(self) -> List<Stretch> { read(@text, @notation, @listed, @is_lined_up) }
+
+pub fn read(
+  text: Str,
+  notation: Notation,
+  listed: [Text] = [],
+  is_lined_up: Bool = false,
+) -> List<Stretch> {
+  var reader = reader_for(notation, listed, is_lined_up)
   released = reader.push(text)
   released + reader.finish()
+}
+
+pub fn reader_for(notation: Notation, listed: [Text], is_lined_up: Bool) -> Reader {
+  if is_lined_up {
+    Reader.lined_up(notation, listed)
+  } else {
+    Reader.with_speakers(notation, listed)
+  }
+}
+
+// README.md's rule for a position, with none of the library's code.
+pub fn width(chars: [Char]) -> Int {
+  last = chars.last() else return 0
+  before = width(chars[..chars.size - 1])
+  match Int(last) {
+    9 => (before / 8 + 1) * 8
+    0x300..=0x36f | 0x64b..=0x65f | 0x670 => before
+    0x61c | 0x200e | 0x200f | 0x202a..=0x202e | 0x2066..=0x2069 | 0xfeff => before
+    else => before + 1
+  }
 }
 
 fn brackets(open: Str, close: Str) -> Brackets { Brackets { open, close } }
@@ -93,17 +132,25 @@ type Typist {
   speaker: Text? = none,
   names: Set<Text>,
   has_list: Bool,
+  is_lined_up: Bool,
   // The line that's being typed, and what's meant by it.
   line_number: Int = 0,
   line: Text = "",
   items: List<Typed> = [],
 }
 
-pub fn make_up(seed: u64) -> Script {
+pub fn make_up(seed: u64, is_lined_up: Bool) -> Script {
   notation = notations[Int(seed) % notations.size]
   has_list = seed % 3 == 2
   listed: List<Text> = if has_list { speakers } else { [] }
-  var typist = Typist { notation, rng: random.new(seed), names: Set.of(listed), has_list }
+  var typist = Typist {
+    notation,
+    rng: random.new(seed),
+    names: Set.of(listed),
+    has_list,
+    is_lined_up,
+  }
+
   var rows = List<Row>(), text = ""
   line_end = typist.one_of(["\n", "\r\n"])
   for _ in 0..typist.rng.between(1, 14) {
@@ -113,7 +160,7 @@ pub fn make_up(seed: u64) -> Script {
   }
 
   if typist.one_in(2) { text.add(line_end) }
-  Script { notation, listed, rows, text }
+  Script { notation, listed, is_lined_up, rows, text }
 }
 
 fn Typist.type_line(edit self) -> Row {
@@ -178,15 +225,32 @@ fn Typist.type_unlisted_name(edit self) {
 fn Typist.type_item(edit self, item: Item, may_space: Bool) {
   text = @spell(item)
   follows_word = @items.last() is some(last) and last.item is :word(_)
-  follows_space =
-    not may_space or (follows_word and item is :word(_)) or @needs_space(text) or @one_in(2)
+  is_padded = @is_lined_up and item is :opens(_) and not @is_at_margin() and not @one_in(6)
+  follows_space = is_padded
+    or not may_space
+    or (follows_word and item is :word(_))
+    or @needs_space(text)
+    or @one_in(2)
   if may_space and follows_space { @type_space() }
+  if is_padded { @line_up() }
   if may_space and not follows_word { @maybe_invisible() }
 
   place = Place { line: @line_number, column: @line.char_count() + 1 }
   looks_like_time = item is :word(_) and text.ends_with(damaged_time)
-  @items.push(Typed { item, place, follows_space, looks_like_time })
+  position = width(@line.char_list())
+  @items.push(Typed { item, place, position, follows_space, looks_like_time })
   @line.add(text)
+}
+
+fn Typist.is_at_margin(self) -> Bool { width(@line.char_list()) == 0 }
+
+// Brackets are typed at a few positions, so that many are under others. Some are a space off.
+fn Typist.line_up(edit self) {
+  target = width(@line.char_list()).round_up(24) + if @one_in(15) { 1 } else { 0 }
+  while width(@line.char_list()) < target {
+    has_room = width(@line.char_list()) + 8 <= target
+    @line.add(if has_room and @notation.speaker_end != "\t" and @one_in(3) { "\t" } else { " " })
+  }
 }
 
 // Whether the text would run into the mark that the line ends with, and change its meaning.
