@@ -20,12 +20,29 @@ pub fn survey_notation() -> Notation {
 /// Reads a transcript, and hands over each stretch as soon as it's closed. If `speakers` is
 /// empty, their names are guessed.
 pub fn import(
-    mut input: impl BufRead,
+    input: impl BufRead,
     notation: &Notation,
     speakers: &[String],
+    on_stretch: impl FnMut(Stretch) -> Result<(), Box<dyn Error>>,
+) -> Result<(), Box<dyn Error>> {
+    feed(Reader::with_speakers(notation, speakers)?, input, on_stretch)
+}
+
+/// Does as `import` does, for a transcript whose brackets are typed one under another.
+pub fn import_lined_up(
+    input: impl BufRead,
+    notation: &Notation,
+    speakers: &[String],
+    on_stretch: impl FnMut(Stretch) -> Result<(), Box<dyn Error>>,
+) -> Result<(), Box<dyn Error>> {
+    feed(Reader::lined_up(notation, speakers)?, input, on_stretch)
+}
+
+fn feed(
+    mut reader: Reader,
+    mut input: impl BufRead,
     mut on_stretch: impl FnMut(Stretch) -> Result<(), Box<dyn Error>>,
 ) -> Result<(), Box<dyn Error>> {
-    let mut reader = Reader::with_speakers(notation, speakers)?;
     let mut line = String::new();
     for number in 1u64.. {
         line.clear();

@@ -1,16 +1,17 @@
 //! Prints the timelines of a transcript, which is the named file or else standard input. Each
-//! `--speaker NAME` lists someone who is on the recording.
+//! `--speaker NAME` lists someone who is on the recording. `--lined-up` says that brackets which go
+//! together are typed one under another.
 
 use std::error::Error;
 use std::fs::File;
-use std::io::{self, BufReader, Write};
+use std::io::{self, BufRead, BufReader, Write};
 use std::path::PathBuf;
 use std::process::ExitCode;
 
-use importer::{import, survey_notation};
+use importer::{import, import_lined_up, survey_notation};
 use stet_overlap::{Stretch, Timing, Word};
 
-const USAGE: &str = "usage: importer [--speaker NAME]... [FILE]";
+const USAGE: &str = "usage: importer [--lined-up] [--speaker NAME]... [FILE]";
 
 fn main() -> ExitCode {
     match run() {
@@ -24,24 +25,28 @@ fn main() -> ExitCode {
 
 fn run() -> Result<(), Box<dyn Error>> {
     let (mut speakers, mut paths) = (Vec::new(), Vec::new());
+    let mut is_lined_up = false;
     let mut args = std::env::args_os().skip(1);
     while let Some(arg) = args.next() {
         if arg == "--speaker" {
             let name = args.next().ok_or(USAGE)?;
             speakers.push(name.into_string().map_err(|name| format!("{name:?} isn't UTF-8"))?);
+        } else if arg == "--lined-up" {
+            is_lined_up = true;
         } else {
             paths.push(PathBuf::from(arg));
         }
     }
 
-    let notation = survey_notation();
-    match &paths[..] {
-        [] => import(io::stdin().lock(), &notation, &speakers, print),
-        [path] => File::open(path)
-            .map_err(|error| format!("{}: {error}", path.display()).into())
-            .and_then(|file| import(BufReader::new(file), &notation, &speakers, print)),
-        _ => Err(USAGE.into()),
-    }
+    let input: Box<dyn BufRead> = match &paths[..] {
+        [] => Box::new(io::stdin().lock()),
+        [path] => Box::new(BufReader::new(
+            File::open(path).map_err(|error| format!("{}: {error}", path.display()))?,
+        )),
+        _ => return Err(USAGE.into()),
+    };
+    let read = if is_lined_up { import_lined_up } else { import };
+    read(input, &survey_notation(), &speakers, print)
 }
 
 fn print(stretch: Stretch) -> Result<(), Box<dyn Error>> {

@@ -48,3 +48,20 @@ fn refuses_a_speaker_flag_with_no_name() {
     assert_eq!(output.status.code(), Some(1));
     assert!(output.stderr.starts_with(b"usage: ") && output.stdout.is_empty());
 }
+
+#[test]
+fn joins_lined_up_brackets_with_or_without_a_list() {
+    let listed = ["--speaker", "A", "rbat.txt", "--lined-up", "--speaker", "B", "--speaker", "C"];
+    for args in [&["--lined-up", "rbat.txt"][..], &listed] {
+        let output = run(args);
+        assert!(output.status.success());
+        assert_eq!(String::from_utf8(output.stdout).unwrap(), include_str!("rbat.expected"));
+    }
+}
+
+#[test]
+fn pairs_brackets_by_their_order_unless_told_that_they_are_lined_up() {
+    let printed = String::from_utf8(run(&["rbat.txt"]).stdout).unwrap();
+    assert!(printed.contains("fin (overlap 2)\n"), "{printed}");
+    assert!(printed.contains("  warning at 6:11: no other speaker has a bracket"), "{printed}");
+}

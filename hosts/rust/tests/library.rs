@@ -1,6 +1,6 @@
 //! Calls the library as an importer would.
 
-use importer::{import, survey_notation};
+use importer::{import, import_lined_up, survey_notation};
 use stet_overlap::{stet, BadNotation, Place, Problem, Reader, Stretch, Timing, Warning};
 
 fn read(text: &str) -> Vec<Stretch> {
@@ -71,4 +71,27 @@ fn a_stretch_of_300_000_words_is_timed_in_order() {
         now = time.end;
     }
     assert_eq!(now, 40 * 3_600_000);
+}
+
+#[test]
+fn an_overlap_of_100_000_voices_has_its_sides_in_order_and_one_time() {
+    let names: Vec<String> = (0..100_000).map(|number| format!("{number:05}")).collect();
+    let talk: String = names.iter().map(|name| format!("{name}: [wah]\n")).collect();
+    let mut stretches = Vec::new();
+    import_lined_up(format!("<0:10>\n{talk}<0:20>").as_bytes(), &survey_notation(), &[], |each| {
+        stretches.push(each);
+        Ok(())
+    })
+    .unwrap();
+
+    let [stretch] = &stretches[..] else { panic!("not one stretch") };
+    let [overlap] = &stretch.overlaps[..] else { panic!("not one overlap") };
+    let sides = overlap.sides().unwrap();
+    assert!(sides.iter().map(|side| side.speaker.as_ref().unwrap()).eq(&names));
+    assert!(stretch.warnings.is_empty());
+    for timeline in &stretch.timelines {
+        let word = &timeline.turns[0].words[0];
+        let Timing::Estimated(time) = &word.timing else { panic!("{word:?}") };
+        assert_eq!((time.start, time.end, &word.overlaps[..]), (10_000, 20_000, &[0][..]));
+    }
 }
