@@ -62,6 +62,12 @@ pub type Pairing {
       any later in at + 1..@brackets.size { @brackets[later].first_side == at }
     }
   }
+  // It lies within one exchange.
+  claim every at, bracket in @brackets {
+    if bracket.first_side is some(first) and at >= @first_in_exchange {
+      first >= @first_in_exchange
+    }
+  }
   // Its brackets are all of one kind, and no speaker is in it twice.
   claim every at, bracket in @brackets {
     every before in 0..at {
@@ -83,7 +89,10 @@ pub type Pairing {
     }
   }
   claim every kind, at in @waiting {
-    at < @brackets.size and @brackets[at].kind == kind and @brackets[at].first_side is none
+    @layout is :free
+      and at < @brackets.size
+      and @brackets[at].kind == kind
+      and @brackets[at].first_side is none
   }
   // `waiting` overlooks no bracket of this exchange, and holds none from an earlier one.
   claim @first_in_exchange <= @brackets.size
@@ -93,6 +102,21 @@ pub type Pairing {
       @waiting.get(bracket.kind) is some(first)
         and first <= at
         and @brackets[first].speaker == bracket.speaker
+    }
+  }
+  // `lowest` has just the nearest brackets, and `voices` just this exchange's.
+  claim every (kind, position), at in @lowest {
+    @layout is :lined_up and @is_nearest(at, kind, position)
+  }
+  claim every at, bracket in @brackets {
+    if @layout is :lined_up and at >= @first_in_exchange {
+      @lowest.has((bracket.kind, bracket.position))
+        and @voices.has((bracket.first_side else at, bracket.speaker))
+    }
+  }
+  claim every (first, speaker) in @voices {
+    any at, bracket in @brackets {
+      (bracket.first_side else at) == first and bracket.speaker == speaker
     }
   }
   // `unclosed` has just the brackets that are open.
@@ -131,6 +155,8 @@ fn Pairing.waiting_for(self, kind: Size, speaker: Speaker) -> Size? {
 }
 
 fn Pairing.joined_by(self, kind: Size, speaker: Speaker, stance: Stance) -> Size? {
+  claim if @layout is :lined_up { result == @overlap_to_join(kind, speaker, stance) }
+
   nearest = try @lowest.get((kind, stance.position))
   overlap = @brackets[nearest].first_side
   if overlap is not none and stance.is_line_led_by_speech { return none }
@@ -146,6 +172,29 @@ spec fn Pairing.first_to_answer(self, kind: Size, speaker: Speaker) -> Int? {
   })
 
   @first_in_exchange + offset
+}
+
+// The first side of the overlap that a new bracket joins, or makes with the nearest one above it.
+spec fn Pairing.overlap_to_join(self, kind: Size, speaker: Speaker, stance: Stance) -> Int? {
+  nearest = try @brackets.find_last_where(bracket => {
+    bracket.kind == kind and bracket.position == stance.position
+  })
+
+  above = @brackets[nearest]
+  is_own = above.speaker == speaker
+    or any other in @brackets { other.overlaps(above) and other.speaker == speaker }
+  is_by_chance = above.first_side is not none and stance.is_line_led_by_speech
+  if nearest < @first_in_exchange or is_own or is_by_chance { return none }
+  above.first_side else nearest
+}
+
+// Whether this is the last bracket of this kind at this position, and is in this exchange.
+spec fn Pairing.is_nearest(self, at: Int, kind: Size, position: Size) -> Bool {
+  @first_in_exchange <= at < @brackets.size
+    and (@brackets[at].kind, @brackets[at].position) == (kind, position)
+    and every later in at + 1..@brackets.size {
+      (@brackets[later].kind, @brackets[later].position) != (kind, position)
+    }
 }
 
 // Whether this is the speaker's last bracket of this kind in this exchange, and isn't closed.
@@ -178,7 +227,7 @@ pub fn Pairing.open(
   // The new bracket pairs if it can, and no other pair is made or broken.
   spec answered = match old @layout {
     :free => (old self).first_to_answer(kind, speaker)
-    :lined_up => (old self).joined_by(kind, speaker, stance)
+    :lined_up => (old self).overlap_to_join(kind, speaker, stance)
   }
 
   claim @brackets.last() is some(new)
@@ -195,8 +244,22 @@ pub fn Pairing.open(
   position = stance.position
   partner = @partner_for(kind, speaker, stance)
   @brackets.push(Bracket { kind, speaker, place, position, opens_at: event, first_side: partner })
-  @unclosed.get_or_insert(speaker, Map())[kind] = added
   if partner is some(first) { @brackets[first].first_side = first }
+  @unclosed.get_or_insert(speaker, Map())[kind] = added
+  prove every at, bracket in old @brackets {
+    (@brackets[at].kind, @brackets[at].speaker, @brackets[at].closes_at)
+      == (bracket.kind, bracket.speaker, bracket.closes_at)
+  }
+
+  prove every owner, by_kind in @unclosed {
+    every each, at in by_kind {
+      if (owner, each) == (speaker, kind) {
+        at == added
+      } else {
+        (old self).is_open(at, each, owner)
+      }
+    }
+  }
 
   if @layout is :lined_up {
     @lowest[(kind, position)] = added
@@ -235,7 +298,7 @@ pub fn Pairing.close(edit self, kind: Size, speaker: Speaker, place: Place, even
 
 // Returns the brackets of each overlap. Those are in the order typed, and so are the first ones.
 pub fn Pairing.overlaps(self) -> List<List<Size>> {
-  claim every sides in result { sides.size >= 2 and @are_sides_of(sides[0], sides) }
+  claim every sides in result { sides.size >= 2 and are_sides_of(sides[0], sides, @brackets) }
   claim every bracket in @brackets {
     if bracket.first_side is some(first) {
       any sides in result { sides[0] == first }
@@ -248,7 +311,14 @@ pub fn Pairing.overlaps(self) -> List<List<Size>> {
 
   var overlaps = List.filled(@brackets.size, List<Size>())
   for at, bracket in @brackets {
+    invariant overlaps.size == @brackets.size
+    invariant every first, sides in overlaps { are_sides_of(first, sides, @brackets[..at]) }
+
     if bracket.first_side is some(first) { overlaps[first].push(at) }
+  }
+
+  prove every first, sides in overlaps {
+    if not sides.is_empty() { sides[0] == first and sides.size >= 2 }
   }
 
   overlaps.retain(sides => not sides.is_empty())
@@ -257,11 +327,9 @@ pub fn Pairing.overlaps(self) -> List<List<Size>> {
 
 // Whether these are just the brackets of the overlap that begins at `first`, once each and in
 // order.
-pub spec fn Pairing.are_sides_of(self, first: Int, sides: [Size]) -> Bool {
-  (every side in sides {
-    side < @brackets.size and @brackets[side].first_side == first
-  })
-    and (every at, bracket in @brackets {
+pub spec fn are_sides_of(first: Int, sides: [Size], brackets: [Bracket]) -> Bool {
+  (every side in sides { side < brackets.size and brackets[side].first_side == first })
+    and (every at, bracket in brackets {
       if bracket.first_side == first { sides.has(at) }
     })
     and every later, side in sides {

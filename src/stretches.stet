@@ -199,6 +199,10 @@ pub fn Draft.open_bracket(edit self, speaker: Speaker, kind: Size, place: Place,
     @has_bracket_at(other) == ((old self).has_bracket_at(other) or other == place)
   }
 
+  claim every other: Speaker {
+    if @has_speaker(other) { (old self).has_speaker(other) or other == speaker }
+  }
+
   @pairing.open(kind, speaker, place, stance, @order.add_bracket(speaker, :opening))
 }
 
