@@ -48,6 +48,7 @@ pub spec fn Line.is_as_read(self) -> Bool {
         and piece.text.bytes == text[token.start..token.end]
         and piece.place.line == @number
         and piece.place.column == 1 + text[..token.start].char_count()
+        and piece.position == widths.width_before(text, token.start)
     }
 }
 
@@ -115,11 +116,11 @@ pub fn read(
   var column = 1, position: Size = 0, counted = 0
   for at, token in found {
     invariant 0 <= counted <= text.size and column == 1 + text.bytes[..counted].char_count()
-    invariant line.pieces.size == at
+    invariant line.pieces.size == at and position == widths.width_before(text, counted)
 
     proof readings.char_counts_add_up(text, counted, token.start)
     column += text[counted..token.start].char_count()
-    position = widths.advance(position, text[counted..token.start])
+    position = widths.advance(text, counted, token.start, position)
     counted = token.start
     place = Place { line: number, column }
     line.pieces.push(Piece {
