@@ -5,9 +5,9 @@ part src/reader_proofs
 import ./src/bounds { Stamp }
 import ./src/lines { Line, Piece }
 import ./src/notation { BadNotation, Notation }
-import ./src/pairing { Layout, Stance }
+import ./src/pairing { Layout, Pairing, Stance }
 import ./src/readings { Reading }
-import ./src/stretches { Draft, Stretch }
+import ./src/stretches { Draft, Overlap, Stretch }
 import ./src/timelines { Said, Speaker, TurnId, Word }
 import ./src/times { Millis }
 import ./src/transcripts { Transcript }
@@ -47,6 +47,7 @@ pub unique type Reader {
 export fn Reader.new(notation: Notation) -> Reader fails BadNotation {
   claim if succeeds { result.is_faithful() and result.notation == notation }
   claim if succeeds { result.pushed.is_empty() and result.released.is_empty() }
+  claim if succeeds { result.layout() is :free }
 
   notation.validate()
   Reader { notation, draft: Draft(none, :free) }
@@ -57,7 +58,7 @@ export fn Reader.with_speakers(notation: Notation, speakers: [Text]) -> Reader
     fails BadNotation | BadName {
   claim if succeeds { result.is_faithful() and result.notation == notation }
   claim if succeeds { result.pushed.is_empty() and result.released.is_empty() }
-  claim if succeeds { result.lists(speakers) }
+  claim if succeeds { result.lists(speakers) and result.layout() is :free }
 
   new_reader(notation, speakers, :free)
 }
@@ -68,7 +69,7 @@ export fn Reader.lined_up(notation: Notation, speakers: [Text]) -> Reader
     fails BadNotation | BadName {
   claim if succeeds { result.is_faithful() and result.notation == notation }
   claim if succeeds { result.pushed.is_empty() and result.released.is_empty() }
-  claim if succeeds { result.lists(speakers) }
+  claim if succeeds { result.lists(speakers) and result.layout() is :lined_up }
 
   new_reader(notation, speakers, :lined_up)
 }
@@ -88,6 +89,7 @@ export fn Reader.push(edit self, chunk: Str) -> List<Stretch> {
   claim every stretch in result { stretch.is_well_timed() and @allows_speakers_of(stretch) }
   claim @pushed == old @pushed + chunk.bytes and @released == old @released + result
   claim @notation == old @notation and identical(@speakers, old @speakers)
+  claim @layout() == (old self).layout()
   claim if (old self).is_faithful() { @is_faithful() }
 
   var rest = chunk
@@ -111,14 +113,19 @@ export fn Reader.finish(take self) -> List<Stretch> {
   }
 
   claim if (old self).is_faithful() {
-    transcripts.are_faithful(old @released + result, old @pushed, old @notation)
+    transcripts.are_faithful(
+      old @released + result,
+      old @pushed,
+      old @notation,
+      (old self).layout(),
+    )
   }
 
   @end_line()
   @draft.warn(@turns.unfinished())
   @close_stretch(none)
   prove if (old self).is_faithful() {
-    Transcript { lines: @readings }.explains(@released + @closed, @pushed, @notation)
+    Transcript { lines: @readings }.explains(@released + @closed, @pushed, @notation, @layout())
   }
 
   @closed
@@ -135,16 +142,18 @@ fn Reader.end_line(edit self) {
     and last.text == (old @unfinished_line).bytes
     and identical(@readings, old @readings + [last])
   claim identical((@notation, @pushed, @released), (old @notation, old @pushed, old @released))
-  claim identical(@speakers, old @speakers)
+  claim identical(@speakers, old @speakers) and @layout() == (old self).layout()
   claim if (old self).has_every_word() { @has_every_word() }
   claim if (old self).cites_only_written_times() { @cites_only_written_times() }
   claim if (old self).has_every_bracket() { @has_every_bracket() }
   claim if (old self).honors_fresh_starts() { @honors_fresh_starts() }
+  claim if (old self).honors_layout() { @honors_layout() }
 
   text = replace(edit @unfinished_line, "")
   @line_number += 1
   line = lines.read(text, @line_number, @notation, @names, @speakers)
   @readings = proof_only(@readings + [line.reading])
+  prove if (old self).honors_layout() { @honors_layout() }
   proof lines.pieces_have_the_words(line, line.pieces.size)
   if line.opening is :silent { @read_timestamps(line) } else { @read_speech(line) }
 }
@@ -153,6 +162,7 @@ fn Reader.read_timestamps(edit self, line: Line) {
   claim @has_same_input(old self) and identical(@turns, old @turns) and @has_added(old self, [])
   claim @has_new_times_from(old self, line) and @keeps_brackets_of(old self)
   claim @keeps_cuts_of(old self, line.number)
+  claim if (old self).honors_layout() { @honors_layout() }
 
   // A timestamp on a line of its own always closes the stretch.
   claim if line.pieces.any(piece => piece.kind is :timestamp(_)) { @draft.is_blank() }
@@ -164,6 +174,7 @@ fn Reader.read_timestamps(edit self, line: Line) {
 
 fn Reader.read_speech(edit self, line: Line) {
   proved require line.is_as_read()
+  proved require line.number == @readings.size and identical(@readings.last(), line.reading)
   proved require if line.opening is :named(name) { @allows(name) }
 
   spec is_fresh = line.starts_afresh() and (old self).is_above(line.number)
@@ -173,6 +184,7 @@ fn Reader.read_speech(edit self, line: Line) {
   claim @keeps_brackets_of(old self) and @holds_brackets_in(line.pieces)
   claim @turns.speaker() == (old @turns).speaker_of(line)
   claim @keeps_cuts_of(old self, line.number) and if is_fresh { @is_cut_at(line.number) }
+  claim if (old self).honors_layout() { @honors_layout() }
 
   if line.opening is :named(name) { @names.add(name) }
   var warnings = line.bad_timestamps.map(place => Warning { place, problem: :bad_timestamp })
@@ -187,6 +199,7 @@ fn Reader.read_speech(edit self, line: Line) {
     invariant @has_added(old self, line.pieces[..at]) and @has_new_times_from(old self, line)
     invariant @keeps_brackets_of(old self) and @holds_brackets_in(line.pieces[..at])
     invariant @keeps_cuts_of(old self, line.number)
+    invariant if (old self).honors_layout() { @honors_layout() }
 
     // On a fresh line, nothing keeps the first timestamp from closing the stretch.
     invariant if is_fresh {
@@ -237,6 +250,8 @@ fn Reader.close_stretch(edit self, end: Stamp?) {
     @closed[(old @closed).size..].flat_map(stretch => stretch.warnings)
   )
 
+  claim if (old self).honors_layout() { @honors_layout() }
+
   // No word is lost, and no time is made up.
   claim @has_same_input(old self) and identical(@turns, old @turns) and @has_added(old self, [])
   claim every time: Millis {
@@ -247,6 +262,12 @@ fn Reader.close_stretch(edit self, end: Stamp?) {
   stretch = replace(edit @draft, next).close(end)
   prove every line: Int {
     if (old self).is_cut_at(line) or (old self).is_above(line) { not stretch.pairs_across(line) }
+  }
+
+  prove every overlap in stretch.overlaps {
+    if (old self).honors_layout() { transcripts.fits(overlap, @layout(), @readings) }
+  } by {
+    sound_overlap_fits(overlap, (old @draft).pairing, @readings)
   }
 
   if not stretch.is_empty() { @closed.push(stretch) }

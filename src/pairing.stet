@@ -231,7 +231,7 @@ pub fn Pairing.open(
   }
 
   claim @brackets.last() is some(new)
-    and (new.kind, new.speaker) == (kind, speaker)
+    and (new.kind, new.speaker, new.position) == (kind, speaker, stance.position)
     and new.first_side == answered
     and new.closes_at is none
   claim every at, bracket in old @brackets {
@@ -298,13 +298,7 @@ pub fn Pairing.close(edit self, kind: Size, speaker: Speaker, place: Place, even
 
 // Returns the brackets of each overlap. Those are in the order typed, and so are the first ones.
 pub fn Pairing.overlaps(self) -> List<List<Size>> {
-  claim every sides in result { sides.size >= 2 and are_sides_of(sides[0], sides, @brackets) }
-  claim every bracket in @brackets {
-    if bracket.first_side is some(first) {
-      any sides in result { sides[0] == first }
-    }
-  }
-
+  claim @has_just(result)
   claim every later, sides in result {
     every at in 0..later { result[at][0] < sides[0] }
   }
@@ -325,9 +319,22 @@ pub fn Pairing.overlaps(self) -> List<List<Size>> {
   overlaps
 }
 
+// Whether these are all the overlaps that there are, and no others.
+pub spec fn Pairing.has_just(self, overlaps: [List<Size>]) -> Bool {
+  (every sides in overlaps { @is_overlap(sides) }) and every bracket in @brackets {
+    if bracket.first_side is some(first) {
+      any sides in overlaps { sides[0] == first }
+    }
+  }
+}
+
+pub spec fn Pairing.is_overlap(self, sides: [Size]) -> Bool {
+  sides.size >= 2 and are_sides_of(sides[0], sides, @brackets)
+}
+
 // Whether these are just the brackets of the overlap that begins at `first`, once each and in
 // order.
-pub spec fn are_sides_of(first: Int, sides: [Size], brackets: [Bracket]) -> Bool {
+spec fn are_sides_of(first: Int, sides: [Size], brackets: [Bracket]) -> Bool {
   (every side in sides { side < brackets.size and brackets[side].first_side == first })
     and (every at, bracket in brackets {
       if bracket.first_side == first { sides.has(at) }

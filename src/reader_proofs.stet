@@ -4,14 +4,19 @@ part of overlap
 
 // Makes the calls that an importer does, with the text cut into any chunks. It's here for its
 // claims, and nothing calls it.
-pub fn read_all(chunks: [Text], notation: Notation, speakers: [Text]) -> List<Stretch>
-    fails BadNotation | BadName {
+pub fn read_all(
+  chunks: [Text],
+  notation: Notation,
+  speakers: [Text],
+  layout: Layout,
+) -> List<Stretch> fails BadNotation | BadName {
   spec text = chunks.flat_map(chunk => chunk.bytes)
 
   // Each speaker's words come back once each, letter for letter, and in the order they were typed.
   // Every bound is a written timestamp, and an opening bracket is paired or reported. No pair
-  // reaches back past a line that begins with a timestamp, a name and a word.
-  claim if succeeds { transcripts.are_faithful(result, text, notation) }
+  // reaches back past a line that begins with a timestamp, a name and a word. No speaker is in an
+  // overlap twice, and a lined-up one has one kind of bracket at one position.
+  claim if succeeds { transcripts.are_faithful(result, text, notation, layout) }
 
   // An estimate lies between its own bounds, and those lie between its stretch's timestamps.
   claim if succeeds {
@@ -25,9 +30,15 @@ pub fn read_all(chunks: [Text], notation: Notation, speakers: [Text]) -> List<St
     }
   }
 
-  var reader = Reader.with_speakers(notation, speakers), released = List<Stretch>()
+  var reader = match layout {
+    :free => Reader.with_speakers(notation, speakers)
+    :lined_up => Reader.lined_up(notation, speakers)
+  }
+
+  var released = List<Stretch>()
   for at, chunk in chunks {
     invariant reader.is_faithful() and reader.notation == notation and reader.released == released
+    invariant reader.layout() == layout
     invariant reader.pushed == chunks[..at].flat_map(done => done.bytes)
     invariant every stretch in released { reader.allows_speakers_of(stretch) }
 
@@ -48,6 +59,7 @@ spec fn Reader.accounts_for(self, text: [u8]) -> Bool {
     and @cites_only_written_times()
     and @has_every_bracket()
     and @honors_fresh_starts()
+    and @honors_layout()
 }
 
 // Whether each word in the lines that have been read is in a stretch, or else in the draft.
@@ -147,6 +159,36 @@ spec fn Reader.keeps_cuts_of(self, before: Reader, number: Int) -> Bool {
   }
 }
 
+spec fn Reader.layout(self) -> Layout { @draft.pairing.layout }
+
+// Whether each overlap so far fits the layout, and each bracket in the draft has the kind and the
+// position that it was typed with.
+spec fn Reader.honors_layout(self) -> Bool {
+  transcripts.are_laid_out(@released + @closed, @layout(), @readings)
+    and is_as_typed(@draft.pairing, @readings)
+}
+
+spec fn is_as_typed(pairing: Pairing, lines: [Reading]) -> Bool {
+  every bracket in pairing.brackets {
+    transcripts.opens_at(bracket.place, bracket.kind, bracket.position, lines)
+  }
+}
+
+proof fn sound_overlap_fits(overlap: Overlap, pairing: Pairing, lines: [Reading]) {
+  require overlap.is_sound_for(pairing) and is_as_typed(pairing, lines)
+
+  claim transcripts.fits(overlap, pairing.layout, lines)
+
+  // The kind and the position that all the sides share are those of one bracket.
+  prove every first in pairing.brackets {
+    if overlap.is_under(first, pairing.brackets) {
+      every side in overlap.all_sides() {
+        transcripts.opens_at(side.place, first.kind, first.position, lines)
+      }
+    }
+  }
+}
+
 spec fn Reader.lists(self, speakers: [Text]) -> Bool {
   @speakers.is_empty() == speakers.is_empty()
     and every name: Text { @speakers.has(name) == speakers.has(name) }
@@ -165,4 +207,5 @@ spec fn Reader.allows_speakers_of(self, stretch: Stretch) -> Bool {
 // Whether the two differ only in what they've made of their input.
 spec fn Reader.has_same_input(self, other: Reader) -> Bool {
   identical(self, Reader { ..other, names: @names, turns: @turns, draft: @draft, closed: @closed })
+    and @layout() == other.layout()
 }

@@ -5,6 +5,7 @@ import ./notation { Notation }
 import ./timelines { Said }
 import ./times { Millis }
 import ./tokens { Token, covers, has_turn_marks_outside, is_spelled }
+import ./widths
 
 // A line as it was typed, and how it was split.
 pub spec data Reading { text: [u8], opening: Opening, tokens: List<Token> }
@@ -25,6 +26,14 @@ pub spec fn Reading.has_timestamp(self, time: Millis) -> Bool {
 
 pub spec fn Reading.has_bracket_at(self, column: Int) -> Bool {
   any token in @tokens { token.kind is :opens(_) and @said(token, 0).column == column }
+}
+
+pub spec fn Reading.opens_at(self, column: Int, kind: Size, position: Int) -> Bool {
+  any token in @tokens {
+    token.kind == :opens(kind)
+      and @said(token, 0).column == column
+      and widths.width_before(@text, token.start) == position
+  }
 }
 
 // Whether the line begins with a name and a timestamp, in either order, and then a word.

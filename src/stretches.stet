@@ -31,6 +31,23 @@ spec fn Overlap.is_made_of(self, sides: [Size], brackets: [Bracket]) -> Bool {
   }
 }
 
+// Whether no speaker is in it twice, and its brackets go together as the layout says.
+pub spec fn Overlap.is_sound_for(self, pairing: Pairing) -> Bool {
+  @has_no_speaker_twice() and match pairing.layout {
+    :free => @others.is_empty()
+    :lined_up => any first in pairing.brackets { @is_under(first, pairing.brackets) }
+  }
+}
+
+// Whether each side is at one of these brackets that has the kind and the position of `first`.
+pub spec fn Overlap.is_under(self, first: Bracket, brackets: [Bracket]) -> Bool {
+  every each in @all_sides() {
+    any bracket in brackets {
+      (bracket.place, bracket.kind, bracket.position) == (each.place, first.kind, first.position)
+    }
+  }
+}
+
 pub spec fn Overlap.has_no_speaker_twice(self) -> Bool {
   every later, each in @all_sides() {
     every at in 0..later { @all_sides()[at].speaker != each.speaker }
@@ -252,11 +269,11 @@ pub fn Draft.close(take self, end: Stamp?) -> Stretch {
 
   claim every warning in old @warnings { result.warnings.has(warning) }
 
-  // The overlaps are just this stretch's, and no speaker is in one twice.
+  // The overlaps are just this stretch's.
   spec joined = (old @pairing).overlaps()
   claim result.overlaps.size == joined.size
     and every at, overlap in result.overlaps { overlap.is_made_of(joined[at], brackets) }
-  claim every overlap in result.overlaps { overlap.has_no_speaker_twice() }
+  claim every overlap in result.overlaps { overlap.is_sound_for(old @pairing) }
   claim every bracket in brackets { result.settles(bracket.place) }
   claim every overlap in result.overlaps {
     every each in overlap.all_sides() { (old self).has_bracket_at(each.place) }
@@ -278,7 +295,7 @@ pub fn Draft.close(take self, end: Stamp?) -> Stretch {
     start: @start,
     end: end?.time,
     timelines: finish_timelines(@heard, overlaps, solution),
-    overlaps: overlaps.map(sides => finish_overlap(@pairing.brackets, sides)),
+    overlaps: finish_overlaps(@pairing, overlaps),
     warnings: warnings.sorted_by(warning => (warning.place.line, warning.place.column)),
   }
 }
@@ -368,14 +385,42 @@ fn finish_words(words: [Heard], overlaps: [List<Size>], solution: Solution) -> L
   })
 }
 
-fn finish_overlap(brackets: [Bracket], sides: [Size]) -> Overlap {
-  claim result.is_made_of(sides, brackets)
+fn finish_overlaps(pairing: Pairing, overlaps: [List<Size>]) -> List<Overlap> {
+  proved require pairing.has_just(overlaps)
 
-  Overlap {
+  claim result.size == overlaps.size
+  claim every at, overlap in result {
+    overlap.is_made_of(overlaps[at], pairing.brackets) and overlap.is_sound_for(pairing)
+  }
+
+  claim every bracket in pairing.brackets {
+    bracket.first_side is none or any overlap in result {
+      any each in overlap.all_sides() { each.place == bracket.place }
+    }
+  }
+
+  overlaps.map(sides => finish_overlap(pairing, sides))
+}
+
+fn finish_overlap(pairing: Pairing, sides: [Size]) -> Overlap {
+  proved require pairing.is_overlap(sides)
+
+  claim result.is_made_of(sides, pairing.brackets) and result.is_sound_for(pairing)
+
+  brackets = pairing.brackets
+  overlap = Overlap {
     first: side(brackets[sides[0]]),
     second: side(brackets[sides[1]]),
     others: sides[2..].map(at => side(brackets[at])),
   }
+
+  prove overlap.is_made_of(sides, brackets)
+  prove if pairing.layout is :lined_up { overlap.is_under(brackets[sides[0]], brackets) }
+  prove if sides.size > 2 {
+    brackets[sides[2]].overlaps(brackets[sides[1]]) and pairing.layout is :lined_up
+  }
+
+  overlap
 }
 
 fn side(bracket: Bracket) -> Side { Side { speaker: bracket.speaker, place: bracket.place } }

@@ -2,8 +2,9 @@
 // built.
 
 import ./notation { Notation }
+import ./pairing { Layout }
 import ./readings { Reading }
-import ./stretches { Stretch }
+import ./stretches { Overlap, Stretch }
 import ./timelines { Said, Speaker }
 import ./times { Millis }
 import ./warnings { Place }
@@ -15,8 +16,14 @@ pub spec data Transcript { lines: List<Reading> }
 // are just those in their lines, in the same order and at the same places. Each time that a stretch
 // gives as written has to be a timestamp's, and each opening bracket has to be paired or reported.
 // No pair may reach back past the start of a line that begins with a timestamp, a name and a word.
-pub spec fn are_faithful(stretches: [Stretch], text: [u8], notation: Notation) -> Bool {
-  any transcript: Transcript { transcript.explains(stretches, text, notation) }
+// Each overlap has to fit the layout.
+pub spec fn are_faithful(
+  stretches: [Stretch],
+  text: [u8],
+  notation: Notation,
+  layout: Layout,
+) -> Bool {
+  any transcript: Transcript { transcript.explains(stretches, text, notation, layout) }
 }
 
 pub spec fn Transcript.explains(
@@ -24,6 +31,7 @@ pub spec fn Transcript.explains(
   stretches: [Stretch],
   text: [u8],
   notation: Notation,
+  layout: Layout,
 ) -> Bool {
   last = @lines.last() else return false
   text_of(@lines) == text
@@ -39,9 +47,33 @@ pub spec fn Transcript.explains(
     and (every place: Place {
       if is_bracket(place, @lines) { are_settling(stretches, place) }
     })
+    and are_laid_out(stretches, layout, @lines)
     and every line: Int {
       if starts_afresh(line, @lines) { not are_pairing_across(stretches, line) }
     }
+}
+
+pub spec fn are_laid_out(stretches: [Stretch], layout: Layout, lines: [Reading]) -> Bool {
+  every stretch in stretches {
+    every overlap in stretch.overlaps { fits(overlap, layout, lines) }
+  }
+}
+
+// Whether the overlap has no speaker twice. If the transcript is lined up, its brackets have to be
+// of one kind and at one position, and if not, there may only be two.
+pub spec fn fits(overlap: Overlap, layout: Layout, lines: [Reading]) -> Bool {
+  overlap.has_no_speaker_twice() and match layout {
+    :free => overlap.others.is_empty()
+    :lined_up => any kind: Size {
+      any position: Size {
+        every side in overlap.all_sides() { opens_at(side.place, kind, position, lines) }
+      }
+    }
+  }
+}
+
+pub spec fn opens_at(place: Place, kind: Size, position: Int, lines: [Reading]) -> Bool {
+  1 <= place.line <= lines.size and lines[place.line - 1].opens_at(place.column, kind, position)
 }
 
 pub spec fn starts_afresh(line: Int, lines: [Reading]) -> Bool {
