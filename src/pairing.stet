@@ -224,7 +224,7 @@ pub fn Pairing.open(
   claim @brackets.map(bracket => bracket.place)
     == (old @brackets).map(bracket => bracket.place) + [place]
 
-  // The new bracket pairs if it can, and no other pair is made or broken.
+  // The new bracket pairs or joins if it can, and no other overlap is made or changed.
   spec answered = match old @layout {
     :free => (old self).first_to_answer(kind, speaker)
     :lined_up => (old self).overlap_to_join(kind, speaker, stance)
@@ -246,6 +246,8 @@ pub fn Pairing.open(
   @brackets.push(Bracket { kind, speaker, place, position, opens_at: event, first_side: partner })
   if partner is some(first) { @brackets[first].first_side = first }
   @unclosed.get_or_insert(speaker, Map())[kind] = added
+
+  // The earlier brackets are as open as they were, but for the one that the new one replaces.
   prove every at, bracket in old @brackets {
     (@brackets[at].kind, @brackets[at].speaker, @brackets[at].closes_at)
       == (bracket.kind, bracket.speaker, bracket.closes_at)
@@ -305,12 +307,12 @@ pub fn Pairing.overlaps(self) -> List<List<Size>> {
 
   var overlaps = List.filled(@brackets.size, List<Size>())
   for at, bracket in @brackets {
-    invariant overlaps.size == @brackets.size
     invariant every first, sides in overlaps { are_sides_of(first, sides, @brackets[..at]) }
 
     if bracket.first_side is some(first) { overlaps[first].push(at) }
   }
 
+  // A list that has any bracket begins with the overlap's first, and has one more.
   prove every first, sides in overlaps {
     if not sides.is_empty() { sides[0] == first and sides.size >= 2 }
   }

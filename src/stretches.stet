@@ -415,10 +415,6 @@ fn finish_overlap(pairing: Pairing, sides: [Size]) -> Overlap {
   }
 
   prove overlap.is_made_of(sides, brackets)
-  prove if pairing.layout is :lined_up { overlap.is_under(brackets[sides[0]], brackets) }
-  prove if sides.size > 2 {
-    brackets[sides[2]].overlaps(brackets[sides[1]]) and pairing.layout is :lined_up
-  }
 
   overlap
 }

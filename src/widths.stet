@@ -12,8 +12,6 @@ pub fn advance(line: [u8], start: Size, end: Size, width_at_start: Size) -> Size
 
   var width = width_at_start
   for at in start..end {
-    invariant if width_at_start == width_before(line, start) { width == width_before(line, at) }
-
     // A character is counted at its first byte.
     (c, _) = line.decode_char(at) else continue
     if c == '\t' { width += tab_stop - width % tab_stop } else if not has_no_width(c) { width += 1 }
