@@ -1,9 +1,11 @@
 # Notes
 
 ## Open questions
-SPEC.md is a brief, so this was decided here. The survey's own conventions may differ.
+SPEC.md is a brief, so these were decided here. The survey's own conventions may differ.
 
-**Which characters are "invisible" in a bracket's position?** Those that the reader already calls so: the byte order mark, and the direction marks, embeddings and isolates. A joiner, a non-joiner, a zero-width space or a soft hyphen is a letter, so it's one wide, though an editor may show nothing for it.
+**Where does a time go if the nearest multiple of the step is outside its word's bounds?** That can happen when a timestamp isn't a multiple itself, and it would break rule 3. So the time goes to the multiple on its other side, and if that's outside too, it isn't moved. With a step of 40, a word right after `<0:10.010>` starts at 0:10.040. Times that rule 12 ties to it go the same way. The other choice is to stop at the timestamp, which is nearer, but isn't a frame.
+
+**Are words in different stretches ever "together"?** Not for rule 12. A stretch is released before the next is read, so rules 3 and 6 leave no way to keep that. In `<0:10> A: a <0:12.010> b <0:12.010>`, both words end at 0:12.010, but with a step of 40, a ends at 0:12.
 
 ## Rules that must always hold
 1. What I typed comes back letter for letter. That's so with or without a list of speakers. Only white space, speakers' names and the notation's marks are taken out.
@@ -16,6 +18,8 @@ SPEC.md is a brief, so this was decided here. The survey's own conventions may d
 8. If I list the speakers, no word or overlap is ever given to a name that isn't on my list.
 9. In a lined-up transcript, an overlap's opening brackets are all of one kind and at one position, and no speaker is in it twice.
 10. If I don't say that a transcript is lined up, positions change no answer, and every overlap has two sides.
+11. A step changes nothing but estimated starts and ends. A step of 1 is the same as none.
+12. Words in a stretch that begin or end together with no step still do so with one, and no word begins before its speaker's last one has ended.
 
 ## Other rules
 - The timestamps "around" a word are those that its order puts around it. Within an exchange, another speaker's timestamp only bounds it through their overlaps, wherever that was typed.
@@ -25,6 +29,8 @@ SPEC.md is a brief, so this was decided here. The survey's own conventions may d
 - A timestamp that runs backward gets a warning and still closes the stretch, whose words then have no times. The next stretch starts from it, so that one slip doesn't spoil the rest of the file.
 - A timestamp that closes a stretch only begins the next one, and doesn't time a bracket after it. So with `A: a <0:03> [b]` above `B: c [d]`, c is put after 0:03 and the overlap after c, with no warning.
 - Equal timestamps with words between them are taken to be rounded. Those words take no time, and there's no warning.
+- With a step, a word may end before a timestamp that isn't a multiple, and the next begin after it, which leaves a gap. Where a timestamp runs backward, a step doesn't keep the stretches on either side of it in order.
+- A step that's given after some text has been read applies to the stretches that haven't been released. If several are given, the last counts, and the small importer only passes that one on.
 - Digits alone, as in `<3>`, are letters and never a time. A fraction may follow a point or a comma, and is cut to milliseconds.
 - Something that begins like a timestamp but isn't one gets a warning, and is kept as it was typed.
 - If the notation's timestamps have no closing mark, white space or the line's end has to follow each one.
