@@ -15,6 +15,10 @@ test "the characters on either side of those are one wide, and so are joiners" {
   expect after(0, letter) == 1
 }
 
+test "a non-joiner, a zero-width space and a soft hyphen are one wide" {
+  expect after(0, each("\u{200c}", "\u{200b}", "\u{ad}")) == 1
+}
+
 test "a tab goes on to the next multiple of 8" {
   expect after(each(0..8), "\t") == 8 and after(each(8..16), "\t") == 16
   expect after(0, "e\u{301}\t\ta") == 17
