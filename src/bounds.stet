@@ -173,7 +173,7 @@ fn earlier(a: Stamp?, b: Stamp?) -> Stamp? {
 }
 
 // The time that an event has to fit in, if its bounds are both known and agree.
-fn window(earliest: Stamp?, latest: Stamp?) -> Span? {
+pub fn window(earliest: Stamp?, latest: Stamp?) -> Span? {
   span = Span { start: (try earliest).time, end: (try latest).time }
   if span.start <= span.end { span } else { none }
 }
