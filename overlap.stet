@@ -7,6 +7,7 @@ import ./src/lines { Line, Piece }
 import ./src/notation { BadNotation, Notation }
 import ./src/pairing { Layout, Pairing, Stance }
 import ./src/readings { Reading }
+import ./src/steps { Step }
 import ./src/stretches { Draft, Overlap, Stretch }
 import ./src/timelines { Said, Speaker, TurnId, Word }
 import ./src/times { Millis }
@@ -21,11 +22,19 @@ pub BadName is Shown {
   fn text(self) -> Text { "\"{@name}\" could never be read as a speaker's name" }
 }
 
+// A step that's below 1.
+pub data BadStep { step: Int }
+
+pub BadStep is Shown {
+  fn text(self) -> Text { "a step has to be at least 1 ms, and {@step} isn't" }
+}
+
 // Reads one transcript. It holds the open stretch, and forgets each one that it releases.
 pub unique type Reader {
   notation: Notation,
   // The importer's list, which is empty if it gave none.
   speakers: Set<Text> = Set(),
+  step: Step = 1,
   unfinished_line: Text = "",
   line_number: Int = 0,
   names: Set<Text> = Set(),
@@ -81,6 +90,13 @@ fn new_reader(notation: Notation, speakers: [Text], layout: Layout) -> Reader {
   }
 
   Reader { notation, speakers: Set.of(speakers), draft: Draft(none, layout) }
+}
+
+// Returns a reader that gives estimated starts and ends in multiples of `step` milliseconds, such
+// as a video's frames, wherever the written timestamps leave room for one.
+export fn Reader.with_step(take self, step: Int) -> Reader fails BadStep {
+  @step = Step.of(step) else fail BadStep { step }
+  self
 }
 
 // Reads the next part of the transcript, which may end anywhere in a line. Returns the stretches
@@ -259,7 +275,7 @@ fn Reader.close_stretch(edit self, end: Stamp?) {
   }
 
   next = Draft(end, @draft.pairing.layout)
-  stretch = replace(edit @draft, next).close(end)
+  stretch = replace(edit @draft, next).close(end, @step)
   prove every line: Int {
     if (old self).is_cut_at(line) or (old self).is_above(line) { not stretch.pairs_across(line) }
   }

@@ -578,3 +578,123 @@ test "a lined-up reader refuses the same notations and lists" {
   expect Reader.lined_up(survey(), ["Amina", "3ziz:"]) fails BadName { name: "3ziz:" }
   expect Reader.lined_up(Notation { ..survey(), speaker_end: "" }, []) fails BadNotation.empty_mark
 }
+
+fn read_in_steps(text: Str, step: Int, take reader: Reader = Reader(survey())) -> List<Stretch> {
+  var stepped = reader.with_step(step)
+  released = stepped.push(text)
+  released + stepped.finish()
+}
+
+// Shows each word with its times in milliseconds, as in "salam 1000-3000".
+fn spans(stretches: [Stretch]) -> List<Text> {
+  stretches.flat_map(words).map(word => match word.timing {
+    :estimated(time) => "{word.text} {time.start}-{time.end}"
+    else => "{word.text} {word.timing}"
+  })
+}
+
+const three_words = "<0:10>\nA: mshit l ssou9\n<0:12>"
+
+test "a step moves estimates to its nearest multiples, and leaves their bounds" {
+  [stretch] = read_in_steps(three_words, 40) else never
+  expect spans([stretch]) == ["mshit 10000-10920", "l 10920-11080", "ssou9 11080-12000"]
+  for word in ["mshit", "l", "ssou9"] {
+    expect time_of(stretch, word).earliest == 10_000 and time_of(stretch, word).latest == 12_000
+  }
+}
+
+test "a step of 1 is the same as none" {
+  expect spans(read(three_words)) == ["mshit 10000-10909", "l 10909-11090", "ssou9 11090-12000"]
+  expect read_in_steps(three_words, 1) == read(three_words)
+}
+
+test "a word that a step leaves no time for still comes back, with no warning" {
+  [stretch] = read_in_steps(three_words, 1000) else never
+  expect spans([stretch]) == ["mshit 10000-11000", "l 11000-11000", "ssou9 11000-12000"]
+  expect stretch.warnings.is_empty()
+}
+
+test "a time that's halfway between two multiples goes to the later one" {
+  text = "<0:10>\nA: ah\nB: la\n<0:15>"
+  expect spans(read(text)) == ["ah 10000-12500", "la 12500-15000"]
+  expect spans(read_in_steps(text, 1000)) == ["ah 10000-13000", "la 13000-15000"]
+}
+
+test "a step works in a lined-up transcript, with or without a list" {
+  speakers: List<Text> = each([], ["A", "B", "C"])
+  text = """
+    <0:10>
+    A: mshit [l ssou9]
+    B:       [ah]
+    C:       [fin]
+    A: f rbat [7da ddar]
+    B:        [ah wakha]
+    <0:20>
+    """
+  [stretch] = read_in_steps(text, 100, Reader.lined_up(survey(), speakers)) else never
+  expect outline(stretch) == "10-20, 2:10 with 3:10 with 4:10, 5:11 with 6:11"
+  expect spans([stretch]) == [
+    "mshit 10000-12200",
+    "l 12200-12600",
+    "ssou9 12600-14800",
+    "f 14800-15200",
+    "rbat 15200-17000",
+    "7da 17000-18300",
+    "ddar 18300-20000",
+    "ah 12200-14800",
+    "ah 17000-17800",
+    "wakha 17800-20000",
+    "fin 12200-14800",
+  ]
+}
+
+test "a step gives no estimate to a word that has none" {
+  text = "A: salam\n<0:10>\nB: labas\n<0:05>\nA: safi"
+  stretches = read_in_steps(text, 500)
+  expect spans(stretches) == ["salam before(10000)", "labas impossible", "safi after(5000)"]
+  expect stretches.map(outline) == ["?-10", "10-5, 4:1 time_runs_backward(2:1)", "5-?"]
+  expect stretches == read(text)
+}
+
+test "a step below 1 is refused" {
+  bad = each(0, -40, Int.min_value())
+  expect Reader(survey()).with_step(bad) fails BadStep { step } and step == bad
+}
+
+test "multiples are counted from 0:00, and no time is moved past a timestamp" {
+  [stretch] = read_in_steps("<0:10.010> A: mshit l ssou9 <0:12.030>", 40) else never
+  expect spans([stretch]) == ["mshit 10040-10920", "l 10920-11120", "ssou9 11120-12000"]
+  expect (stretch.start, stretch.end) == (10_010, 12_030)
+  expect time_of(stretch, "l").earliest == 10_010 and time_of(stretch, "l").latest == 12_030
+}
+
+test "words keep their times if there's no multiple between their timestamps" {
+  text = each("<0:10.1> A: wa7ed jouj <0:10.9>", "<0:10.5> A: wah <0:10.5>")
+  expect read_in_steps(text, each(1000, Int.max_value())) == read(text)
+}
+
+test "an overlap's sides begin together when one has a timestamp before the nearest multiple" {
+  text = "<0:10>\nA: wakha [l <0:11.9> ssou9]\nB: [ah]\n<0:15>"
+  expect spans(read(text))
+    == ["wakha 10000-11583", "l 11583-11900", "ssou9 11900-15000", "ah 11583-15000"]
+  expect spans(read_in_steps(text, 1000))
+    == ["wakha 10000-11000", "l 11000-11000", "ssou9 12000-15000", "ah 11000-15000"]
+}
+
+test "an overlap's sides end together when one has a timestamp after the nearest multiple" {
+  text = "<0:10>\nA: [ah <0:11.1> l]\nB: [fin] mshiti lbare7\n<0:13>"
+  expect spans(read(text)).has("fin 10000-11246")
+  expect spans(read_in_steps(text, 1000)) == [
+    "ah 10000-11000",
+    "l 12000-12000",
+    "fin 10000-12000",
+    "mshiti 12000-12000",
+    "lbare7 12000-13000",
+  ]
+}
+
+test "a step that's given late applies to the stretches that are yet to be released" {
+  var reader = Reader(survey())
+  expect reader.push("<0:10>\nA: ah\n").is_empty()
+  expect spans(read_in_steps("B: la\n<0:15>", 1000, reader)) == ["ah 10000-13000", "la 13000-15000"]
+}

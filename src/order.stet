@@ -7,6 +7,7 @@ part order_proofs
 
 import graph
 import ./bounds { Link, Pin, Slot, Stamp }
+import ./steps { Step }
 import ./timelines { Estimate, Speaker, Timing }
 import ./times { Millis }
 import ./warnings { Warning }
@@ -125,8 +126,8 @@ fn Order.add_event(edit self, speaker: Speaker, letters: Size) -> Event {
   event
 }
 
-// Ends the stretch at `end`, and works out the times of its events.
-pub fn Order.solve(take self, end: Stamp?) -> Solution {
+// Ends the stretch at `end`, and works out the times of its events. The step only moves words.
+pub fn Order.solve(take self, end: Stamp?, step: Step = 1) -> Solution {
   claim every timing in result.timings { timing.lies_within(none, end?.time) }
   claim every start: Millis {
     if (old self).starts_at(start) {
@@ -168,7 +169,8 @@ pub fn Order.solve(take self, end: Stamp?) -> Solution {
   links.retain(link => link.before != link.after)
   links.sort_by_int(link => link.after)
 
-  slots = bounds.solve(letters, pins, links)
+  is_word = List.filled_by(group_count, group => sizes[group] == 1 and letters[group] > 0)
+  slots = steps.move_words(bounds.solve(letters, pins, links), is_word, links, step)
   proof bounds.bounds_are_pinned(slots, pins, links)
   proof ends_bound_every_event(groups.map(group => slots[group]), @links)
 

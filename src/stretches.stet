@@ -4,6 +4,7 @@ import ./bounds { Stamp }
 import ./lines { Line, Piece }
 import ./order { Event, Order, Solution }
 import ./pairing { Bracket, Layout, Pairing, Stance }
+import ./steps { Step }
 import ./timelines { Said, Speaker, Spoken, Timeline, TurnId, Word }
 import ./times { Millis }
 import ./warnings { Place, Problem, Warning }
@@ -244,7 +245,7 @@ pub fn Draft.warn(edit self, warnings: [Warning]) {
   @warnings.extend(warnings)
 }
 
-pub fn Draft.close(take self, end: Stamp?) -> Stretch {
+pub fn Draft.close(take self, end: Stamp?, step: Step) -> Stretch {
   spec brackets = old @pairing.brackets
 
   claim every speaker: Speaker {
@@ -284,7 +285,7 @@ pub fn Draft.close(take self, end: Stamp?) -> Stretch {
     for (a, b) in shared_instants(@pairing.brackets, sides) { @order.tie(a, b) }
   }
 
-  solution = (take @order).solve(end)
+  solution = (take @order).solve(end, step)
   warnings = @warnings
     + @pairing.unmatched()
     + crossings(@pairing.brackets, overlaps, solution)
