@@ -8,6 +8,16 @@ import ./model { Limits, Node, Section }
 // Takes out of a stretch what the rules leave open: where an estimate is between its bounds, which
 // of two equal timestamps a warning names, and the order of warnings that have the same place.
 pub fn outline(take stretch: Stretch) -> Stretch {
+  stretch = without_guesses(stretch)
+  for edit warning in stretch.warnings {
+    if warning.problem is :time_runs_backward(_) { warning.problem = runs_backward }
+  }
+
+  stretch.warnings.sort_by(each => (each.place.line, each.place.column, "{each.problem}"))
+  stretch
+}
+
+pub fn without_guesses(take stretch: Stretch) -> Stretch {
   for edit timeline in stretch.timelines {
     for edit turn in timeline.turns {
       for edit word in turn.words {
@@ -16,11 +26,6 @@ pub fn outline(take stretch: Stretch) -> Stretch {
     }
   }
 
-  for edit warning in stretch.warnings {
-    if warning.problem is :time_runs_backward(_) { warning.problem = runs_backward }
-  }
-
-  stretch.warnings.sort_by(each => (each.place.line, each.place.column, "{each.problem}"))
   stretch
 }
 

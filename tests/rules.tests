@@ -2,9 +2,10 @@
 
 import random
 import /src/stretches { Stretch }
-import /src/timelines { Estimate, Word }
+import /src/timelines { Estimate, Timeline, Word }
 import /src/warnings { Place }
 import ./model
+import ./model_steps
 import ./model_stretches
 import ./scripts
 
@@ -184,6 +185,59 @@ fn time_inside(stretches: [Stretch], nodes: [model.Node], bracket: Int) -> Int? 
   }
 
   none
+}
+
+// Made-up timestamps are multiples of 250 ms, so that only some of these always fit them.
+const steps: List<Int> = [1, 40, 250, 333, 1000, 2000, 7000]
+
+test "a step changes only estimates, and moves each as the model does" {
+  set_time_limit(120s)
+  is_lined_up = each(false, true)
+  var counts = Map<model_steps.Move, Int>()
+  for seed in 0..seeds {
+    script = scripts.make_up(seed, is_lined_up)
+    step = steps[Int(seed) % steps.size]
+    (plain, stepped) = (script.read(), script.read_in_steps(step))
+    expect stepped.map(model_stretches.without_guesses)
+      == plain.map(model_stretches.without_guesses)
+
+    for section in model.sections(script) {
+      before = section.nodes.map(node => estimate_of(plain, node))
+      after = section.nodes.map(node => estimate_of(stepped, node))
+      expect after == model_steps.moved(before, model.precedence(section.nodes), step, edit counts)
+    }
+  }
+
+  expect model_steps.Move.all.all(move => (counts.get(move) else 0) > 20)
+}
+
+test "no step puts a word outside its bounds, parts it from another, or has it begin too soon" {
+  is_lined_up = each(false, true)
+  for seed in 0..seeds {
+    script = scripts.make_up(seed, is_lined_up)
+    stepped = script.read_in_steps(random.new(seed).between(2, 3000))
+    for at, stretch in script.read() {
+      times = stepped[at].timelines.map(estimates_in)
+      for own in times {
+        expect own.flat_map(time => [time.start, time.end]).is_sorted()
+        expect own.all(time => time.earliest <= time.start and time.end <= time.latest)
+      }
+
+      (before, after) = (stretch.timelines.flat_map(estimates_in), times.flat_map(own => own))
+      for a in 0..before.size {
+        for b in 0..a {
+          if before[a].start == before[b].start { expect after[a].start == after[b].start }
+          if before[a].end == before[b].end { expect after[a].end == after[b].end }
+        }
+      }
+    }
+  }
+}
+
+fn estimates_in(timeline: Timeline) -> List<Estimate> {
+  timeline.turns.flat_map(turn => turn.words).filter_map(word => {
+    if word.timing is :estimated(time) { time } else { none }
+  })
 }
 
 test "a timestamp that runs backward names the latest one that it has to follow" {

@@ -39,6 +39,12 @@ pub data Script {
 
 pub fn Script.read(self) -> List<Stretch> { read(@text, @notation, @listed, @is_lined_up) }
 
+pub fn Script.read_in_steps(self, step: Int) -> List<Stretch> {
+  var reader = reader_for(@notation, @listed, @is_lined_up).with_step(step)
+  released = reader.push(@text)
+  released + reader.finish()
+}
+
 pub fn read(
   text: Str,
   notation: Notation,
