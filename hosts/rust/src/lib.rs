@@ -38,7 +38,8 @@ pub fn import_lined_up(
     feed(Reader::lined_up(notation, speakers)?, input, on_stretch)
 }
 
-fn feed(
+/// Does as `import` does, with a reader that the caller has made, such as one that has a step.
+pub fn feed(
     mut reader: Reader,
     mut input: impl BufRead,
     mut on_stretch: impl FnMut(Stretch) -> Result<(), Box<dyn Error>>,

@@ -1,17 +1,19 @@
 //! Prints the timelines of a transcript, which is the named file or else standard input. Each
 //! `--speaker NAME` lists someone who is on the recording. `--lined-up` says that brackets which go
-//! together are typed one under another.
+//! together are typed one under another. `--step MS` gives estimated times in multiples of that many
+//! milliseconds.
 
 use std::error::Error;
+use std::ffi::OsStr;
 use std::fs::File;
 use std::io::{self, BufRead, BufReader, Write};
 use std::path::PathBuf;
 use std::process::ExitCode;
 
-use importer::{import, import_lined_up, survey_notation};
-use stet_overlap::{Stretch, Timing, Word};
+use importer::{feed, survey_notation};
+use stet_overlap::{Reader, Stretch, Timing, Word};
 
-const USAGE: &str = "usage: importer [--lined-up] [--speaker NAME]... [FILE]";
+const USAGE: &str = "usage: importer [--lined-up] [--speaker NAME]... [--step MS] [FILE]";
 
 fn main() -> ExitCode {
     match run() {
@@ -26,6 +28,7 @@ fn main() -> ExitCode {
 fn run() -> Result<(), Box<dyn Error>> {
     let (mut speakers, mut paths) = (Vec::new(), Vec::new());
     let mut is_lined_up = false;
+    let mut step = 1;
     let mut args = std::env::args_os().skip(1);
     while let Some(arg) = args.next() {
         if arg == "--speaker" {
@@ -33,6 +36,8 @@ fn run() -> Result<(), Box<dyn Error>> {
             speakers.push(name.into_string().map_err(|name| format!("{name:?} isn't UTF-8"))?);
         } else if arg == "--lined-up" {
             is_lined_up = true;
+        } else if arg == "--step" {
+            step = parse_step(&args.next().ok_or(USAGE)?)?;
         } else {
             paths.push(PathBuf::from(arg));
         }
@@ -45,8 +50,17 @@ fn run() -> Result<(), Box<dyn Error>> {
         )),
         _ => return Err(USAGE.into()),
     };
-    let read = if is_lined_up { import_lined_up } else { import };
-    read(input, &survey_notation(), &speakers, print)
+    let reader = if is_lined_up {
+        Reader::lined_up(&survey_notation(), &speakers)?
+    } else {
+        Reader::with_speakers(&survey_notation(), &speakers)?
+    };
+    feed(reader.with_step(step)?, input, print)
+}
+
+fn parse_step(text: &OsStr) -> Result<i64, String> {
+    let parsed = text.to_string_lossy().parse();
+    parsed.map_err(|error| format!("{text:?} can't be read as whole milliseconds: {error}"))
 }
 
 fn print(stretch: Stretch) -> Result<(), Box<dyn Error>> {

@@ -65,3 +65,43 @@ fn pairs_brackets_by_their_order_unless_told_that_they_are_lined_up() {
     assert!(printed.contains("fin (overlap 2)\n"), "{printed}");
     assert!(printed.contains("  warning at 6:11: no other speaker has a bracket"), "{printed}");
 }
+
+#[test]
+fn gives_estimates_in_multiples_of_a_step() {
+    let output = run(&["--step", "40", "mshit.txt"]);
+    assert!(output.status.success());
+    assert_eq!(String::from_utf8(output.stdout).unwrap(), include_str!("mshit.expected"));
+}
+
+#[test]
+fn takes_a_step_of_1_as_none() {
+    let output = run(&["souk.txt", "--step", "1"]);
+    assert_eq!(String::from_utf8(output.stdout).unwrap(), include_str!("souk.expected"));
+}
+
+#[test]
+fn takes_a_step_for_lined_up_brackets_with_or_without_a_list() {
+    let listed = ["--speaker", "A", "--speaker", "B", "--speaker", "C"];
+    for speakers in [&[][..], &listed] {
+        let output = run(&[&["--lined-up", "--step", "100", "rbat.txt"], speakers].concat());
+        let printed = String::from_utf8(output.stdout).unwrap();
+        assert!(printed.contains("0:12.200 - 0:14.800   fin (overlap 1)\n"), "{printed}");
+    }
+}
+
+#[test]
+fn refuses_a_step_that_is_missing_or_below_1_or_not_whole() {
+    let cases: [(&[&str], &str); 5] = [
+        (&["0"], "a step has to be at least 1 ms, and 0 isn't\n"),
+        (&["-40"], "a step has to be at least 1 ms, and -40 isn't\n"),
+        (&["2.5"], "\"2.5\" can't be read as whole milliseconds"),
+        (&["--lined-up"], "\"--lined-up\" can't be read as whole milliseconds"),
+        (&[], "usage: "),
+    ];
+    for (step, message) in cases {
+        let output = run(&[&["mshit.txt", "--step"], step].concat());
+        assert_eq!(output.status.code(), Some(1));
+        assert!(output.stderr.starts_with(message.as_bytes()), "{output:?}");
+        assert!(output.stdout.is_empty());
+    }
+}

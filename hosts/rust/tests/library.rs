@@ -1,7 +1,7 @@
 //! Calls the library as an importer would.
 
-use importer::{import, import_lined_up, survey_notation};
-use stet_overlap::{stet, BadNotation, Place, Problem, Reader, Stretch, Timing, Warning};
+use importer::{feed, import, import_lined_up, survey_notation};
+use stet_overlap::{stet, BadNotation, BadStep, Place, Problem, Reader, Stretch, Timing, Warning};
 
 fn read(text: &str) -> Vec<Stretch> {
     let mut stretches = Vec::new();
@@ -42,6 +42,13 @@ fn an_ambiguous_notation_is_refused() {
 }
 
 #[test]
+fn a_step_below_1_is_refused() {
+    let reader = Reader::new(&survey_notation()).unwrap();
+    let Err(stet::Error::Failed(why)) = reader.with_step(0) else { panic!("it was accepted") };
+    assert_eq!(why, BadStep { step: 0 });
+}
+
+#[test]
 fn text_that_is_not_utf8_is_refused_at_its_line() {
     let text = b"A: wah\nB: caf\xe9\n";
     let error = import(&text[..], &survey_notation(), &[], |_| Ok(())).unwrap_err();
@@ -71,6 +78,28 @@ fn a_stretch_of_300_000_words_is_timed_in_order() {
         now = time.end;
     }
     assert_eq!(now, 40 * 3_600_000);
+}
+
+// Some 7,500 words share each step, and neither timestamp is a multiple.
+#[test]
+fn a_stretch_of_300_000_words_is_moved_to_a_step_in_order() {
+    let talk = "A: mshit [l] ssou9=\nB: [fin?]\nA: =shrit 7out\n".repeat(50_000);
+    let reader = Reader::new(&survey_notation()).unwrap().with_step(3_600_000).unwrap();
+    let mut stretches = Vec::new();
+    feed(reader, format!("<0:01>\n{talk}<39:59:59>").as_bytes(), |each| {
+        stretches.push(each);
+        Ok(())
+    })
+    .unwrap();
+
+    let [stretch] = &stretches[..] else { panic!("not one stretch") };
+    let mut now = 3_600_000;
+    for word in stretch.timelines[0].turns.iter().flat_map(|turn| &turn.words) {
+        let Timing::Estimated(time) = &word.timing else { panic!("{word:?}") };
+        assert!(now == time.start && [0, 3_600_000].contains(&(time.end - now)), "{word:?}");
+        now = time.end;
+    }
+    assert_eq!(now, 39 * 3_600_000);
 }
 
 #[test]

@@ -1,0 +1,3 @@
+<0:10>
+A: mshit l ssou9
+<0:12>
