@@ -95,6 +95,11 @@ fn new_reader(notation: Notation, speakers: [Text], layout: Layout) -> Reader {
 // Returns a reader that gives estimated starts and ends in multiples of `step` milliseconds, such
 // as a video's frames, wherever the written timestamps leave room for one.
 export fn Reader.with_step(take self, step: Int) -> Reader fails BadStep {
+  claim fails == (step < 1)
+  claim if succeeds {
+    result.step == step and result.has_only_step_changed(old self)
+  }
+
   @step = Step.of(step) else fail BadStep { step }
   self
 }

@@ -111,7 +111,7 @@ spec fn is_written_after(
   }
 }
 
-spec fn ends_before(a: Span?, b: Span?) -> Bool {
+pub spec fn ends_before(a: Span?, b: Span?) -> Bool {
   if a is some(first) and b is some(second) { first.end <= second.start } else { true }
 }
 

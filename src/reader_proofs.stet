@@ -9,7 +9,8 @@ pub fn read_all(
   notation: Notation,
   speakers: [Text],
   layout: Layout,
-) -> List<Stretch> fails BadNotation | BadName {
+  step: Int?,
+) -> List<Stretch> fails BadNotation | BadName | BadStep {
   spec text = chunks.flat_map(chunk => chunk.bytes)
 
   // Each speaker's words come back once each, letter for letter, and in the order they were typed.
@@ -34,6 +35,8 @@ pub fn read_all(
     :free => Reader.with_speakers(notation, speakers)
     :lined_up => Reader.lined_up(notation, speakers)
   }
+
+  if step is some(millis) { reader = reader.with_step(millis) }
 
   var released = List<Stretch>()
   for at, chunk in chunks {
@@ -202,6 +205,10 @@ spec fn Reader.allows_speakers_of(self, stretch: Stretch) -> Bool {
   every speaker: Speaker {
     if stretch.has_speaker(speaker) { @allows(speaker) }
   }
+}
+
+spec fn Reader.has_only_step_changed(self, other: Reader) -> Bool {
+  identical(self, Reader { ..other, step: @step })
 }
 
 // Whether the two differ only in what they've made of their input.

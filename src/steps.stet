@@ -1,5 +1,7 @@
 // Moves estimated times to multiples of a step, such as the length of a video's frame.
 
+part steps_proofs
+
 import ./bounds { Link, Slot, Span }
 import ./times { Millis }
 
@@ -14,6 +16,7 @@ data Succession { first: Point, second: Point }
 
 // How far each point may be moved, where anything limits it.
 type Rooms { spans: Map<Point, Span> = Map() }
+  claim every point, room in @spans { room.start <= point.time <= room.end }
 
 const anywhere = Span { start: 0, end: Int.max_value() }
 
@@ -28,10 +31,48 @@ pub fn move_words(
   links: [Link],
   step: Step,
 ) -> List<Slot> {
+  proved require are_solved(slots, is_word, links)
+
+  // Nothing changes but the words' estimates, and those stay in order between their bounds.
+  claim result.size == slots.size and if step == 1 { result == slots }
+  claim every event, slot in result {
+    slot.earliest == slots[event].earliest
+      and slot.latest == slots[event].latest
+      and (is_word[event] or slot == slots[event])
+      and is_within_bounds(slot)
+  }
+
+  // Each goes to the nearest multiple unless a word's bound is in the way, and never a step away.
+  claim every event, slot in result {
+    if is_word[event] and slots[event].estimate is some(was) and slot.estimate is some(now) {
+      is_moved(was.start, now.start, step, slots, is_word)
+        and is_moved(was.end, now.end, step, slots, is_word)
+    }
+  }
+
+  // Words that started or ended together still do.
+  claim every a in 0..slots.size {
+    every b in 0..slots.size {
+      if is_word[a] and is_word[b] {
+        stay_together(slots[a].estimate, slots[b].estimate, result[a].estimate, result[b].estimate)
+      }
+    }
+  }
+
+  // No word starts before one that it has to follow has ended, whatever lies between them.
+  claim every a in 0..slots.size {
+    every b in 0..slots.size {
+      if step > 1 and is_word[a] and is_word[b] and leads_to(a, b, links) {
+        bounds.ends_before(result[a].estimate, result[b].estimate)
+      }
+    }
+  }
+
   if step == 1 { return slots }
 
   var rooms = own_rooms(slots, is_word)
   rooms.keep_order(successions_of(slots, is_word, links))
+  proof order_carries_on(rooms, slots, is_word, links)
   List.filled_by(slots.size, event => {
     if is_word[event] { move_word(slots[event], rooms, step) } else { slots[event] }
   })
@@ -44,8 +85,22 @@ fn end_of(span: Span, is_word: Bool) -> Point { Point { time: span.end, is_end: 
 
 // Limits each point to the bounds of the words that start or end there.
 fn own_rooms(slots: [Slot], is_word: [Bool]) -> Rooms {
+  proved require is_word.size == slots.size and every slot in slots { is_within_bounds(slot) }
+
+  claim every event, slot in slots {
+    if is_word[event] { result.confines(slot) }
+  }
+
+  claim result.is_drawn_from(slots, is_word)
+
   var rooms = Rooms {}
   for event, slot in slots {
+    invariant every done in 0..event {
+      if is_word[done] { rooms.confines(slots[done]) }
+    }
+
+    invariant rooms.is_drawn_from(slots, is_word)
+
     if is_word[event] and slot.estimate is some(span) {
       window = bounds.window(slot.earliest, slot.latest) else panic("an estimate has both bounds")
       rooms.narrow(start_of(span), window)
@@ -58,6 +113,11 @@ fn own_rooms(slots: [Slot], is_word: [Bool]) -> Rooms {
 
 // Each event starts before it ends, and ends before the next starts. These are sorted by time.
 fn successions_of(slots: [Slot], is_word: [Bool], links: [Link]) -> List<Succession> {
+  proved require are_solved(slots, is_word, links)
+
+  claim every each in result { each.first.time <= each.second.time }
+  claim lists_all(result, slots, is_word, links)
+
   var found = List<Succession>()
   for event, slot in slots {
     if slot.estimate is some(span) {
@@ -81,6 +141,8 @@ fn successions_of(slots: [Slot], is_word: [Bool], links: [Link]) -> List<Success
 fn Rooms.at(self, point: Point) -> Span { @spans.get(point) else anywhere }
 
 fn Rooms.narrow(edit self, point: Point, limit: Span) {
+  proved require limit.start <= point.time <= limit.end
+
   room = @at(point)
   @spans[point] = Span { start: max(room.start, limit.start), end: min(room.end, limit.end) }
 }
@@ -88,12 +150,23 @@ fn Rooms.narrow(edit self, point: Point, limit: Span) {
 // Narrows the rooms until none starts or ends later than one that has to follow it. One round is
 // enough if the successions are sorted by time.
 fn Rooms.keep_order(edit self, successions: [Succession]) {
+  proved require every each in successions { each.first.time <= each.second.time }
+
+  claim every each in successions { is_no_later(@at(each.first), @at(each.second)) }
+  claim @is_narrowed_from(old self)
+
   while not successions.all(each => is_no_later(@at(each.first), @at(each.second))) {
+    invariant @is_narrowed_from(old self)
+
     for each in successions {
+      invariant @is_narrowed_from(old self)
+
       @narrow(each.second, Span { ..anywhere, start: @at(each.first).start })
     }
 
     for each in reverse successions {
+      invariant @is_narrowed_from(old self)
+
       @narrow(each.first, Span { ..anywhere, end: @at(each.second).end })
     }
   }
@@ -112,7 +185,21 @@ fn move_word(slot: Slot, rooms: Rooms, step: Step) -> Slot {
 // near. If that's outside `room`, it returns the one on the time's other side, and if that's
 // outside too, the time itself.
 fn move_time(time: Millis, room: Span, step: Step) -> Millis {
-  require room.start <= time <= room.end
+  proved require room.start <= time <= room.end
+
+  spec below = multiple_below(time, step)
+  spec above = if below == time { time } else { below + step }
+  spec nearest = nearest_multiple(time, step)
+  spec other = if nearest == below { above } else { below }
+
+  claim result
+    == if room.start <= nearest <= room.end {
+      nearest
+    } else if room.start <= other <= room.end {
+      other
+    } else {
+      time
+    }
 
   // These are distances, since the next multiple may be too large for an Int.
   back = time % step
