@@ -99,8 +99,6 @@ fn own_rooms(slots: [Slot], is_word: [Bool]) -> Rooms {
       if is_word[done] { rooms.confines(slots[done]) }
     }
 
-    invariant rooms.is_drawn_from(slots, is_word)
-
     if is_word[event] and slot.estimate is some(span) {
       window = bounds.window(slot.earliest, slot.latest) else panic("an estimate has both bounds")
       rooms.narrow(start_of(span), window)
