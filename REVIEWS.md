@@ -66,3 +66,47 @@ These follow README.md or NOTES.md, but could hurt a user. A slash separates lin
 - **A word that's broken off comes back as two.** `A: sa=` / `A: =lam` is spelled `sa lam`, with no warning.
 - **A timestamp that's pasted twice** leaves all the words between with no length, however many they are, and no warning.
 - **A timestamp that's between two frames** leaves a gap between words, or times that aren't frames. Those are the two open questions in NOTES.md.
+
+## 2027-01-09, at db66f39
+A second review of the same code, which looked where the one above didn't. Two more bugs, both small. Neither panics or loses a word in the library's answers. The four above are still open.
+
+### What was tried
+- **The crate, from a Rust caller.** 16 threads with 64 KB stacks, and one reader handed from thread to thread, all gave the same answers. Memory stayed flat over a million stretches, and over 300,000 readers that were finished, dropped or refused a step. An open stretch took 81 to 382 times its text, as README.md says. `stet release --lib rust` passes.
+- **31,000 random notations that are accepted,** on 156,000 jumbles of their own marks. No call failed, and neither chunks nor CR LF changed an answer.
+- **Orderings that can't have happened.** 30,000 random exchanges of two or three speakers, half of them impossible, were compared with a separate solver. The warnings for crossed overlaps and backward times came just when it said. In the rest, each estimate was in order and between the right timestamps.
+- **Steps between timestamps that aren't multiples.** In 29,000 exchanges, a time left its nearest multiple only where a bound or rule 12 forced it to, and went where NOTES.md says.
+- **By hand:** long recordings, the small importer's print, a slow pipe, a file cut short, the importer piped into itself, and notations with tabs, digits or no closing mark.
+
+### Bugs
+**1. From 1:40:00 on, the small importer prints each estimated word stuck to its end time.** A word that begins with a digit then reads as part of the time.
+
+```text
+<1:40:00>
+A: 3likom 7na
+<1:40:02>
+```
+
+- Right: the time and the word are apart, as they are earlier in a recording. SPEC.md says that digits serve as letters, and that spelling is never altered.
+- Seen, with `--step 40`: `100:00.000 - 100:01.3203likom` and `100:01.320 - 100:02.0007na`. Those read as `likom` and `na`, at times that aren't frames. It happens with no step too. The turn's own line is spelled rightly.
+
+**2. A stretch that's closed by a backward timestamp can keep its estimates.** Here `<0:12>` is a slip for `<0:32>`.
+
+```text
+<0:10>
+A: mshit [l ssou9] <0:25>
+B:       [ah]
+<0:12>
+```
+
+- Right: the words have no times. NOTES.md says that a timestamp which runs backward "still closes the stretch, whose words then have no times". They have none if line 4 is `<0:02>`.
+- Seen: line 4 gets its warning, but all four words have estimates, squeezed in before the time that's reported. `ssou9` and `ah` end at 0:12, though the timestamp beside their bracket says 0:25. If the owner wants that, it's the line in NOTES.md that's wrong.
+
+### For the owner to decide
+These follow README.md or NOTES.md, but could hurt a user.
+
+- **A timestamp that's damaged before its second number gets no warning.** In speech, `<0;12>`, `< 0:13>` and `<٠:١٤>` (Arabic-Indic digits) are words. With no list, `<0;12> B: labas` makes a speaker named `<0;12> B`, and `<012> A: safi` does likewise.
+- **Numbered brackets take a word's digit.** With `[3` and `3]` as one kind, `[3likom]` comes back as `likom`. The warnings only say that brackets are unmatched, and the notation is accepted.
+- **One estimate can take nearly all of another speaker's time.** Between 0:00 and 0:12, take `A: [ah] … <0:11>`, with ten words for the dots, above `B: [mshit] l <0:10>`. `ah` lasts 8.3 s, and A's ten words share 2.7 s.
+- **Vowel marks count as letters in the estimates.** Between 0:00 and 0:11, `مْشِيتْ` gets 7 s, and the same word with no marks gets 4 s.
+- **Other line breaks are white space, as a lone CR is.** After U+000B or U+2028, which word processors write, `B: labas` goes to the speaker before it, with no warning.
+- **A notation has to have continuation marks, and a bracket's two marks have to differ.** So `*ah*` can't mark an overlap, and a survey with no continuation marks has to make some up.
