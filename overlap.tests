@@ -698,3 +698,30 @@ test "a step that's given late applies to the stretches that are yet to be relea
   expect reader.push("<0:10>\nA: ah\n").is_empty()
   expect spans(read_in_steps("B: la\n<0:15>", 1000, reader)) == ["ah 10000-13000", "la 13000-15000"]
 }
+
+// Shows each warning with its place, as in "2:1 no_speaker".
+fn reports(stretch: Stretch) -> List<Text> {
+  stretch.warnings.map(warning => "{warning.place} {warning.problem}")
+}
+
+test "a timestamp with a space in it makes no speaker, and takes no later line" {
+  text = "<0:10>\nA: salam\n<0: 12> B: labas\n<0:75> A: safi\n<0:20>"
+  speakers: List<Text> = each([], ["A", "B"])
+  [stretch] = read_with(speakers, text) else never
+  expect turns(stretch) == ["A2 salam", "?3 <0: 12> B: labas", "?4 <0:75> A: safi"]
+  expect reports(stretch)
+    == ["3:1 bad_timestamp", "3:1 no_speaker", "4:1 bad_timestamp", "4:1 no_speaker"]
+}
+
+test "a timestamp with a semicolon, a space or Arabic-Indic digits is reported as damaged" {
+  speech = "a <0;12> b < 0:13> c <٠:١٤> <3likom> <3> <0:O5>"
+  [stretch] = read("A: {speech}\n<0;12> B: labas") else never
+  expect turns(stretch) == ["A1 {speech}", "?2 <0;12> B: labas"]
+  expect reports(stretch) == [
+    "1:6 bad_timestamp",
+    "1:15 bad_timestamp",
+    "1:25 bad_timestamp",
+    "2:1 bad_timestamp",
+    "2:1 no_speaker",
+  ]
+}
