@@ -20,6 +20,7 @@ SPEC.md is a brief, so these were decided here. The survey's own conventions may
 10. If I don't say that a transcript is lined up, positions change no answer, and every overlap has two sides.
 11. A step changes nothing but estimated starts and ends. A step of 1 is the same as none.
 12. Words in a stretch that begin or end together with no step still do so with one, and no word begins before its speaker's last one has ended.
+13. A damaged timestamp always gets a warning and comes back as I typed it. It never makes a speaker.
 
 ## Other rules
 - The timestamps "around" a word are those that its order puts around it. Within an exchange, another speaker's timestamp only bounds it through their overlaps, wherever that was typed.
@@ -32,11 +33,11 @@ SPEC.md is a brief, so these were decided here. The survey's own conventions may
 - With a step, a word may end before a timestamp that isn't a multiple, and the next begin after it, which leaves a gap. Where a timestamp runs backward, a step doesn't keep the stretches on either side of it in order.
 - A step that's given after some text has been read applies to the stretches that haven't been released. If several are given, the last counts, and the small importer only passes that one on.
 - Digits alone, as in `<3>`, are letters and never a time. A fraction may follow a point or a comma, and is cut to milliseconds.
-- Something that begins like a timestamp but isn't one gets a warning, and is kept as it was typed.
+- A damaged timestamp's warning is at the start of the word that it begins in, and a word gets only one.
 - If the notation's timestamps have no closing mark, white space or the line's end has to follow each one.
 - Where two marks could match, a timestamp wins, and then the longer mark.
 - A continuation mark is a letter unless it's before a line's first letter or after its last. The outermost characters are the mark, so if it's `--`, then `l---` is the word `l-` breaking off.
-- The text before a line's first speaker mark is a name if two of these hold: it's at the margin, white space follows the mark, and it has been a name before. A name has at most 200 characters and no overlap bracket or timestamp in it, and neither begins by resuming a turn nor ends by breaking one off. Names are trimmed of white space and invisible characters, and compared exactly.
+- The text before a line's first speaker mark is a name if two of these hold: it's at the margin, white space follows the mark, and it has been a name before. A name has at most 200 characters and no overlap bracket or timestamp in it, and neither begins by resuming a turn nor ends by breaking one off. No damaged timestamp begins in it or in its mark, so even if `<3` is listed, `<3: 3afak` has no name. Names are trimmed of white space and invisible characters, and compared exactly.
 - With no list, a wrong guess at a name gets no warning. A new name that's indented is read as a word of the speaker above, and `w gal: safi` at the margin makes a new speaker.
 - Every listed name counts as having been a name before, from the first line on. A listed speaker who says nothing in a stretch has no timeline there. Repeating a name changes nothing, and the list's order only decides which bad name an error gives.
 - A listed name is refused if it's empty, has white space or an invisible character at an end, holds the speaker mark, a line break or a damaged timestamp, or breaks the rule for names above. A bad notation is reported before a bad name.

@@ -367,6 +367,7 @@ test "a list is refused for its first name that could never be read" {
     "A\nB",
     "A <1.5>",
     "<1.2.3",
+    "< 0;1",
   )
   expect Reader.with_speakers(survey(), ["Amina", bad]) fails BadName { name } and name == bad
 }
@@ -403,7 +404,7 @@ test "text that isn't on the list is kept as speech, and reported at the margin"
   [stretch] = read_with(listed, mistyped) else never
   expect turns(stretch) == ["Amina1 salam", "?2 amina: wah", "?3 <0;05> 3ziz: ah", "?4 w gal: safi"]
   expect stretch.warnings.map(warning => "{warning.place} {warning.problem}")
-    == ["2:1 no_speaker", "3:1 no_speaker", "4:1 no_speaker"]
+    == ["2:1 no_speaker", "3:1 bad_timestamp", "3:1 no_speaker", "4:1 no_speaker"]
 }
 
 test "an indented line goes on from the one above, unless a listed name and a space begin it" {
@@ -414,8 +415,9 @@ test "an indented line goes on from the one above, unless a listed name and a sp
 
 test "with no list, or an empty one, names are guessed" {
   [stretch] = read(mistyped) else never
-  expect turns(stretch) == ["Amina1 salam", "amina2 wah", "<0;05> 3ziz3 ah", "w gal4 safi"]
-  expect stretch.warnings.is_empty() and read_with([], mistyped) == [stretch]
+  expect turns(stretch) == ["Amina1 salam", "amina2 wah", "?3 <0;05> 3ziz: ah", "w gal4 safi"]
+  expect reports(stretch) == ["3:1 bad_timestamp", "3:1 no_speaker"]
+  expect read_with([], mistyped) == [stretch]
 }
 
 fn read_lined_up(text: Str, speakers: [Text] = []) -> List<Stretch> {
@@ -724,4 +726,10 @@ test "a timestamp with a semicolon, a space or Arabic-Indic digits is reported a
     "2:1 bad_timestamp",
     "2:1 no_speaker",
   ]
+}
+
+test "a listed name isn't one where it begins a damaged timestamp" {
+  [stretch] = read_with(["<3"], "<3: wah\n<3: 3afak") else never
+  expect turns(stretch) == ["<31 wah", "?2 <3: 3afak"]
+  expect reports(stretch) == ["2:1 bad_timestamp", "2:1 no_speaker"]
 }

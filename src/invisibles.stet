@@ -7,6 +7,8 @@ pub fn is_invisible(c: Char) -> Bool {
   is_direction_mark or is_embedding_or_isolate or c == '\u{feff}'
 }
 
+pub fn is_blank(c: Char) -> Bool { c.is_space() or is_invisible(c) }
+
 // Returns the first character that isn't invisible.
 pub fn first_visible(text: Str) -> Char? {
   for c in text.chars {

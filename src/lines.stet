@@ -1,7 +1,7 @@
 // Works out whose speech a line holds, and where each part of it is.
 
 import unicode
-import ./invisibles { first_visible, is_invisible }
+import ./invisibles { first_visible, is_blank }
 import ./notation { Notation }
 import ./readings { Reading }
 import ./timelines { Said }
@@ -166,7 +166,8 @@ fn split_off_name(
   name = trim_blanks(typed_name)
   if rest is some(speech) and name.char_count() <= longest_name and is_plain(name, notation) {
     is_spaced = has_space_at_join(notation.speaker_end, speech)
-    is_allowed = listed.is_empty() or listed.has(name)
+    is_allowed = (listed.is_empty() or listed.has(name))
+      and not has_damage(text, whole[lead].start, text.size - speech.size, notation)
     if is_allowed and is_name(is_indented, is_spaced, known_names.has(name) or listed.has(name)) {
       spoken = tokens.split(text, text.size - speech.size, notation)
 
@@ -187,6 +188,12 @@ fn split_off_name(
   }
 
   (if is_indented { :indented } else { :nameless }, whole)
+}
+
+// Whether a damaged timestamp begins in this part of the line. It may end beyond it, as "<0: 12>"
+// goes on past what looks like a name and its mark.
+fn has_damage(line: [u8], start: Size, end: Size, notation: Notation) -> Bool {
+  any at in start..end { notation.begins_damaged_timestamp(line[at..]) }
 }
 
 // The mark after a name may be a letter too, as in "wa:h", so it takes two of three signs.
@@ -222,5 +229,3 @@ fn trim_blanks(text: Str) -> Str {
 
   unicode.trim_where(text, is_blank)
 }
-
-fn is_blank(c: Char) -> Bool { c.is_space() or is_invisible(c) }

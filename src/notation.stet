@@ -93,6 +93,9 @@ pub spec fn Notation.is_timestamp(self, text: [u8], time: Millis) -> Bool {
 
 // Whether `text` begins as a timestamp does, whether or not it goes on to be one.
 pub fn Notation.begins_like_timestamp(self, text: [u8]) -> Bool {
-  text.strip_prefix(@timestamp.open) is some(inside)
-    and times.begins_like_time(times.visible(inside[..times.size_at(inside)]))
+  text.strip_prefix(@timestamp.open) is some(inside) and times.begins_like_time(inside)
+}
+
+pub fn Notation.begins_damaged_timestamp(self, text: [u8]) -> Bool {
+  @begins_like_timestamp(text) and @timestamp_at(text) is none
 }

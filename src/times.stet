@@ -1,6 +1,6 @@
 // Reads the times that timestamps hold.
 
-import ./invisibles { is_in_invisible, is_invisible }
+import ./invisibles { is_blank, is_in_invisible, is_invisible }
 
 // Milliseconds since the recording began.
 pub type Millis = Int where it >= 0
@@ -59,8 +59,23 @@ fn parse_fraction(text: [u8]) -> Int? {
   (try kept.parse_digits(10)) * 10.pow(3 - kept.size)
 }
 
-// Whether the text begins as a time does, with digits, a separator and another digit.
+// Whether the text begins as a time does, with digits, a separator and another digit. This allows
+// for slips that `parse` doesn't: white space, a semicolon and Arabic-Indic digits.
 pub fn begins_like_time(text: [u8]) -> Bool {
-  end = text.skip(0, digits)
-  end > 0 and text[end..] is [':' | '.' | ',', '0'..='9', ..]
+  start = skip(text, 0, is_blank)
+  end = skip(text, start, c => is_digit(c) or is_invisible(c))
+  separator = skip(text, end, is_blank)
+  start < end
+    and text[separator..] is [':' | ';' | '.' | ',', ..]
+    and text.decode_char(skip(text, separator + 1, is_blank)) is some((next, _))
+    and is_digit(next)
+}
+
+fn is_digit(c: Char) -> Bool { c is '0'..='9' | '\u{660}'..='\u{669}' }
+
+// Returns where a run of such characters ends.
+fn skip(text: [u8], start: Size, is_skipped: fn(Char) -> Bool) -> Size {
+  var end = start
+  while text.decode_char(end) is some((c, size)) and is_skipped(c) { end += size }
+  end
 }

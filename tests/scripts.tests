@@ -242,7 +242,7 @@ fn Typist.type_item(edit self, item: Item, may_space: Bool) {
   if may_space and not follows_word { @maybe_invisible() }
 
   place = Place { line: @line_number, column: @line.char_count() + 1 }
-  looks_like_time = item is :word(_) and text.ends_with(damaged_time)
+  looks_like_time = item is :word(_) and damaged_times.any(time => text.contains(time))
   position = width(@line.char_list())
   @items.push(Typed { item, place, position, follows_space, looks_like_time })
   @line.add(text)
@@ -314,11 +314,11 @@ fn Typist.nested_brackets(edit self, outer: Int) -> List<Item> {
   [:opens(outer), @word(), :opens(1 - outer), :closes(first), @word(), :closes(1 - first)]
 }
 
-const damaged_time = "1:2O"
+const damaged_times: List<Text> = ["1:2O", "0:75", "0;12", "٠:١٤"]
 
 fn Typist.word(edit self) -> Item {
   word: Text = if @one_in(30) {
-    @one_of(["", "la"]) + @notation.timestamp.open + damaged_time
+    @one_of(["", "la"]) + @notation.timestamp.open + @one_of(damaged_times)
   } else {
     @one_of(words)
   }
