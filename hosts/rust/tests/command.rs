@@ -1,9 +1,21 @@
 //! Runs the built importer.
 
-use std::process::{Command, Output};
+use std::io::Write;
+use std::process::{Command, Output, Stdio};
 
 fn run(args: &[&str]) -> Output {
     Command::new(env!("CARGO_BIN_EXE_importer")).args(args).output().unwrap()
+}
+
+/// Returns what's printed for a short transcript on standard input.
+fn printed_for(text: &str, args: &[&str]) -> String {
+    let mut command = Command::new(env!("CARGO_BIN_EXE_importer"));
+    let mut child =
+        command.args(args).stdin(Stdio::piped()).stdout(Stdio::piped()).spawn().unwrap();
+    child.stdin.take().unwrap().write_all(text.as_bytes()).unwrap();
+    let output = child.wait_with_output().unwrap();
+    assert!(output.status.success());
+    String::from_utf8(output.stdout).unwrap()
 }
 
 #[test]
@@ -104,4 +116,14 @@ fn refuses_a_step_that_is_missing_or_below_1_or_not_whole() {
         assert!(output.stderr.starts_with(message.as_bytes()), "{output:?}");
         assert!(output.stdout.is_empty());
     }
+}
+
+#[test]
+fn parts_a_word_from_its_times_late_in_a_recording() {
+    let printed = printed_for("<1:40:00>\nA: 3likom 7na\n<1:40:02>", &["--step", "40"]);
+    assert!(printed.contains("    100:00.000 - 100:01.320 3likom\n"), "{printed}");
+    assert!(printed.contains("    100:01.320 - 100:02.000 7na\n"), "{printed}");
+
+    let printed = printed_for("<1:39:59>\nA: 3likom 7na\n<1:40:01>", &[]);
+    assert!(printed.contains("    99:59.000 - 100:00.333 3likom\n"), "{printed}");
 }
