@@ -127,3 +127,22 @@ fn parts_a_word_from_its_times_late_in_a_recording() {
     let printed = printed_for("<1:39:59>\nA: 3likom 7na\n<1:40:01>", &[]);
     assert!(printed.contains("    99:59.000 - 100:00.333 3likom\n"), "{printed}");
 }
+
+// The words start at one column wherever the times leave room for that, and a space.
+#[test]
+fn parts_every_word_from_its_times_however_long_they_are() {
+    let mut minutes: Vec<i64> = (0..15).map(|zeros| 10_i64.pow(zeros)).collect();
+    minutes.push(0);
+    for first in &minutes {
+        for last in &minutes {
+            let text = format!("A: 3afak <{first}:00> 3afak <{last}:00> 3afak");
+            let printed = printed_for(&text, &[]);
+            let lines: Vec<_> = printed.lines().filter_map(|it| it.strip_prefix("    ")).collect();
+            assert_eq!(lines.len(), 3, "{printed}");
+            for line in lines {
+                let padded = line.strip_suffix("3afak").unwrap();
+                assert_eq!(padded.len(), 22.max(padded.trim_end().len() + 1), "{line}");
+            }
+        }
+    }
+}
