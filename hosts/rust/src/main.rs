@@ -72,7 +72,7 @@ fn print(stretch: Stretch) -> Result<(), Box<dyn Error>> {
             let speaker = timeline.speaker.as_deref().unwrap_or("?");
             writeln!(out, "  {speaker}, from line {}: {}", turn.first_line, turn.spelling()?)?;
             for word in &turn.words {
-                writeln!(out, "    {:<22}{}", timing(&word.timing), with_overlaps(word))?;
+                writeln!(out, "    {:<21} {}", timing(&word.timing), with_overlaps(word))?;
             }
         }
     }
