@@ -733,3 +733,29 @@ test "a listed name isn't one where it begins a damaged timestamp" {
   expect turns(stretch) == ["<31 wah", "?2 <3: 3afak"]
   expect reports(stretch) == ["2:1 bad_timestamp", "2:1 no_speaker"]
 }
+
+fn read_braces(text: Str) -> List<Stretch> { read(text, with_overlap("\{", "}")) }
+
+test "a timestamp between two closing brackets times both" {
+  below = "B: [ah wakha] <0:09>\nC: \{fin}\n<0:10>"
+  [stretch] = read_braces("<0:00>\nA: [mshit \{l ssou9} <0:05>]\n{below}") else never
+  expect reports(stretch) == ["2:21 time_runs_backward(3:15)"]
+  for word in ["ssou9", "wakha", "fin"] { expect time_of(stretch, word).end == 5000 }
+  expect spans([stretch]) == spans(read_braces("<0:00>\nA: [mshit \{l ssou9}] <0:05>\n{below}"))
+}
+
+test "a timestamp between two opening brackets times both" {
+  below = "B: [b]\nC: mshit l ssou9 \{c}\n<0:10>"
+  [stretch] = read_braces("<0:00>\nA: x [<0:02>\{a}]\n{below}") else never
+  expect stretch.warnings.is_empty()
+  for word in ["a", "b", "c"] { expect spans([stretch]).has("{word} 2000-10000") }
+  for word in ["x", "ssou9"] { expect time_of(stretch, word).end == 2000 }
+  expect spans([stretch]) == spans(read_braces("<0:00>\nA: x [\{<0:02>a}]\n{below}"))
+}
+
+test "closing brackets that each have a timestamp keep their own" {
+  text = "<0:00>\nA: [mshit \{l ssou9} <0:05>] <0:09>\nB: [ah wakha]\nC: \{fin}\n<0:10>"
+  [stretch] = read_braces(text) else never
+  expect stretch.warnings.is_empty()
+  expect ["ssou9", "fin", "wakha"].map(word => time_of(stretch, word).end) == [5000, 5000, 9000]
+}
