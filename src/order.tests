@@ -54,3 +54,40 @@ test "a word can't lie between two instants that are the same" {
   expect solution.is_tangled[first] and solution.timings[inside] == :impossible
   expect solution.timings[outside] == estimated(0, 50, 100, 100)
 }
+
+// Adds a run of marks, where "t" is a timestamp whose time is its index. Returns the time of each
+// mark that has one exactly.
+fn times_of(marks: [u8]) -> List<Int?> {
+  var order = Order(none), events = List<Event?>()
+  for at, mark in marks {
+    if mark == 't' {
+      order.add_timestamp("A", stamp(at))
+      events.push(none)
+    } else {
+      events.push(order.add_bracket("A", if mark == '[' { :opening } else { :closing }))
+    }
+  }
+
+  timings = order.solve(none).timings
+  events.map(event => {
+    :estimated(time) = timings[try event] else return none
+    if time.earliest == time.latest { time.start } else { none }
+  })
+}
+
+test "in any run of marks, a timestamp between like brackets times both, unless another times one" {
+  for number in 0..3.pow(7) {
+    marks = List.filled_by(7, at => "[]t"[number / 3.pow(at) % 3])
+    times = times_of(marks)
+    for at in 1..marks.size - 1 {
+      if marks[at - 1..at + 2] is not ['[', 't', '['] | [']', 't', ']'] { continue }
+      before = times[at - 1] else panic("the first bracket has a time")
+      after = times[at + 1] else panic("the second bracket has a time")
+      expect before == at or after == at
+
+      // Any other timestamp is on the far side of its bracket, or of that bracket's row.
+      expect marks[min(before + 1, at)..at].all(mark => mark == marks[at - 1])
+      expect marks[at + 1..max(after, at + 1)].all(mark => mark == marks[at + 1])
+    }
+  }
+}

@@ -186,17 +186,37 @@ fn same_instants(nodes: [Node]) -> List<(Int, Int)> {
   var same = partners(nodes)
 
   // Neighbors are taken two at a time, from the left, and a row of brackets counts as one.
-  var is_taken = false
+  var is_taken = false, timed = List<(Int, Int)>()
   for at in 1..nodes.size {
     if are_in_a_row(nodes[at - 1], nodes[at]) {
       same.push((at - 1, at))
     } else {
       is_taken = not is_taken and are_timed_bracket(nodes[at - 1], nodes[at])
-      if is_taken { same.push((at - 1, at)) }
+      if is_taken { timed.push((at - 1, at)) }
     }
   }
 
-  same
+  // A timestamp between two that face the same way times both, unless another times one of them.
+  for at in 1..nodes.size - 1 {
+    if nodes[at].item is not :timestamp(_) or not are_in_a_row(nodes[at - 1], nodes[at + 1]) {
+      continue
+    }
+
+    brackets = row_of(nodes, at - 1) + row_of(nodes, at + 1)
+    has_other = timed.any(((a, b)) => a != at and b != at and (brackets.has(a) or brackets.has(b)))
+    if not has_other { same.append([(at - 1, at), (at, at + 1)]) }
+  }
+
+  same + timed
+}
+
+// Returns this bracket, and those that are in a row with it.
+fn row_of(nodes: [Node], bracket: Int) -> List<Int> {
+  List.filled_by(nodes.size, at => at).filter(other => {
+    nodes[min(other, bracket)..max(other, bracket) + 1].all(
+      node => are_in_a_row(node, nodes[bracket])
+    )
+  })
 }
 
 fn are_in_a_row(a: Node, b: Node) -> Bool {

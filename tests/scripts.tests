@@ -287,6 +287,7 @@ fn Typist.speech(edit self) -> List<Item> {
       2..=4 => items.push(@timestamp())
       5 => items.push(@word())
       6 | 7 => items.append(@nested_brackets(kind))
+      8 => items.append(@brackets_with_timestamps(kind))
       else => items.append([:opens(kind), @word(), :closes(kind)])
     }
   }
@@ -312,6 +313,18 @@ fn Typist.speech(edit self) -> List<Item> {
 fn Typist.nested_brackets(edit self, outer: Int) -> List<Item> {
   first = @rng.below(2)
   [:opens(outer), @word(), :opens(1 - outer), :closes(first), @word(), :closes(1 - first)]
+}
+
+// Opens both kinds and closes both, with timestamps between and beside the brackets.
+fn Typist.brackets_with_timestamps(edit self, outer: Int) -> List<Item> {
+  bare: List<Item> = [:opens(outer), :opens(1 - outer), @word(), :closes(1 - outer), :closes(outer)]
+  var items = List<Item>()
+  for item in bare {
+    items.push(item)
+    if @one_in(3) { items.push(@timestamp()) }
+  }
+
+  items
 }
 
 const damaged_times: List<Text> = ["1:2O", "0:75", "0;12", "٠:١٤"]
