@@ -21,6 +21,7 @@ SPEC.md is a brief, so these were decided here. The survey's own conventions may
 11. A step changes nothing but estimated starts and ends. A step of 1 is the same as none.
 12. Words in a stretch that begin or end together with no step still do so with one, and no word begins before its speaker's last one has ended.
 13. A damaged timestamp always gets a warning and comes back as I typed it. It never makes a speaker.
+14. A timestamp between two closing brackets, or two opening ones, times both, unless another timestamp times one of them.
 
 ## Other rules
 - The timestamps "around" a word are those that its order puts around it. Within an exchange, another speaker's timestamp only bounds it through their overlaps, wherever that was typed.
@@ -51,6 +52,7 @@ SPEC.md is a brief, so these were decided here. The survey's own conventions may
 - A resuming mark with no broken turn gets a warning and joins no turn. But if its speaker has a bracket open, the line stays in the exchange, as though the first mark was just forgotten.
 - A resuming mark on an indented line is taken out with no warning, whether or not the line above broke off.
 - A timestamp between a closing and an opening bracket times the first of them, however it's spaced, unless that has a timestamp already.
+- For rule 14, another timestamp only times a bracket from beside it or its row, and not through an overlap. In `} <0:05> ] <0:09> )`, the first bracket is at 0:05, and the other two are at 0:09.
 - Overlaps that cross keep their sides, and each side but the first gets a warning that names the first. The words caught between them have no times, and the sides' other words needn't begin or end together there.
 - A byte order mark, or any of Unicode's direction marks, embeddings and isolates, stays if it follows a word's letters or is inside a name, and is otherwise dropped. It has no width, and changes nothing else, unless it splits a mark of several characters.
 - Lines end with LF or CR LF. A lone CR is white space, so an importer has to convert a file whose lines end with it. A stretch with no words, overlaps or warnings isn't released.

@@ -18,7 +18,8 @@ pub type Event = Size
 // Which end of an overlap a bracket is.
 pub type Edge = opening | closing
 
-type Mark = bracket | timestamp
+// The marks that make up an event, in the order typed. A row of brackets counts as one.
+type Marks = timestamp | bracket(Edge) | timestamp_then_bracket(Edge) | bracket_then_timestamp(Edge)
 
 pub type Order {
   // The length of each event. The first is the instant that the stretch begins.
@@ -28,10 +29,11 @@ pub type Order {
   exchange_start: Event = 0,
   // Each speaker's last event in this exchange.
   last_events: Map<Speaker, Event> = Map(),
-  // The last event's mark, if it's on this line and has no other mark beside it.
-  lone_mark: Mark? = none,
-  // Which way the last bracket faces, if it's on this line and nothing has followed it.
-  last_edge: Edge? = none,
+  // The last event's marks, if it has any and is on this line.
+  last_marks: Marks? = none,
+  // The brackets that share the timestamp of the event before them. Each is an event of its own,
+  // since a timestamp may yet follow it.
+  sharing: Set<Event> = Set(),
 }
   claim @exchange_start < @letters.size
   claim every _, last in @last_events { last < @letters.size }
@@ -66,7 +68,7 @@ pub spec fn Order.has_timestamp(self, time: Millis) -> Bool {
   any pin in @pins { pin.stamp.time == time }
 }
 
-pub fn Order.begin_line(edit self) { @forget_marks() }
+pub fn Order.begin_line(edit self) { @last_marks = none }
 
 // Makes all that's added later follow all that has been added so far.
 pub fn Order.end_exchange(edit self) {
@@ -77,46 +79,45 @@ pub fn Order.end_exchange(edit self) {
   @letters.push(0)
   @links.push(Link { before: @exchange_start, after: end })
   for _, last in @last_events { @links.push(Link { before: last, after: end }) }
-  (@exchange_start, @last_events) = (end, Map())
-  @forget_marks()
+  (@exchange_start, @last_events, @last_marks) = (end, Map(), none)
 }
 
 pub fn Order.add_word(edit self, speaker: Speaker, letters: Size) -> Event {
-  @forget_marks()
+  @last_marks = none
   @add_event(speaker, letters)
 }
 
-// Brackets in a row that face the same way mark one point in the speech, so they're one event.
+// Brackets in a row that face the same way mark one point in the speech, so they're one event. So
+// are a bracket and a timestamp beside it, which gives its time.
 pub fn Order.add_bracket(edit self, speaker: Speaker, edge: Edge) -> Event {
-  if @last_edge == edge { return @letters.size - 1 }
-  @last_edge = edge
-  @add_mark(speaker, :bracket)
+  if @last_marks == :timestamp {
+    @last_marks = :timestamp_then_bracket(edge)
+  } else if @last_marks != :bracket(edge) and @last_marks != :timestamp_then_bracket(edge) {
+    event = @add_event(speaker, 0)
+    if @last_marks == :bracket_then_timestamp(edge) { @sharing.add(event) }
+    @last_marks = :bracket(edge)
+  }
+
+  @letters.size - 1
 }
 
 pub fn Order.add_timestamp(edit self, speaker: Speaker, stamp: Stamp) {
-  @last_edge = none
-  event = @add_mark(speaker, :timestamp)
-  @pins.push(Pin { event, stamp })
+  if @last_marks is some(:bracket(edge)) {
+    // A bracket that has its own timestamp shares no other.
+    @sharing.swap_remove(@letters.size - 1)
+    @last_marks = :bracket_then_timestamp(edge)
+  } else {
+    _ = @add_event(speaker, 0)
+    @last_marks = :timestamp
+  }
+
+  @pins.push(Pin { event: @letters.size - 1, stamp })
 }
 
 // Says that two instants are the same.
 pub fn Order.tie(edit self, a: Event, b: Event) {
   @links.extend([Link { before: a, after: b }, Link { before: b, after: a }])
 }
-
-// A timestamp beside a bracket gives that bracket's time, so the two are one event.
-fn Order.add_mark(edit self, speaker: Speaker, mark: Mark) -> Event {
-  if @lone_mark is some(beside) and beside != mark {
-    @lone_mark = none
-    return @letters.size - 1
-  }
-
-  @lone_mark = mark
-  @add_event(speaker, 0)
-}
-
-// Keeps the next mark from sharing an event with the last one.
-fn Order.forget_marks(edit self) { (@lone_mark, @last_edge) = (none, none) }
 
 fn Order.add_event(edit self, speaker: Speaker, letters: Size) -> Event {
   event = @letters.size
@@ -153,6 +154,7 @@ pub fn Order.solve(take self, end: Stamp?, step: Step = 1) -> Solution {
     }
   }
 
+  for event in @sharing.keys() { @tie(event - 1, event) }
   @end_exchange()
   if end is some(stamp) { @pins.push(Pin { event: @exchange_start, stamp }) }
 
