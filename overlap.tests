@@ -759,3 +759,9 @@ test "closing brackets that each have a timestamp keep their own" {
   expect stretch.warnings.is_empty()
   expect ["ssou9", "fin", "wakha"].map(word => time_of(stretch, word).end) == [5000, 5000, 9000]
 }
+
+test "a mark that has the same time as a word's start doesn't keep that from a multiple" {
+  text = "<0:10>\nA: [wah]\nB: [<0:10.1> <0:10.2> ah <0:10.3> la]\n<0:15>"
+  expect spans(read(text)) == ["wah 10100-15000", "ah 10200-10300", "la 10300-15000"]
+  expect spans(read_in_steps(text, 1000)) == ["wah 11000-15000", "ah 10200-10300", "la 11000-15000"]
+}
