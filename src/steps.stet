@@ -8,8 +8,11 @@ import ./times { Millis }
 // In milliseconds.
 pub type Step = Int where it >= 1
 
-// A time at which events start, or one at which words end. Those that share a point move together.
-data Point { time: Millis, is_end: Bool }
+// A time at which words start, or one at which they end. Those that share a point move together. A
+// mark only passes on an order, so it shares its point with nothing.
+data Point { time: Millis, role: Role }
+
+type Role = start | end | mark(Size)
 
 // Says that one point can't be moved past another.
 data Succession { first: Point, second: Point }
@@ -78,10 +81,31 @@ pub fn move_words(
   })
 }
 
-fn start_of(span: Span) -> Point { Point { time: span.start, is_end: false } }
+fn start_of(span: Span) -> Point { Point { time: span.start, role: :start } }
 
-// A mark takes no time, so it ends at the point where it starts. It only passes on an order.
-fn end_of(span: Span, is_word: Bool) -> Point { Point { time: span.end, is_end: is_word } }
+fn end_of(span: Span) -> Point { Point { time: span.end, role: :end } }
+
+// Returns the points at which any event starts and ends.
+fn points_of(event: Size, span: Span, is_word: [Bool]) -> Succession {
+  proved require event < is_word.size
+
+  if is_word[event] {
+    return Succession { first: start_of(span), second: end_of(span) }
+  }
+
+  role = Role.mark(event)
+  Succession { first: Point { time: span.start, role }, second: Point { time: span.end, role } }
+}
+
+// Returns the points on either side of a link between events that have these estimates.
+fn points_across(link: Link, before: Span, after: Span, is_word: [Bool]) -> Succession {
+  proved require link.before < is_word.size and link.after < is_word.size
+
+  Succession {
+    first: points_of(link.before, before, is_word).second,
+    second: points_of(link.after, after, is_word).first,
+  }
+}
 
 // Limits each point to the bounds of the words that start or end there.
 fn own_rooms(slots: [Slot], is_word: [Bool]) -> Rooms {
@@ -102,7 +126,7 @@ fn own_rooms(slots: [Slot], is_word: [Bool]) -> Rooms {
     if is_word[event] and slot.estimate is some(span) {
       window = bounds.window(slot.earliest, slot.latest) else panic("an estimate has both bounds")
       rooms.narrow(start_of(span), window)
-      rooms.narrow(end_of(span, is_word: true), window)
+      rooms.narrow(end_of(span), window)
     }
   }
 
@@ -118,17 +142,12 @@ fn successions_of(slots: [Slot], is_word: [Bool], links: [Link]) -> List<Success
 
   var found = List<Succession>()
   for event, slot in slots {
-    if slot.estimate is some(span) {
-      found.push(Succession { first: start_of(span), second: end_of(span, is_word[event]) })
-    }
+    if slot.estimate is some(span) { found.push(points_of(event, span, is_word)) }
   }
 
   for link in links {
     if slots[link.before].estimate is some(before) and slots[link.after].estimate is some(after) {
-      found.push(Succession {
-        first: end_of(before, is_word[link.before]),
-        second: start_of(after),
-      })
+      found.push(points_across(link, before, after, is_word))
     }
   }
 
@@ -145,8 +164,8 @@ fn Rooms.narrow(edit self, point: Point, limit: Span) {
   @spans[point] = Span { start: max(room.start, limit.start), end: min(room.end, limit.end) }
 }
 
-// Narrows the rooms until none starts or ends later than one that has to follow it. One round is
-// enough if the successions are sorted by time.
+// Narrows the rooms until none starts or ends later than one that has to follow it. That takes few
+// rounds if the successions are sorted by time.
 fn Rooms.keep_order(edit self, successions: [Succession]) {
   proved require every each in successions { each.first.time <= each.second.time }
 
@@ -175,7 +194,7 @@ fn is_no_later(a: Span, b: Span) -> Bool { a.start <= b.start and a.end <= b.end
 fn move_word(slot: Slot, rooms: Rooms, step: Step) -> Slot {
   span = slot.estimate else return slot
   start = move_time(span.start, rooms.at(start_of(span)), step)
-  end = move_time(span.end, rooms.at(end_of(span, is_word: true)), step)
+  end = move_time(span.end, rooms.at(end_of(span)), step)
   Slot { ..slot, estimate: Span { start, end } }
 }
 

@@ -61,7 +61,7 @@ spec fn stay_together(a: Span?, b: Span?, moved_a: Span?, moved_b: Span?) -> Boo
 // Whether the rooms keep this word's start and end inside its bounds.
 spec fn Rooms.confines(self, slot: Slot) -> Bool {
   if slot.estimate is some(span) and slot.earliest is some(low) and slot.latest is some(high) {
-    (start, end) = (@at(start_of(span)), @at(end_of(span, is_word: true)))
+    (start, end) = (@at(start_of(span)), @at(end_of(span)))
     low.time <= start.start
       and start.end <= high.time
       and low.time <= end.start
@@ -91,16 +91,11 @@ spec fn Rooms.is_narrowed_from(self, before: Rooms) -> Bool {
 
 spec fn lists_all(found: [Succession], slots: [Slot], is_word: [Bool], links: [Link]) -> Bool {
   (every event, slot in slots {
-    if slot.estimate is some(span) {
-      found.has(Succession { first: start_of(span), second: end_of(span, is_word[event]) })
-    }
+    if slot.estimate is some(span) { found.has(points_of(event, span, is_word)) }
   })
     and every link in links {
       if slots[link.before].estimate is some(before) and slots[link.after].estimate is some(after) {
-        found.has(Succession {
-          first: end_of(before, is_word[link.before]),
-          second: start_of(after),
-        })
+        found.has(points_across(link, before, after, is_word))
       }
     }
 }
@@ -116,31 +111,33 @@ spec fn leads_to(first: Size, second: Size, links: [Link]) -> Bool {
 }
 
 // Whether the second point can't be moved to before the first.
-spec fn Rooms.are_in_order(self, first: Point, second: Point) -> Bool {
+spec fn Rooms.are_in_order(self, points: Succession) -> Bool {
+  Succession { first, second } = points
   first.time <= second.time and is_no_later(@at(first), @at(second))
 }
 
 // Whether each event's start and end are in order, and so are those on either side of each link.
 spec fn Rooms.follow_links(self, slots: [Slot], is_word: [Bool], links: [Link]) -> Bool {
   (every event, slot in slots {
-    if slot.estimate is some(span) { @are_in_order(start_of(span), end_of(span, is_word[event])) }
+    if slot.estimate is some(span) { @are_in_order(points_of(event, span, is_word)) }
   })
     and every link in links {
       if slots[link.before].estimate is some(before) and slots[link.after].estimate is some(after) {
-        @are_in_order(end_of(before, is_word[link.before]), start_of(after))
+        @are_in_order(points_across(link, before, after, is_word))
       }
     }
 }
 
-// Whether `later` is kept after the word. If an event between them has no estimate, their bounds
-// do that, and otherwise their rooms do.
-spec fn Rooms.keep_after(self, word: Slot, later: Slot) -> Bool {
+// Whether the event `b` is kept after the word `a`. If an event between them has no estimate, their
+// bounds do that, and otherwise their rooms do.
+spec fn Rooms.keep_after(self, a: Size, b: Size, slots: [Slot], is_word: [Bool]) -> Bool {
+  (word, later) = (slots[a], slots[b])
   if word.estimate is some(first) and word.latest is some(limit) and later.latest is some(high) {
     limit.time <= high.time
       and later.earliest is some(low)
       and (limit.time < low.time
         or (later.estimate is some(second)
-          and @are_in_order(end_of(first, is_word: true), start_of(second))))
+          and @are_in_order(points_across(Link { before: a, after: b }, first, second, is_word))))
   }
 }
 
@@ -149,7 +146,7 @@ proof fn order_carries_on(rooms: Rooms, slots: [Slot], is_word: [Bool], links: [
 
   claim every a in 0..slots.size {
     every b in 0..slots.size {
-      if is_word[a] and leads_to(a, b, links) { rooms.keep_after(slots[a], slots[b]) }
+      if is_word[a] and leads_to(a, b, links) { rooms.keep_after(a, b, slots, is_word) }
     }
   } by {
     order_reaches(a, b, rooms, slots, is_word, links)
@@ -167,7 +164,7 @@ proof fn order_reaches(
   require are_solved(slots, is_word, links) and rooms.follow_links(slots, is_word, links)
   require a < slots.size and b < slots.size
 
-  claim if is_word[a] and leads_to(a, b, links) { rooms.keep_after(slots[a], slots[b]) }
+  claim if is_word[a] and leads_to(a, b, links) { rooms.keep_after(a, b, slots, is_word) }
   decreases b
 
   last = links.first_where(link => {
