@@ -1,4 +1,4 @@
-import ./src/samples { survey, with_overlap }
+import ./src/samples { survey, with_overlap, with_timestamp }
 
 fn read(text: Str, notation: Notation = survey()) -> List<Stretch> {
   var reader = Reader(notation)
@@ -764,4 +764,20 @@ test "a mark that has the same time as a word's start doesn't keep that from a m
   text = "<0:10>\nA: [wah]\nB: [<0:10.1> <0:10.2> ah <0:10.3> la]\n<0:15>"
   expect spans(read(text)) == ["wah 10100-15000", "ah 10200-10300", "la 10300-15000"]
   expect spans(read_in_steps(text, 1000)) == ["wah 11000-15000", "ah 10200-10300", "la 11000-15000"]
+}
+
+test "a damaged timestamp that shares its marks with a bracket is no side of an overlap" {
+  text = "[0:10]\nA: mshit [l ssou9]\n[0:75]\nB: [wah]\n[0:20]"
+  [stretch] = read(text, with_timestamp("[", "]")) else never
+  expect stretch.overlaps.is_empty()
+  expect turns(stretch) == ["A2 mshit l ssou9", "?3 [0:75]", "B4 wah"]
+  expect reports(stretch)
+    == ["2:10 unpaired_bracket", "3:1 bad_timestamp", "3:1 no_speaker", "4:4 unpaired_bracket"]
+}
+
+test "a damaged timestamp that shares its marks with a bracket doesn't end the overlap it's in" {
+  [stretch] = read("A: [mshit [0:75] l]\nB: [wah]", with_timestamp("[", "]")) else never
+  expect turns(stretch) == ["A1 mshit [0:75] l", "B2 wah"]
+  expect words(stretch).size == 4 and words(stretch).all(word => word.overlaps == [0])
+  expect reports(stretch) == ["1:11 bad_timestamp"]
 }
