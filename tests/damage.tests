@@ -1,16 +1,16 @@
 // Types timestamps with every kind of slip, anywhere in a line. Each that README.md calls damaged
-// has to be reported and come back as words, so that no name has any of it.
+// has to be reported and come back as words, so that no name, bracket or other mark has any of it.
 
 import random
-import /src/notation { Notation }
-import /src/samples { survey, with_timestamp }
+import /src/notation { Brackets, Notation }
+import /src/samples { survey, with_overlap, with_timestamp }
 import /src/stretches { Stretch }
 import /src/timelines { Word }
 import /src/warnings { Place }
 import ./scripts { read }
 
-// Each kind of separator is a speaker mark in one of these, and so is white space.
 const notations: List<Notation> = [
+  // Each kind of separator is a speaker mark in one of these, and so is white space.
   survey(),
   Notation { ..survey(), speaker_end: ";" },
   Notation { ..with_timestamp("@", ""), speaker_end: "\t" },
@@ -18,6 +18,20 @@ const notations: List<Notation> = [
   Notation { ..with_timestamp(">", "|"), speaker_end: " >" },
   Notation { ..with_timestamp("«", "»"), speaker_end: "." },
   Notation { ..with_timestamp("|", "|"), speaker_end: "," },
+  // In these, another mark is the same as a timestamp's, or is part of one, or takes its digits.
+  with_timestamp("[", "]"),
+  with_timestamp("[", ""),
+  with_timestamp("[[", "]]"),
+  with_timestamp("t[", "⌉"),
+  with_timestamp("=", "="),
+  Notation { ..survey(), turn_resumes: "<", turn_breaks: ">" },
+  Notation { ..with_timestamp("[", "]"), overlaps: [Brackets { open: "[1", close: "2]" }] },
+]
+
+// In these, a longer mark can take a timestamp's first character.
+const hiding_notations: List<Notation> = [
+  Notation { ..with_overlap("[[", "]]"), timestamp: Brackets { open: "[", close: "]" } },
+  Notation { ..survey(), turn_resumes: "=<", turn_breaks: ">=" },
 ]
 
 // Each part is sometimes one that makes a good timestamp, and sometimes one that makes a word.
@@ -76,8 +90,37 @@ fn size_of_parts(text: Str, notation: Notation) -> Int? {
   none
 }
 
-// A damaged timestamp's place, and how many characters its four parts take.
-data Damaged { place: Place, size: Int }
+// Returns how many characters come before the next closing mark, unless a bracket or a timestamp
+// comes first.
+fn distance_to_close(text: Str, notation: Notation) -> Int? {
+  between = text[..try text.find_bytes(notation.timestamp.close)]
+  for kind in notation.overlaps {
+    if between.contains(kind.open) or between.contains(kind.close) { return none }
+  }
+
+  for at in 0..=between.size {
+    if text.is_boundary(at) and size_of_parts(text[at..], notation) is not none { return none }
+  }
+
+  between.char_count()
+}
+
+// `kept` has the place of each visible character of its four parts and its closing mark.
+data Damaged { place: Place, kept: List<Place> }
+
+fn damaged_at(line: Str, at: Int, number: Int, notation: Notation) -> Damaged? {
+  chars = line.char_list()
+  start = line[..at].char_count()
+  end = start + try size_of_parts(line[at..], notation)
+  var kept = List.filled_by(end - start, offset => start + offset)
+  if distance_to_close(chars[end..].map(c => "{c}").join(""), notation) is some(distance) {
+    for offset in 0..notation.timestamp.close.char_count() { kept.push(end + distance + offset) }
+  }
+
+  kept.retain(index => not shape_of(chars[index]).is_blank())
+  places = kept.map(index => Place { line: number, column: index + 1 })
+  Damaged { place: places[0], kept: places }
+}
 
 fn damaged_in(text: Str, notation: Notation) -> List<Damaged> {
   var found = List<Damaged>()
@@ -87,9 +130,8 @@ fn damaged_in(text: Str, notation: Notation) -> List<Damaged> {
       if at < good_end or not line.is_boundary(at) { continue }
       if notation.timestamp_at(line[at..]) is some((_, size)) {
         good_end = at + size
-      } else if size_of_parts(line[at..], notation) is some(size) {
-        place = Place { line: index + 1, column: line[..at].char_count() + 1 }
-        found.push(Damaged { place, size })
+      } else if damaged_at(line, at, index + 1, notation) is some(damaged) {
+        found.push(damaged)
       }
     }
   }
@@ -105,35 +147,57 @@ fn word_at(stretches: [Stretch], place: Place) -> Word? {
   })
 }
 
-// Returns how many damaged timestamps the text has.
-fn check(text: Str, notation: Notation, listed: [Text]) -> Int {
-  stretches = read(text, notation, listed)
-  damaged = damaged_in(text, notation)
-  lines = text.split('\n').map(line => line.char_list())
-  for each in damaged {
-    Place { line, column } = each.place
-    for at in column..column + each.size {
-      is_blank = shape_of(lines[line - 1][at - 1]).is_blank()
-      expect is_blank or word_at(stretches, Place { line, column: at }) is not none
-    }
-  }
-
-  // There's a warning at each word that one begins in, and at no other.
+fn reported_in(stretches: [Stretch]) -> List<Place> {
   warnings = stretches.flat_map(stretch => stretch.warnings)
-  var expected = damaged.filter_map(each => word_at(stretches, each.place)?.place)
-  expected.dedup()
-  reported = warnings.filter(each => each.problem is :bad_timestamp).map(each => each.place)
-  expect reported == expected
-  damaged.size
+  warnings.filter(each => each.problem is :bad_timestamp).map(each => each.place)
 }
 
-test "a damaged timestamp is reported and comes back as words, and nothing else is reported as one" {
-  notation = each(notations)
+test "a damaged timestamp is reported, and comes back as words" {
+  notation = each(notations + hiding_notations)
   listed: List<Text> = each([], ["A", "B"])
   var rng = random.new(1), count = 0
   for _ in 0..3000 {
-    count += check(make_up(edit rng, notation), notation, listed)
+    text = make_up(edit rng, notation)
+    stretches = read(text, notation, listed)
+    for damaged in damaged_in(text, notation) {
+      expect damaged.kept.all(place => word_at(stretches, place) is not none)
+      expect word_at(stretches, damaged.place) is some(word)
+        and reported_in(stretches).has(word.place)
+      count += 1
+    }
   }
 
   expect count > 1000
+}
+
+test "no other word is reported as a damaged timestamp" {
+  notation = each(notations)
+  listed: List<Text> = each([], ["A", "B"])
+  var rng = random.new(1)
+  for _ in 0..3000 {
+    text = make_up(edit rng, notation)
+    stretches = read(text, notation, listed)
+    var expected =
+      damaged_in(text, notation).filter_map(each => word_at(stretches, each.place)?.place)
+    expected.dedup()
+    expect reported_in(stretches) == expected
+  }
+}
+
+test "a bracket that's no part of a damaged timestamp never comes back in a word" {
+  notation = with_timestamp("[", "]")
+  var rng = random.new(1)
+  for _ in 0..3000 {
+    text = make_up(edit rng, notation)
+    stretches = read(text, notation)
+    kept = damaged_in(text, notation).flat_map(each => each.kept)
+    for index, line in text.split('\n').list() {
+      for at, c in line.char_list() {
+        place = Place { line: index + 1, column: at + 1 }
+        if c is '[' | ']' {
+          expect (word_at(stretches, place) is not none) == kept.has(place)
+        }
+      }
+    }
+  }
 }

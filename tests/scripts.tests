@@ -330,12 +330,15 @@ fn Typist.brackets_with_timestamps(edit self, outer: Int) -> List<Item> {
 const damaged_times: List<Text> = ["1:2O", "0:75", "0;12", "٠:١٤"]
 
 fn Typist.word(edit self) -> Item {
-  word: Text = if @one_in(30) {
-    @one_of(["", "la"]) + @notation.timestamp.open + @one_of(damaged_times)
-  } else {
-    @one_of(words)
+  if @one_in(30) {
+    // Left open, it would take a bracket that's the same as its closing mark.
+    Brackets { open, close } = copy @notation.timestamp
+    is_closed = @notation.overlaps.any(kind => kind.close == close) or @one_in(2)
+    start = @one_of(["", "la"]) + open + @one_of(damaged_times)
+    return :word(if is_closed { start + close } else { start })
   }
 
+  word = @one_of(words)
   has_bracket = @notation.overlaps.any(kind => word.contains(kind.open))
   :word(if has_bracket { "safi" } else { word })
 }
