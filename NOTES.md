@@ -20,7 +20,7 @@ SPEC.md is a brief, so these were decided here. The survey's own conventions may
 10. If I don't say that a transcript is lined up, positions change no answer, and every overlap has two sides.
 11. A step changes nothing but estimated starts and ends. A step of 1 is the same as none.
 12. Words in a stretch that begin or end together with no step still do so with one, and no word begins before its speaker's last one has ended.
-13. A damaged timestamp always gets a warning and comes back as I typed it. It never makes a speaker.
+13. A damaged timestamp always gets a warning and comes back as I typed it. It never makes a speaker or a side of an overlap.
 14. A timestamp between two closing brackets, or two opening ones, times both, unless another timestamp times one of them.
 
 ## Other rules
@@ -35,6 +35,7 @@ SPEC.md is a brief, so these were decided here. The survey's own conventions may
 - A step that's given after some text has been read applies to the stretches that haven't been released. If several are given, the last counts, and the small importer only passes that one on.
 - Digits alone, as in `<3>`, are letters and never a time. A fraction may follow a point or a comma, and is cut to milliseconds.
 - A damaged timestamp's warning is at the start of the word that it begins in, and a word gets only one.
+- No continuation mark takes any of a damaged timestamp's four parts or its closing mark, and nor does a longer bracket. With `[ ]` for timestamps, and both `[ ]` and `[[ ]]` for overlaps, `[[0:75]]` is the word `[0:75]` in single brackets. But `[[0:05]]` is the word `0:05` in double ones, with the warning for a damaged timestamp.
 - If the notation's timestamps have no closing mark, white space or the line's end has to follow each one.
 - Where two marks could match, a timestamp wins, and then the longer mark.
 - A continuation mark is a letter unless it's before a line's first letter or after its last. The outermost characters are the mark, so if it's `--`, then `l---` is the word `l-` breaking off.

@@ -193,7 +193,7 @@ fn split_off_name(
 // Whether a damaged timestamp begins in this part of the line. It may end beyond it, as "<0: 12>"
 // goes on past what looks like a name and its mark.
 fn has_damage(line: [u8], start: Size, end: Size, notation: Notation) -> Bool {
-  any at in start..end { notation.begins_damaged_timestamp(line[at..]) }
+  any at in start..end { notation.damaged_timestamp_at(line[at..]) is not none }
 }
 
 // The mark after a name may be a letter too, as in "wa:h", so it takes two of three signs.

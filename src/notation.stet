@@ -93,9 +93,12 @@ pub spec fn Notation.is_timestamp(self, text: [u8], time: Millis) -> Bool {
 
 // Whether `text` begins as a timestamp does, whether or not it goes on to be one.
 pub fn Notation.begins_like_timestamp(self, text: [u8]) -> Bool {
-  text.strip_prefix(@timestamp.open) is some(inside) and times.begins_like_time(inside)
+  text.strip_prefix(@timestamp.open) is some(inside) and times.likeness_at(inside) is not none
 }
 
-pub fn Notation.begins_damaged_timestamp(self, text: [u8]) -> Bool {
-  @begins_like_timestamp(text) and @timestamp_at(text) is none
+// Returns the size of the damaged timestamp that `text` begins with, as far as the first digit
+// after its separator.
+pub fn Notation.damaged_timestamp_at(self, text: [u8]) -> Size? {
+  size = try times.likeness_at(try text.strip_prefix(@timestamp.open))
+  if @timestamp_at(text) is none { @timestamp.open.size + size } else { none }
 }

@@ -59,16 +59,18 @@ fn parse_fraction(text: [u8]) -> Int? {
   (try kept.parse_digits(10)) * 10.pow(3 - kept.size)
 }
 
-// Whether the text begins as a time does, with digits, a separator and another digit. This allows
-// for slips that `parse` doesn't: white space, a semicolon and Arabic-Indic digits.
-pub fn begins_like_time(text: [u8]) -> Bool {
+// If the text begins as a time does, with digits, a separator and another digit, returns the size
+// of those. This allows for slips that `parse` doesn't: white space, a semicolon and Arabic-Indic
+// digits.
+pub fn likeness_at(text: [u8]) -> Size? {
   start = skip(text, 0, is_blank)
   end = skip(text, start, c => is_digit(c) or is_invisible(c))
   separator = skip(text, end, is_blank)
-  start < end
-    and text[separator..] is [':' | ';' | '.' | ',', ..]
-    and text.decode_char(skip(text, separator + 1, is_blank)) is some((next, _))
-    and is_digit(next)
+  if start == end or text[separator..] is not [':' | ';' | '.' | ',', ..] { return none }
+
+  last = skip(text, separator + 1, is_blank)
+  (c, size) = try text.decode_char(last)
+  if is_digit(c) { last + size } else { none }
 }
 
 fn is_digit(c: Char) -> Bool { c is '0'..='9' | '\u{660}'..='\u{669}' }

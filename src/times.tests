@@ -22,6 +22,7 @@ test "a printed time reads back the same" (time: Millis) {
 }
 
 test "a word that begins with a digit doesn't look like a time" {
-  expect begins_like_time(each("1:2", "12.5x", "0,1", "0;1", " 0 : 1", "٠:٩"))
-  expect not begins_like_time(each("", "3afak", "3:afak", "7.", ":10", "1 2:30", "0::1", "۴:۴"))
+  start = each("1:2", "12.5", "0,1", "0;1", " 0 : 1", "٠:٩")
+  expect likeness_at(start + each("", "x", "5")) == start.size
+  expect likeness_at(each("", "3afak", "3:afak", "7.", ":10", "1 2:30", "0::1", "۴:۴")) is none
 }

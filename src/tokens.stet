@@ -1,5 +1,6 @@
 // Splits a line of speech into letters, white space and the notation's marks.
 
+import ./damage { Damage }
 import ./invisibles { is_invisible }
 import ./notation { Notation }
 import ./times { Millis }
@@ -25,16 +26,18 @@ pub fn split(line: Str, start: Size, notation: Notation) -> List<Token> {
   claim covers(result, start, line.size) and has_turn_marks_outside(result)
   claim every token in result { is_spelled(token, line, notation) }
 
-  var tokens = List<Token>(), at = start
+  var tokens = List<Token>(), at = start, damage = Damage()
   while at < line.size {
     invariant at <= line.size and covers(tokens, start, at)
 
-    (kind, size) = first_token(line.bytes[at..], notation)
+    damage.notice(line, at, notation)
+    (kind, size) = token_at(line, at, notation, damage)
+    if kind is :opens(_) | :closes(_) | :timestamp(_) { damage.give_up_close() }
     add(edit tokens, Token { kind, start: at, end: at + size })
     at += size
   }
 
-  settle(tokens, line, notation)
+  settle(tokens, line, notation, damage)
 }
 
 // Whether the tokens run from `start` to `end`, with no byte left out or used twice.
@@ -76,13 +79,20 @@ spec fn spells(text: [u8], kind: Kind, notation: Notation) -> Bool {
   }
 }
 
-// A timestamp comes first, then the longest mark, and then a single character.
-fn first_token(text: [u8], notation: Notation) -> (Kind, Size) {
-  claim result.1 <= text.size and spells(text[..result.1], result.0, notation)
+// A timestamp comes first, then the longest mark that takes nothing from a damaged timestamp, and
+// then a single character.
+fn token_at(line: [u8], at: Size, notation: Notation, damage: Damage) -> (Kind, Size) {
+  proved require at <= line.size
+
+  claim at + result.1 <= line.size and spells(line[at..at + result.1], result.0, notation)
   claim result.0 is not :resumes | :breaks
 
+  text = line[at..]
   if notation.timestamp_at(text) is some((time, size)) { return (:timestamp(time), size) }
-  if longest_mark(text, notation) is some(mark) { return mark }
+  if longest_mark(text, notation) is some((_, size))
+      and longest_mark(text[..damage.room(line, at, size, notation)], notation) is some(mark) {
+    return mark
+  }
 
   (c, size) = text.decode_char(0) else panic("tokens end between characters")
   (if c.is_space() { :space } else if is_invisible(c) { :invisible } else { :letters }, size)
@@ -110,9 +120,9 @@ fn longest_mark(text: [u8], notation: Notation) -> (Kind, Size)? {
 fn beats(text: [u8], mark: Str, size: Size) -> Bool { mark.size > size and text.starts_with(mark) }
 
 // Decides the tokens that depend on their neighbors. A continuation mark only counts before the
-// first letter or after the last, and an invisible character stays with the letters that it
-// follows.
-fn settle(tokens: [Token], line: [u8], notation: Notation) -> List<Token> {
+// first letter or after the last, and outside any damaged timestamp. An invisible character stays
+// with the letters that it follows.
+fn settle(tokens: [Token], line: [u8], notation: Notation, damage: Damage) -> List<Token> {
   proved require every token in tokens { is_spelled(token, line, notation) }
   proved require every token in tokens { token.kind is not :resumes | :breaks }
   proved require every at in 1..tokens.size { tokens[at - 1].end == tokens[at].start }
@@ -144,7 +154,9 @@ fn settle(tokens: [Token], line: [u8], notation: Notation) -> List<Token> {
 
     if token.kind is :letters {
       text = line[token.start..token.end]
-      (head, tail) = turn_mark_sizes(text, index == first, index == last, notation)
+      may_resume = index == first and damage.is_after(token.start + notation.turn_resumes.size)
+      may_break = index == last and damage.is_before(token.end - notation.turn_breaks.size)
+      (head, tail) = turn_mark_sizes(text, may_resume, may_break, notation)
       word = Token { kind: :letters, start: token.start + head, end: token.end - tail }
       if head > 0 {
         settled.push(Token { ..token, kind: :resumes, end: word.start })
@@ -166,10 +178,15 @@ fn settle(tokens: [Token], line: [u8], notation: Notation) -> List<Token> {
 
 // Returns how many bytes at the start of a run of letters resume a turn, and how many at its end
 // break one off. If the two marks would share a byte, only the longer one counts.
-fn turn_mark_sizes(text: [u8], is_first: Bool, is_last: Bool, notation: Notation) -> (Size, Size) {
+fn turn_mark_sizes(
+  text: [u8],
+  may_resume: Bool,
+  may_break: Bool,
+  notation: Notation,
+) -> (Size, Size) {
   Notation { turn_resumes, turn_breaks, .. } = notation
-  head = if is_first and text.starts_with(turn_resumes) { turn_resumes.size } else { 0 }
-  tail = if is_last and text.ends_with(turn_breaks) { turn_breaks.size } else { 0 }
+  head = if may_resume and text.starts_with(turn_resumes) { turn_resumes.size } else { 0 }
+  tail = if may_break and text.ends_with(turn_breaks) { turn_breaks.size } else { 0 }
   if head + tail <= text.size { (head, tail) } else if head >= tail { (head, 0) } else { (0, tail) }
 }
 

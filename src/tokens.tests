@@ -75,3 +75,24 @@ test "an invisible character stays in its word, and hides no mark" {
 test "the tokens of any line spell that line" (line: Text) {
   expect split(line, 0, survey()).map(token => line[token.start..token.end]).join("") == line
 }
+
+test "a damaged timestamp takes the next closing mark, unless a bracket or a timestamp is first" {
+  notation = with_timestamp("[", "]")
+  expect shown("[10:30 f sba7] a]", notation) == "[10:30 f sba7] a closes(0)"
+  expect shown("[0:75 ⌈a]", notation) == "[0:75 opens(1) a closes(0)"
+  expect shown("[0:75 [0:05] a]", notation) == "[0:75 timestamp(5000) a closes(0)"
+  expect shown("[0:75 [0:76] a]", notation) == "[0:75 [0:76] a closes(0)"
+}
+
+test "a longer bracket takes nothing from a damaged timestamp" {
+  notation = Notation { ..with_overlap("[[", "]]"), timestamp: with_timestamp("[", "]").timestamp }
+  expect shown("[[0:75]]", notation) == "opens(0) [0:75] closes(0)"
+  expect shown("[[[0:75]]]", notation) == "opens(2) [0:75] closes(2)"
+  expect shown("[[0:05]]", notation) == "opens(2) 0:05 closes(2)"
+}
+
+test "a continuation mark takes nothing from a damaged timestamp" {
+  notation = with_timestamp("=", "=")
+  expect shown("=0:75=", notation) == "=0:75="
+  expect shown("==0:75==", notation) == "resumes =0:75= breaks"
+}
