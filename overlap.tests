@@ -781,3 +781,17 @@ test "a damaged timestamp that shares its marks with a bracket doesn't end the o
   expect words(stretch).size == 4 and words(stretch).all(word => word.overlaps == [0])
   expect reports(stretch) == ["1:11 bad_timestamp"]
 }
+
+test "a direction mark stays in its word, and moves no estimate" {
+  expect spans(read("<0:10>\nA: ah\u{200f}\nB: la\n<0:15>"))
+    == ["ah\u{200f} 10000-12500", "la 12500-15000"]
+  expect spans(read("<0:10>\n\u{202b}A: ah\u{202c}\nB: la\n<0:15>"))
+    == ["ah\u{202c} 10000-12500", "la 12500-15000"]
+  expect spans(read("<0:10>\nA: و\u{2069}\u{200e} mshit\n<0:16>"))
+    == ["و\u{2069}\u{200e} 10000-11000", "mshit 11000-16000"]
+}
+
+test "an accent, a vowel mark or a joiner counts as a letter in an estimate" {
+  letter = each("\u{301}", "\u{64f}", "\u{200d}")
+  expect timings("<0:10>\nA: ah{letter}\nB: la\n<0:15>") == ["ah{letter} 10-13", "la 13-15"]
+}
