@@ -1,9 +1,11 @@
 // Checks that a direction mark, which the typist can't see, changes nothing that they can.
 
+import random
 import unicode
 import /src/notation { Notation }
 import /src/samples { survey, with_timestamp }
-import ./scripts { read }
+import /src/timelines { Timing }
+import ./scripts { Script, read }
 
 // The list is Unicode's, and not the library's. The byte order mark is treated as they are.
 fn direction_marks() -> List<Char> {
@@ -27,6 +29,7 @@ fn conversation(notation: Notation) -> Text {
       wa: safi {open}0:04{close}
 
     A:=mshit {open}0:75{close} {open}3
+    {open} 0 ; 12{close} B: {open}٠:١٤{close}
       B: ah {open}0:05{close}3afak
     wa:h safi
     C:
@@ -34,7 +37,7 @@ fn conversation(notation: Notation) -> Text {
     """
 }
 
-// Shows all that's released but the columns and the guesses, since both count a word's characters.
+// Shows all that's released but the columns, which count every character.
 fn as_seen(text: Str, notation: Notation, mark: Char) -> List<Text> {
   var seen = List<Text>()
   for stretch in read(text, notation) {
@@ -42,8 +45,8 @@ fn as_seen(text: Str, notation: Notation, mark: Char) -> List<Text> {
     for timeline in stretch.timelines {
       for turn in timeline.turns {
         spelling = turn.spelling().replace("{mark}", "")
-        overlaps = turn.words.map(word => word.overlaps)
-        seen.push("{timeline.speaker else "?"}{turn.first_line} {spelling} {overlaps}")
+        details = turn.words.map(word => (word.overlaps, word.timing))
+        seen.push("{timeline.speaker else "?"}{turn.first_line} {spelling} {details}")
       }
     }
 
@@ -80,4 +83,44 @@ test "no direction mark moves a bracket out of line" {
       expect overlaps.map(overlap => overlap.sides().size) == [3]
     }
   }
+}
+
+fn timings(script: Script) -> List<Timing> {
+  timelines = script.read().flat_map(stretch => stretch.timelines)
+  timelines.flat_map(
+    timeline => timeline.turns.flat_map(turn => turn.words.map(word => word.timing))
+  )
+}
+
+// Whether this byte is inside a name, or inside a mark of several characters.
+fn is_in_name_or_mark(script: Script, at: Int) -> Bool {
+  Notation { speaker_end, overlaps, turn_breaks, turn_resumes, timestamp } = script.notation
+  marks = (overlaps + [timestamp]).flat_map(pair => [pair.open, pair.close])
+    + [speaker_end, turn_breaks, turn_resumes]
+  (marks + script.rows.filter_map(row => row.speaker)).any(whole => {
+    any start in max(0, at - whole.size + 1)..at { script.text.bytes[start..].starts_with(whole) }
+  })
+}
+
+test "direction marks change no time in a made-up conversation, outside its names and marks" {
+  marks = direction_marks()
+  is_lined_up = each(false, true)
+  var rng = random.new(1), estimate_count = 0
+  for seed in 0..u64(2000) {
+    script = scripts.make_up(seed, is_lined_up)
+    var text = "", at = 0
+    for c in script.text.chars {
+      text.push_char(c)
+      at += c.utf8_size()
+      if rng.below(4) == 0 and not is_in_name_or_mark(script, at) {
+        text.push_char(marks[rng.below(marks.size)])
+      }
+    }
+
+    plain = timings(script)
+    expect timings(Script { ..script, text }) == plain
+    estimate_count += plain.count(timing => timing is :estimated(_))
+  }
+
+  expect estimate_count > 1000
 }
