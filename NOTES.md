@@ -22,6 +22,7 @@ SPEC.md is a brief, so these were decided here. The survey's own conventions may
 12. Words in a stretch that begin or end together with no step still do so with one, and no word begins before its speaker's last one has ended.
 13. A damaged timestamp always gets a warning and comes back as I typed it. It never makes a speaker or a side of an overlap.
 14. A timestamp between two closing brackets, or two opening ones, times both, unless another timestamp times one of them.
+15. Invisible characters never change an estimate, unless one splits a mark of several characters or is inside a name.
 
 ## Other rules
 - The timestamps "around" a word are those that its order puts around it. Within an exchange, another speaker's timestamp only bounds it through their overlaps, wherever that was typed.
@@ -55,6 +56,6 @@ SPEC.md is a brief, so these were decided here. The survey's own conventions may
 - A timestamp between a closing and an opening bracket times the first of them, however it's spaced, unless that has a timestamp already.
 - For rule 14, another timestamp only times a bracket from beside it or its row, and not through an overlap. In `} <0:05> ] <0:09> )`, the first bracket is at 0:05, and the other two are at 0:09.
 - Overlaps that cross keep their sides, and each side but the first gets a warning that names the first. The words caught between them have no times, and the sides' other words needn't begin or end together there.
-- A byte order mark, or any of Unicode's direction marks, embeddings and isolates, stays if it follows a word's letters or is inside a name, and is otherwise dropped. It has no width, and changes nothing else, unless it splits a mark of several characters.
+- A byte order mark, or any of Unicode's direction marks, embeddings and isolates, stays if it follows a word's letters or is inside a name, and is otherwise dropped. It has no width, and changes nothing else, unless it splits a mark of several characters. If a notation's continuation mark has one, a word can be all invisible, and then counts as one letter.
 - Lines end with LF or CR LF. A lone CR is white space, so an importer has to convert a file whose lines end with it. A stretch with no words, overlaps or warnings isn't released.
 - A warning about a name, a continuation mark or a damaged timestamp comes with the stretch that's open when the line that reveals it begins. So one about a turn that's never resumed may come stretches after its own line.

@@ -795,3 +795,9 @@ test "an accent, a vowel mark or a joiner counts as a letter in an estimate" {
   letter = each("\u{301}", "\u{64f}", "\u{200d}")
   expect timings("<0:10>\nA: ah{letter}\nB: la\n<0:15>") == ["ah{letter} 10-13", "la 13-15"]
 }
+
+test "an invisible continuation mark that's a word of its own is timed as a word" {
+  reader = Reader(Notation { ..survey(), turn_breaks: "\u{200f}" })
+  expect spans(read_in_steps("<0:10>\nA: a \u{200f} b\n<0:11>", 40, reader))
+    == ["a 10000-10320", "\u{200f} 10320-10680", "b 10680-11000"]
+}

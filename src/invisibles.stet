@@ -9,6 +9,15 @@ pub fn is_invisible(c: Char) -> Bool {
 
 pub fn is_blank(c: Char) -> Bool { c.is_space() or is_invisible(c) }
 
+pub fn visible_count(text: Str) -> Size {
+  var count: Size = 0
+  for c in text.chars {
+    if not is_invisible(c) { count += 1 }
+  }
+
+  count
+}
+
 // Returns the first character that isn't invisible.
 pub fn first_visible(text: Str) -> Char? {
   for c in text.chars {

@@ -1,6 +1,7 @@
 // Gathers what's said between one closing timestamp and the next.
 
 import ./bounds { Stamp }
+import ./invisibles
 import ./lines { Line, Piece }
 import ./order { Event, Order, Solution }
 import ./pairing { Bracket, Layout, Pairing, Stance }
@@ -206,7 +207,8 @@ pub fn Draft.add_word(edit self, turn: TurnId, piece: Piece, continues_word: Boo
       }
   }
 
-  event = @order.add_word(turn.speaker, piece.text.char_count())
+  // An event with no letters is an instant. A word can be all invisible if a continuation mark is.
+  event = @order.add_word(turn.speaker, max(invisibles.visible_count(piece.text), 1))
   brackets = @pairing.open_for(turn.speaker)
   @heard.push(Heard { turn, text: piece.text, place: piece.place, continues_word, event, brackets })
 }

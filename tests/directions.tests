@@ -50,7 +50,9 @@ fn as_seen(text: Str, notation: Notation, mark: Char) -> List<Text> {
       }
     }
 
-    for warning in stretch.warnings { seen.push("{warning.place.line} {warning.problem}") }
+    // A line with no speaker is reported at column 1, so a mark can move another warning past that.
+    warnings = stretch.warnings.sorted_by(each => (each.place.line, each.problem != :no_speaker))
+    for warning in warnings { seen.push("{warning.place.line} {warning.problem}") }
   }
 
   seen
