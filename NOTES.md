@@ -1,12 +1,5 @@
 # Notes
 
-## Open questions
-SPEC.md is a brief, so these were decided here. The survey's own conventions may differ.
-
-**Where does a time go if the nearest multiple of the step is outside its word's bounds?** That can happen when a timestamp isn't a multiple itself, and it would break rule 3. So the time goes to the multiple on its other side, and if that's outside too, it isn't moved. With a step of 40, a word right after `<0:10.010>` starts at 0:10.040. Times that rule 12 ties to it go the same way. The other choice is to stop at the timestamp, which is nearer, but isn't a frame.
-
-**Are words in different stretches ever "together"?** Not for rule 12. A stretch is released before the next is read, so rules 3 and 6 leave no way to keep that. In `<0:10> A: a <0:12.010> b <0:12.010>`, both words end at 0:12.010, but with a step of 40, a ends at 0:12.
-
 ## Rules that must always hold
 1. What I typed comes back letter for letter. That's so with or without a list of speakers. Only white space, speakers' names and the notation's marks are taken out.
 2. Each speaker's words come back once each, in the order that I typed them.
@@ -29,9 +22,11 @@ SPEC.md is a brief, so these were decided here. The survey's own conventions may
 - A timestamp may lead its line from either side of a resuming mark. It never leads a line that has no name, such as one whose name isn't on the list.
 - If timestamps are only typed after overlaps, at the ends of their lines, no stretch is released until the file ends.
 - Words before the first timestamp or after the last get one bound and no estimate. The recording isn't assumed to start at 0.
-- A timestamp that runs backward gets a warning and still closes the stretch, whose words then have no times. The next stretch starts from it, so that one slip doesn't spoil the rest of the file.
+- A timestamp that runs backward gets a warning and still closes the stretch. It only takes a word's times away if that leaves the word's earliest bound after its latest. The next stretch starts from it, so that one slip doesn't spoil the rest of the file.
 - A timestamp that closes a stretch only begins the next one, and doesn't time a bracket after it. So with `A: a <0:03> [b]` above `B: c [d]`, c is put after 0:03 and the overlap after c, with no warning.
 - Equal timestamps with words between them are taken to be rounded. Those words take no time, and there's no warning.
+- With a step, a time whose nearest multiple is outside its word's bounds goes to the multiple on its other side, and if that's outside too, it isn't moved. With a step of 40, a word right after `<0:10.010>` starts at 0:10.040. Times that rule 12 ties to it go the same way.
+- Words in different stretches are never "together" for rule 12. In `<0:10> A: a <0:12.010> b <0:12.010>`, both words end at 0:12.010, but with a step of 40, a ends at 0:12.
 - With a step, a word may end before a timestamp that isn't a multiple, and the next begin after it, which leaves a gap. Where a timestamp runs backward, a step doesn't keep the stretches on either side of it in order.
 - A step that's given after some text has been read applies to the stretches that haven't been released. If several are given, the last counts, and the small importer only passes that one on.
 - Digits alone, as in `<3>`, are letters and never a time. A fraction may follow a point or a comma, and is cut to milliseconds.

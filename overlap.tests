@@ -801,3 +801,17 @@ test "an invisible continuation mark that's a word of its own is timed as a word
   expect spans(read_in_steps("<0:10>\nA: a \u{200f} b\n<0:11>", 40, reader))
     == ["a 10000-10320", "\u{200f} 10320-10680", "b 10680-11000"]
 }
+
+test "a timestamp that runs backward only takes the times of words whose bounds it crosses" {
+  top = "<0:10>\nA: mshit [l ssou9] <0:25>\nB:       [ah]"
+  [stretch] = read("{top}\n<0:12>") else never
+  expect reports(stretch) == ["4:1 time_runs_backward(2:20)"]
+  for word in ["mshit", "l", "ssou9", "ah"] { expect time_of(stretch, word).latest == 12_000 }
+  expect read("{top}\n<0:02>").flat_map(words).map(word => word.timing is :impossible)
+    == [true, true, true, true]
+}
+
+test "a step may part words that end together in different stretches" {
+  expect spans(read_in_steps("<0:10> A: a <0:12.010> b <0:12.010>", 40))
+    == ["a 10000-12000", "b 12010-12010"]
+}
