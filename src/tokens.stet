@@ -117,7 +117,10 @@ fn longest_mark(text: [u8], notation: Notation) -> (Kind, Size)? {
   if size > 0 { (kind, size) } else { none }
 }
 
-fn beats(text: [u8], mark: Str, size: Size) -> Bool { mark.size > size and text.starts_with(mark) }
+// This runs for each mark at each character, and the first byte nearly always settles it.
+fn beats(text: [u8], mark: Str, size: Size) -> Bool {
+  mark.size > size and text.first() == mark[0] and text.starts_with(mark)
+}
 
 // Decides the tokens that depend on their neighbors. A continuation mark only counts before the
 // first letter or after the last, and outside any damaged timestamp. An invisible character stays
