@@ -15,6 +15,8 @@ pub fn Damage.new() -> Damage { Damage {} }
 
 // Keeps any damaged timestamp that begins at this byte, or the closing mark of the last one.
 pub fn Damage.notice(edit self, line: [u8], at: Size, notation: Notation) {
+  claim at < @end or notation.is_undamaged(line, at, at + 1)
+
   if notation.damaged_timestamp_at(line[at..]) is some(size) {
     (@start, @end, @awaits_close) = (@start else at, max(@end, at + size), true)
   } else if at >= @end and @is_closed_by(line[at..], notation) {
@@ -31,7 +33,8 @@ fn Damage.is_closed_by(self, text: [u8], notation: Notation) -> Bool {
 
 // Returns how many of the `size` bytes at the last one noticed can be taken for a mark.
 pub fn Damage.room(self, line: [u8], at: Size, size: Size, notation: Notation) -> Size {
-  claim result <= size
+  claim result <= size and if at < @end { result == 0 }
+  claim notation.is_undamaged(line, at + 1, at + result)
 
   if at < @end { return 0 }
   for offset in 1..size {

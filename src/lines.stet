@@ -193,6 +193,8 @@ fn split_off_name(
 // Whether a damaged timestamp begins in this part of the line. It may end beyond it, as "<0: 12>"
 // goes on past what looks like a name and its mark.
 fn has_damage(line: [u8], start: Size, end: Size, notation: Notation) -> Bool {
+  claim result or notation.is_undamaged(line, start, end)
+
   any at in start..end { notation.damaged_timestamp_at(line[at..]) is not none }
 }
 

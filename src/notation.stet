@@ -102,3 +102,12 @@ pub fn Notation.damaged_timestamp_at(self, text: [u8]) -> Size? {
   size = try times.likeness_at(try text.strip_prefix(@timestamp.open))
   if @timestamp_at(text) is none { @timestamp.open.size + size } else { none }
 }
+
+// Whether no damaged timestamp begins in this part of the line.
+pub spec fn Notation.is_undamaged(self, line: [u8], start: Int, end: Int) -> Bool {
+  every at in start..end {
+    if 0 <= at <= line.size <= Size.max_items() {
+      if @damaged_timestamp_at(line[at..]) returns found { found is none }
+    }
+  }
+}

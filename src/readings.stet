@@ -4,7 +4,7 @@ import ./lines { Opening }
 import ./notation { Notation }
 import ./timelines { Said }
 import ./times { Millis }
-import ./tokens { Token, covers, has_turn_marks_outside, is_spelled }
+import ./tokens { Token, covers, has_turn_marks_outside, is_spelled, spares_damage }
 import ./widths
 
 // A line as it was typed, and how it was split.
@@ -45,10 +45,12 @@ pub spec fn Reading.starts_afresh(self) -> Bool {
 }
 
 // Whether each byte of the line is in one token or in the name's label, and each token that isn't
-// letters is just what its kind says. No continuation mark is taken from among the letters.
+// letters is just what its kind says. No continuation mark is taken from among the letters, and no
+// damaged timestamp begins in a bracket or the label.
 pub spec fn Reading.loses_no_letter(self, notation: Notation) -> Bool {
   @text.size <= Size.max_items()
     and (every token in @tokens { is_spelled(token, @text, notation) })
+    and (every token in @tokens { spares_damage(token, @text, notation) })
     and has_turn_marks_outside(@tokens)
     and match @opening {
       :named(name) => any lead in 0..=@tokens.size { @has_label_after(lead, name, notation) }
@@ -67,6 +69,7 @@ pub spec fn Reading.has_label_after(self, lead: Int, name: [u8], notation: Notat
     and covers(@tokens[lead..], end, @text.size)
     and start <= end <= @text.size
     and is_label(@text[start..end], name, notation.speaker_end)
+    and notation.is_undamaged(@text, start, end)
 }
 
 spec fn is_wordless(token: Token) -> Bool { token.kind is :space | :invisible | :timestamp(_) }

@@ -25,10 +25,12 @@ pub fn split(line: Str, start: Size, notation: Notation) -> List<Token> {
 
   claim covers(result, start, line.size) and has_turn_marks_outside(result)
   claim every token in result { is_spelled(token, line, notation) }
+  claim every token in result { spares_damage(token, line, notation) }
 
   var tokens = List<Token>(), at = start, damage = Damage()
   while at < line.size {
     invariant at <= line.size and covers(tokens, start, at)
+    invariant every token in tokens { spares_damage(token, line, notation) }
 
     damage.notice(line, at, notation)
     (kind, size) = token_at(line, at, notation, damage)
@@ -66,6 +68,11 @@ pub spec fn is_spelled(token: Token, line: [u8], notation: Notation) -> Bool {
     and spells(line[token.start..token.end], token.kind, notation)
 }
 
+// Whether no damaged timestamp begins in the token, if it's a bracket.
+pub spec fn spares_damage(token: Token, line: [u8], notation: Notation) -> Bool {
+  if token.kind is :opens(_) | :closes(_) { notation.is_undamaged(line, token.start, token.end) }
+}
+
 spec fn spells(text: [u8], kind: Kind, notation: Notation) -> Bool {
   match kind {
     :opens(at) => at < notation.overlaps.size and text == notation.overlaps[at].open.bytes
@@ -83,7 +90,9 @@ spec fn spells(text: [u8], kind: Kind, notation: Notation) -> Bool {
 // then a single character.
 fn token_at(line: [u8], at: Size, notation: Notation, damage: Damage) -> (Kind, Size) {
   proved require at <= line.size
+  proved require not damage.is_before(at) or notation.is_undamaged(line, at, at + 1)
 
+  claim if result.0 is :opens(_) | :closes(_) { notation.is_undamaged(line, at, at + result.1) }
   claim at + result.1 <= line.size and spells(line[at..at + result.1], result.0, notation)
   claim result.0 is not :resumes | :breaks
 
@@ -138,6 +147,9 @@ fn settle(tokens: [Token], line: [u8], notation: Notation, damage: Damage) -> Li
 
   claim every token in result { is_spelled(token, line, notation) }
   claim has_turn_marks_outside(result)
+  claim every token in result {
+    if token.kind is :opens(_) | :closes(_) { tokens.has(token) }
+  }
 
   first = tokens.find_where(token => token.kind is :letters)
   last = tokens.find_last_where(token => token.kind is :letters)
