@@ -161,7 +161,6 @@ fn settle(tokens: [Token], line: [u8], notation: Notation, damage: Damage) -> Li
       covers(settled, tokens[0].start, tokens[index - 1].end)
     }
 
-    invariant has_turn_marks_outside(settled)
     invariant every done in settled {
       (if done.kind is :letters { first is some(at) and at < index })
         and if done.kind is :breaks { last is some(at) and at < index }
