@@ -1,4 +1,4 @@
-import ./src/samples { survey, with_overlap, with_timestamp }
+import ./src/samples { survey, with_timestamp }
 
 fn read(text: Str, notation: Notation = survey()) -> List<Stretch> {
   var reader = Reader(notation)
@@ -184,23 +184,23 @@ test "one turn may be overlapped by several others" {
 }
 
 test "a second kind of bracket brings in a third voice" {
-  text = "A: [⌈a⌉]\nB: [b]\nC: ⌈c⌉"
+  text = "A: [\{a}]\nB: [b]\nC: \{c}"
   expect overlaps(text) == ["a|b", "a|c"] and problems(text).is_empty()
 }
 
 test "three voices begin and end together, in whichever order their brackets are typed" {
-  line = "A: {each("[⌈", "⌈[")}a{each("⌉]", "]⌉")}"
-  expect timings("<0:00>\n{line}\nB: [b]\nC: c <0:03> ⌈d⌉ <0:05> e\n<0:10>")
+  line = "A: {each("[\{", "\{[")}a{each("}]", "]}")}"
+  expect timings("<0:00>\n{line}\nB: [b]\nC: c <0:03> \{d} <0:05> e\n<0:10>")
     == ["a 3-5", "b 3-5", "c 0-3", "d 3-5", "e 5-10"]
 }
 
 test "overlaps that begin together for one speaker, and apart for the other, are reported" {
-  expect problems("A: ⌈[a⌉]\nB: [b ⌈c⌉]") == ["2 crossed_overlap(1:5)", "2 crossed_overlap(1:4)"]
-  expect problems("A: [⌈a⌉]\nB: [b ⌈c⌉]") == ["2 crossed_overlap(1:4)", "2 crossed_overlap(1:5)"]
+  expect problems("A: \{[a}]\nB: [b \{c}]") == ["2 crossed_overlap(1:5)", "2 crossed_overlap(1:4)"]
+  expect problems("A: [\{a}]\nB: [b \{c}]") == ["2 crossed_overlap(1:4)", "2 crossed_overlap(1:5)"]
 }
 
 test "a word's overlaps are in order, however its brackets were opened" {
-  found = read("A: [a] ⌈b⌉\nB: ⌈[c]⌉").flat_map(words)
+  found = read("A: [a] \{b}\nB: \{[c]}").flat_map(words)
   expect found.map(word => word.overlaps) == [[0], [1], [0, 1]]
 }
 
@@ -242,16 +242,16 @@ test "timestamps that contradict each other through an overlap are reported" {
 }
 
 test "overlaps that cross are reported, and the words around them keep their times" {
-  text = "<0:00>\nA: aaa [b] ⌈c⌉ ddd\nB: ⌈e⌉ [f]\n<0:10>"
+  text = "<0:00>\nA: aaa [b] \{c} ddd\nB: \{e} [f]\n<0:10>"
   expect problems(text) == ["3 crossed_overlap(2:12)", "3 crossed_overlap(2:8)"]
   expect timings(text)
     == ["aaa 0-3", "b impossible", "c impossible", "ddd 7-10", "e impossible", "f impossible"]
 }
 
 test "overlaps that cross at only one end are reported" {
-  expect problems("A: [a ⌈b] c⌉\nB: ⌈d [e] f⌉")
+  expect problems("A: [a \{b] c}\nB: \{d [e] f}")
     == ["2 crossed_overlap(1:7)", "2 crossed_overlap(1:4)"]
-  expect problems("A: [a ⌈b] c⌉\nB: [d ⌈e⌉ f]")
+  expect problems("A: [a \{b] c}\nB: [d \{e} f]")
     == ["2 crossed_overlap(1:4)", "2 crossed_overlap(1:7)"]
 }
 
@@ -269,7 +269,7 @@ test "a damaged timestamp before a name doesn't make a new speaker" {
 }
 
 test "each warning says where it is and what's wrong" {
-  text = "wah <1:2>\nA: =la] [safi=\n<0:09>\nB: [a] ⌈b⌉\nC: ⌈c⌉ [d]\n<0:08>"
+  text = "wah <1:2>\nA: =la] [safi=\n<0:09>\nB: [a] \{b}\nC: \{c} [d]\n<0:08>"
   expect read(text).flat_map(stretch => stretch.warnings.map(warning => "{warning}")) == [
     "1:1: this line has no speaker",
     "1:5: this looks like a timestamp, but can't be read as one",
@@ -284,7 +284,7 @@ test "each warning says where it is and what's wrong" {
   ]
 }
 
-fn outlines(text: Str) -> List<Text> { read(text, with_overlap("\{", "}")).map(outline) }
+fn outlines(text: Str) -> List<Text> { read(text).map(outline) }
 
 // Shows a stretch's ends in seconds, and the places of its overlaps and warnings.
 fn outline(stretch: Stretch) -> Text {
@@ -327,7 +327,7 @@ test "a leading timestamp closes the stretch unless its line begins inside an ov
 test "a line begins inside an overlap if any bracket before its first letter answers one" {
   text = "<0:10> A: mshit [l ssou9]\n<0:12> B: \{[ah]}\nC: \{fin}\n<0:15>"
   expect outlines(text) == ["10-15, 1:17 with 2:12, 2:11 with 3:4"]
-  expect timings(text.replace("\{", "⌈").replace("}", "⌉")).has("ah 12-15")
+  expect timings(text).has("ah 12-15")
 }
 
 test "a line begins inside an overlap if it resumes a turn that has a bracket open" {
@@ -421,7 +421,7 @@ test "with no list, or an empty one, names are guessed" {
 }
 
 fn read_lined_up(text: Str, speakers: [Text] = []) -> List<Stretch> {
-  var reader = Reader.lined_up(with_overlap("\{", "}"), speakers)
+  var reader = Reader.lined_up(survey(), speakers)
   released = reader.push(text)
   released + reader.finish()
 }
@@ -734,28 +734,26 @@ test "a listed name isn't one where it begins a damaged timestamp" {
   expect reports(stretch) == ["2:1 bad_timestamp", "2:1 no_speaker"]
 }
 
-fn read_braces(text: Str) -> List<Stretch> { read(text, with_overlap("\{", "}")) }
-
 test "a timestamp between two closing brackets times both" {
   below = "B: [ah wakha] <0:09>\nC: \{fin}\n<0:10>"
-  [stretch] = read_braces("<0:00>\nA: [mshit \{l ssou9} <0:05>]\n{below}") else never
+  [stretch] = read("<0:00>\nA: [mshit \{l ssou9} <0:05>]\n{below}") else never
   expect reports(stretch) == ["2:21 time_runs_backward(3:15)"]
   for word in ["ssou9", "wakha", "fin"] { expect time_of(stretch, word).end == 5000 }
-  expect spans([stretch]) == spans(read_braces("<0:00>\nA: [mshit \{l ssou9}] <0:05>\n{below}"))
+  expect spans([stretch]) == spans(read("<0:00>\nA: [mshit \{l ssou9}] <0:05>\n{below}"))
 }
 
 test "a timestamp between two opening brackets times both" {
   below = "B: [b]\nC: mshit l ssou9 \{c}\n<0:10>"
-  [stretch] = read_braces("<0:00>\nA: x [<0:02>\{a}]\n{below}") else never
+  [stretch] = read("<0:00>\nA: x [<0:02>\{a}]\n{below}") else never
   expect stretch.warnings.is_empty()
   for word in ["a", "b", "c"] { expect spans([stretch]).has("{word} 2000-10000") }
   for word in ["x", "ssou9"] { expect time_of(stretch, word).end == 2000 }
-  expect spans([stretch]) == spans(read_braces("<0:00>\nA: x [\{<0:02>a}]\n{below}"))
+  expect spans([stretch]) == spans(read("<0:00>\nA: x [\{<0:02>a}]\n{below}"))
 }
 
 test "closing brackets that each have a timestamp keep their own" {
   text = "<0:00>\nA: [mshit \{l ssou9} <0:05>] <0:09>\nB: [ah wakha]\nC: \{fin}\n<0:10>"
-  [stretch] = read_braces(text) else never
+  [stretch] = read(text) else never
   expect stretch.warnings.is_empty()
   expect ["ssou9", "fin", "wakha"].map(word => time_of(stretch, word).end) == [5000, 5000, 9000]
 }

@@ -1,4 +1,4 @@
-import ./samples { survey, with_timestamp }
+import ./samples { survey, with_corners, with_timestamp }
 
 // Amina has spoken before.
 fn opening(text: Str, notation: Notation = survey()) -> Opening {
@@ -58,7 +58,7 @@ test "a line without speech is silent" {
 }
 
 test "columns count characters, and not bytes" {
-  line = read("أمينة: ⌈واه⌉", 7, survey(), Set(), Set())
+  line = read("أمينة: ⌈واه⌉", 7, with_corners(), Set(), Set())
   expect line.pieces.map(piece => piece.place.column) == [7, 8, 9, 12]
   expect line.pieces.all(piece => piece.place.line == 7)
 }

@@ -1,4 +1,4 @@
-import ./samples { survey, with_overlap, with_timestamp }
+import ./samples { survey, with_corners, with_overlap, with_timestamp }
 
 // Shows letters as they are, and marks by their kinds.
 fn shown(line: Str, notation: Notation = survey()) -> Text {
@@ -17,7 +17,8 @@ test "digits and punctuation are letters" {
 }
 
 test "a bracket takes no digit from its word, and may fall inside one" {
-  expect shown("[3afak] sa⌈la7⌉") == "opens(0) 3afak closes(0) sa opens(1) la7 closes(1)"
+  expect shown("[3afak] sa⌈la7⌉", with_corners())
+    == "opens(0) 3afak closes(0) sa opens(1) la7 closes(1)"
 }
 
 test "the longest mark wins" {
@@ -79,7 +80,7 @@ test "the tokens of any line spell that line" (line: Text) {
 test "a damaged timestamp takes the next closing mark, unless a bracket or a timestamp is first" {
   notation = with_timestamp("[", "]")
   expect shown("[10:30 f sba7] a]", notation) == "[10:30 f sba7] a closes(0)"
-  expect shown("[0:75 ⌈a]", notation) == "[0:75 opens(1) a closes(0)"
+  expect shown("[0:75 \{a]", notation) == "[0:75 opens(1) a closes(0)"
   expect shown("[0:75 [0:05] a]", notation) == "[0:75 timestamp(5000) a closes(0)"
   expect shown("[0:75 [0:76] a]", notation) == "[0:75 [0:76] a closes(0)"
 }

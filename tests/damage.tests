@@ -3,7 +3,7 @@
 
 import random
 import /src/notation { Brackets, Notation }
-import /src/samples { survey, with_overlap, with_timestamp }
+import /src/samples { survey, with_corners, with_overlap, with_timestamp }
 import /src/stretches { Stretch }
 import /src/timelines { Word }
 import /src/warnings { Place }
@@ -22,7 +22,7 @@ const notations: List<Notation> = [
   with_timestamp("[", "]"),
   with_timestamp("[", ""),
   with_timestamp("[[", "]]"),
-  with_timestamp("t[", "⌉"),
+  Notation { ..with_corners(), timestamp: Brackets { open: "t[", close: "⌉" } },
   with_timestamp("=", "="),
   Notation { ..survey(), turn_resumes: "<", turn_breaks: ">" },
   Notation { ..with_timestamp("[", "]"), overlaps: [Brackets { open: "[1", close: "2]" }] },
