@@ -1,20 +1,11 @@
 import ./src/samples { survey, with_timestamp }
-
-fn read(text: Str, notation: Notation = survey()) -> List<Stretch> {
-  var reader = Reader(notation)
-  released = reader.push(text)
-  released + reader.finish()
-}
+import ./tests/answers { lined_up, read, with_speakers, with_step, words }
 
 // Shows each turn with its speaker and its first line, as in "A1 salam".
 fn turns(stretch: Stretch) -> List<Text> {
   stretch.timelines.flat_map(timeline => timeline.turns.map(turn => {
     "{timeline.speaker else "?"}{turn.first_line} {turn.spelling()}"
   }))
-}
-
-fn words(stretch: Stretch) -> List<Word> {
-  stretch.timelines.flat_map(timeline => timeline.turns.flat_map(turn => turn.words))
 }
 
 // Shows each warning with its line, as in "2 no_speaker".
@@ -124,7 +115,7 @@ test "an interrupted turn is joined" {
 
 test "a turn may break off after a word that ends as the mark begins" {
   notation = Notation { ..survey(), turn_breaks: "--", turn_resumes: "--" }
-  expect read("A: mshit l---\nB: fin?\nA: --ssou9", notation).map(turns)
+  expect read("A: mshit l---\nB: fin?\nA: --ssou9", Reader(notation)).map(turns)
     == [["A1 mshit l- ssou9", "B2 fin?"]]
 }
 
@@ -384,24 +375,18 @@ test "a bad notation is refused before its list is looked at" {
 
 const listed: List<Text> = ["Amina", "3ziz", "Si Mo"]
 
-fn read_with(speakers: [Text], text: Str) -> List<Stretch> {
-  var reader = Reader.with_speakers(survey(), speakers)
-  released = reader.push(text)
-  released + reader.finish()
-}
-
 test "a listed name is known from the first line on" {
   speakers = each(listed, listed.reversed(), listed + listed)
-  [stretch] = read_with(speakers, " 3ziz: salam\nAmina: labas\n  w gal: safi") else never
+  [stretch] = read(" 3ziz: salam\nAmina: labas\n  w gal: safi", with_speakers(speakers)) else never
   expect turns(stretch) == ["3ziz1 salam", "Amina2 labas w gal: safi"]
   expect stretch.timelines.size == 2 and stretch.warnings.is_empty()
-  expect read_with(speakers, "3ziz:salam").map(turns) == [["3ziz1 salam"]]
+  expect read("3ziz:salam", with_speakers(speakers)).map(turns) == [["3ziz1 salam"]]
 }
 
 const mistyped = "Amina: salam\namina: wah\n<0;05> 3ziz: ah\nw gal: safi"
 
 test "text that isn't on the list is kept as speech, and reported at the margin" {
-  [stretch] = read_with(listed, mistyped) else never
+  [stretch] = read(mistyped, with_speakers(listed)) else never
   expect turns(stretch) == ["Amina1 salam", "?2 amina: wah", "?3 <0;05> 3ziz: ah", "?4 w gal: safi"]
   expect stretch.warnings.map(warning => "{warning.place} {warning.problem}")
     == ["2:1 no_speaker", "3:1 bad_timestamp", "3:1 no_speaker", "4:1 no_speaker"]
@@ -409,7 +394,7 @@ test "text that isn't on the list is kept as speech, and reported at the margin"
 
 test "an indented line goes on from the one above, unless a listed name and a space begin it" {
   speech = each("amina: wah", "Amina:wah")
-  [stretch] = read_with(listed, "3ziz: salam\n {speech}") else never
+  [stretch] = read("3ziz: salam\n {speech}", with_speakers(listed)) else never
   expect turns(stretch) == ["3ziz1 salam {speech}"] and stretch.warnings.is_empty()
 }
 
@@ -417,13 +402,7 @@ test "with no list, or an empty one, names are guessed" {
   [stretch] = read(mistyped) else never
   expect turns(stretch) == ["Amina1 salam", "amina2 wah", "?3 <0;05> 3ziz: ah", "w gal4 safi"]
   expect reports(stretch) == ["3:1 bad_timestamp", "3:1 no_speaker"]
-  expect read_with([], mistyped) == [stretch]
-}
-
-fn read_lined_up(text: Str, speakers: [Text] = []) -> List<Stretch> {
-  var reader = Reader.lined_up(survey(), speakers)
-  released = reader.push(text)
-  released + reader.finish()
+  expect read(mistyped, with_speakers([])) == [stretch]
 }
 
 fn word_in(stretch: Stretch, text: Str) -> Word {
@@ -445,7 +424,7 @@ test "brackets that are lined up make one overlap of three voices" {
     B:        [ah wakha]
     <0:20>
     """
-  [stretch] = read_lined_up(text) else never
+  [stretch] = read(text, lined_up()) else never
   expect outline(stretch) == "10-20, 2:10 with 3:10 with 4:10, 5:11 with 6:11"
   expect stretch.overlaps[0].sides().map(side => side.speaker) == ["A", "B", "C"]
   for word in ["l", "ssou9", "ah", "fin"] { expect word_in(stretch, word).overlaps == [0] }
@@ -466,7 +445,7 @@ test "a bracket joins only the one that it's under, and none if it's a space off
     B:                   [ah]
     C:                    [fin]
     """
-  expect read_lined_up(text).map(outline)
+  expect read(text, lined_up()).map(outline)
     == ["?-?, 1:22 with 2:22, 1:10 unpaired_bracket, 3:23 unpaired_bracket"]
 }
 
@@ -481,14 +460,14 @@ test "a bracket doesn't join by chance, or with its own speaker or another kind"
     C:       \{ah}
     """
   overlaps = "1:10 with 2:10, 3:10 with 4:10 with 5:10"
-  expect read_lined_up(text).map(outline)
+  expect read(text, lined_up()).map(outline)
     == ["?-?, {overlaps}, 6:10 unpaired_bracket, 7:10 unpaired_bracket"]
 }
 
 test "brackets are lined up by their width, and their places still count characters" {
   word = "\u{634}\u{652}\u{646}\u{64f}\u{648}"
   text = "A: {word} w [hada]\n\u{200f}B:       [ah]\nC:\t [fin]"
-  [stretch] = read_lined_up(text) else never
+  [stretch] = read(text, lined_up()) else never
   expect outline(stretch) == "?-?, 1:12 with 2:11 with 3:5" and words(stretch)[0].text == word
 }
 
@@ -500,7 +479,7 @@ test "a leading timestamp closes the stretch unless a bracket joins before the f
     <0:12> C:       [fin]
     <0:15> D:         [safi]
     """
-  var reader = Reader.lined_up(survey(), speakers)
+  var reader = lined_up(speakers)
   expect reader.push(text).is_empty()
 
   [first] = reader.push("\n") else never
@@ -522,7 +501,7 @@ test "the sides that are closed end together, even if the first never is" {
     C:       [fin mshiti] nta
     <0:20>
     """
-  [stretch] = read_lined_up(text) else never
+  [stretch] = read(text, lined_up()) else never
   expect outline(stretch) == "10-20, 2:10 with 3:10 with 4:10, 2:10 unclosed_bracket"
   for word in ["ah", "fin"] {
     expect time_of(stretch, word).start == time_of(stretch, "l").start
@@ -545,7 +524,7 @@ test "each side of a crossed overlap but the first is reported, and names the fi
     C: [safi]
     <0:20>
     """
-  [stretch] = read_lined_up(text) else never
+  [stretch] = read(text, lined_up()) else never
   overlaps = "2:4 with 4:4 with 5:4, 2:14 with 3:14"
   warnings = "3:14 crossed_overlap(2:14), 4:4 crossed_overlap(2:4), 5:4 crossed_overlap(2:4)"
   expect outline(stretch) == "10-20, {overlaps}, {warnings}"
@@ -561,7 +540,7 @@ test "an overlap of three voices may go on in a resumed turn" {
     <0:12> A: =dyal rbat]
     <0:15>
     """
-  [stretch] = read_lined_up(text) else never
+  [stretch] = read(text, lined_up()) else never
   expect outline(stretch) == "10-15, 2:10 with 3:10 with 4:10"
   expect turns(stretch) == ["A2 mshit l ssou9 dyal rbat", "B3 ah", "C4 fin"]
   expect time_of(stretch, "dyal").earliest == 12_000 and time_of(stretch, "dyal").latest == 15_000
@@ -570,21 +549,15 @@ test "an overlap of three voices may go on in a resumed turn" {
 
 test "speech before a bracket is only chance if there are two sides, and no bracket before it" {
   top = "A: [a] w [b]"
-  expect read_lined_up("{top}\nB: wakha [c]").map(outline)
+  expect read("{top}\nB: wakha [c]", lined_up()).map(outline)
     == ["?-?, 1:10 with 2:10, 1:4 unpaired_bracket"]
-  expect read_lined_up("{top}\nB: [c]   [d]\nC: [e] w [f]").map(outline)
+  expect read("{top}\nB: [c]   [d]\nC: [e] w [f]", lined_up()).map(outline)
     == ["?-?, 1:4 with 2:4 with 3:4, 1:10 with 2:10 with 3:10"]
 }
 
 test "a lined-up reader refuses the same notations and lists" {
   expect Reader.lined_up(survey(), ["Amina", "3ziz:"]) fails BadName { name: "3ziz:" }
   expect Reader.lined_up(Notation { ..survey(), speaker_end: "" }, []) fails BadNotation.empty_mark
-}
-
-fn read_in_steps(text: Str, step: Int, take reader: Reader = Reader(survey())) -> List<Stretch> {
-  var stepped = reader.with_step(step)
-  released = stepped.push(text)
-  released + stepped.finish()
 }
 
 // Shows each word with its times in milliseconds, as in "salam 1000-3000".
@@ -598,7 +571,7 @@ fn spans(stretches: [Stretch]) -> List<Text> {
 const three_words = "<0:10>\nA: mshit l ssou9\n<0:12>"
 
 test "a step moves estimates to its nearest multiples, and leaves their bounds" {
-  [stretch] = read_in_steps(three_words, 40) else never
+  [stretch] = read(three_words, with_step(40)) else never
   expect spans([stretch]) == ["mshit 10000-10920", "l 10920-11080", "ssou9 11080-12000"]
   for word in ["mshit", "l", "ssou9"] {
     expect time_of(stretch, word).earliest == 10_000 and time_of(stretch, word).latest == 12_000
@@ -607,11 +580,11 @@ test "a step moves estimates to its nearest multiples, and leaves their bounds" 
 
 test "a step of 1 is the same as none" {
   expect spans(read(three_words)) == ["mshit 10000-10909", "l 10909-11090", "ssou9 11090-12000"]
-  expect read_in_steps(three_words, 1) == read(three_words)
+  expect read(three_words, with_step(1)) == read(three_words)
 }
 
 test "a word that a step leaves no time for still comes back, with no warning" {
-  [stretch] = read_in_steps(three_words, 1000) else never
+  [stretch] = read(three_words, with_step(1000)) else never
   expect spans([stretch]) == ["mshit 10000-11000", "l 11000-11000", "ssou9 11000-12000"]
   expect stretch.warnings.is_empty()
 }
@@ -619,7 +592,7 @@ test "a word that a step leaves no time for still comes back, with no warning" {
 test "a time that's halfway between two multiples goes to the later one" {
   text = "<0:10>\nA: ah\nB: la\n<0:15>"
   expect spans(read(text)) == ["ah 10000-12500", "la 12500-15000"]
-  expect spans(read_in_steps(text, 1000)) == ["ah 10000-13000", "la 13000-15000"]
+  expect spans(read(text, with_step(1000))) == ["ah 10000-13000", "la 13000-15000"]
 }
 
 test "a step works in a lined-up transcript, with or without a list" {
@@ -633,7 +606,7 @@ test "a step works in a lined-up transcript, with or without a list" {
     B:        [ah wakha]
     <0:20>
     """
-  [stretch] = read_in_steps(text, 100, Reader.lined_up(survey(), speakers)) else never
+  [stretch] = read(text, lined_up(speakers).with_step(100)) else never
   expect outline(stretch) == "10-20, 2:10 with 3:10 with 4:10, 5:11 with 6:11"
   expect spans([stretch]) == [
     "mshit 10000-12200",
@@ -652,7 +625,7 @@ test "a step works in a lined-up transcript, with or without a list" {
 
 test "a step gives no estimate to a word that has none" {
   text = "A: salam\n<0:10>\nB: labas\n<0:05>\nA: safi"
-  stretches = read_in_steps(text, 500)
+  stretches = read(text, with_step(500))
   expect spans(stretches) == ["salam before(10000)", "labas impossible", "safi after(5000)"]
   expect stretches.map(outline) == ["?-10", "10-5, 4:1 time_runs_backward(2:1)", "5-?"]
   expect stretches == read(text)
@@ -664,7 +637,7 @@ test "a step below 1 is refused" {
 }
 
 test "multiples are counted from 0:00, and no time is moved past a timestamp" {
-  [stretch] = read_in_steps("<0:10.010> A: mshit l ssou9 <0:12.030>", 40) else never
+  [stretch] = read("<0:10.010> A: mshit l ssou9 <0:12.030>", with_step(40)) else never
   expect spans([stretch]) == ["mshit 10040-10920", "l 10920-11120", "ssou9 11120-12000"]
   expect (stretch.start, stretch.end) == (10_010, 12_030)
   expect time_of(stretch, "l").earliest == 10_010 and time_of(stretch, "l").latest == 12_030
@@ -672,21 +645,21 @@ test "multiples are counted from 0:00, and no time is moved past a timestamp" {
 
 test "words keep their times if there's no multiple between their timestamps" {
   text = each("<0:10.1> A: wa7ed jouj <0:10.9>", "<0:10.5> A: wah <0:10.5>")
-  expect read_in_steps(text, each(1000, Int.max_value())) == read(text)
+  expect read(text, with_step(each(1000, Int.max_value()))) == read(text)
 }
 
 test "an overlap's sides begin together when one has a timestamp before the nearest multiple" {
   text = "<0:10>\nA: wakha [l <0:11.9> ssou9]\nB: [ah]\n<0:15>"
   expect spans(read(text))
     == ["wakha 10000-11583", "l 11583-11900", "ssou9 11900-15000", "ah 11583-15000"]
-  expect spans(read_in_steps(text, 1000))
+  expect spans(read(text, with_step(1000)))
     == ["wakha 10000-11000", "l 11000-11000", "ssou9 12000-15000", "ah 11000-15000"]
 }
 
 test "an overlap's sides end together when one has a timestamp after the nearest multiple" {
   text = "<0:10>\nA: [ah <0:11.1> l]\nB: [fin] mshiti lbare7\n<0:13>"
   expect spans(read(text)).has("fin 10000-11246")
-  expect spans(read_in_steps(text, 1000)) == [
+  expect spans(read(text, with_step(1000))) == [
     "ah 10000-11000",
     "l 12000-12000",
     "fin 10000-12000",
@@ -698,7 +671,8 @@ test "an overlap's sides end together when one has a timestamp after the nearest
 test "a step that's given late applies to the stretches that are yet to be released" {
   var reader = Reader(survey())
   expect reader.push("<0:10>\nA: ah\n").is_empty()
-  expect spans(read_in_steps("B: la\n<0:15>", 1000, reader)) == ["ah 10000-13000", "la 13000-15000"]
+  expect spans(read("B: la\n<0:15>", reader.with_step(1000)))
+    == ["ah 10000-13000", "la 13000-15000"]
 }
 
 // Shows each warning with its place, as in "2:1 no_speaker".
@@ -709,7 +683,7 @@ fn reports(stretch: Stretch) -> List<Text> {
 test "a timestamp with a space in it makes no speaker, and takes no later line" {
   text = "<0:10>\nA: salam\n<0: 12> B: labas\n<0:75> A: safi\n<0:20>"
   speakers: List<Text> = each([], ["A", "B"])
-  [stretch] = read_with(speakers, text) else never
+  [stretch] = read(text, with_speakers(speakers)) else never
   expect turns(stretch) == ["A2 salam", "?3 <0: 12> B: labas", "?4 <0:75> A: safi"]
   expect reports(stretch)
     == ["3:1 bad_timestamp", "3:1 no_speaker", "4:1 bad_timestamp", "4:1 no_speaker"]
@@ -729,7 +703,7 @@ test "a timestamp with a semicolon, a space or Arabic-Indic digits is reported a
 }
 
 test "a listed name isn't one where it begins a damaged timestamp" {
-  [stretch] = read_with(["<3"], "<3: wah\n<3: 3afak") else never
+  [stretch] = read("<3: wah\n<3: 3afak", with_speakers(["<3"])) else never
   expect turns(stretch) == ["<31 wah", "?2 <3: 3afak"]
   expect reports(stretch) == ["2:1 bad_timestamp", "2:1 no_speaker"]
 }
@@ -761,12 +735,13 @@ test "closing brackets that each have a timestamp keep their own" {
 test "a mark that has the same time as a word's start doesn't keep that from a multiple" {
   text = "<0:10>\nA: [wah]\nB: [<0:10.1> <0:10.2> ah <0:10.3> la]\n<0:15>"
   expect spans(read(text)) == ["wah 10100-15000", "ah 10200-10300", "la 10300-15000"]
-  expect spans(read_in_steps(text, 1000)) == ["wah 11000-15000", "ah 10200-10300", "la 11000-15000"]
+  expect spans(read(text, with_step(1000)))
+    == ["wah 11000-15000", "ah 10200-10300", "la 11000-15000"]
 }
 
 test "a damaged timestamp that shares its marks with a bracket is no side of an overlap" {
   text = "[0:10]\nA: mshit [l ssou9]\n[0:75]\nB: [wah]\n[0:20]"
-  [stretch] = read(text, with_timestamp("[", "]")) else never
+  [stretch] = read(text, Reader(with_timestamp("[", "]"))) else never
   expect stretch.overlaps.is_empty()
   expect turns(stretch) == ["A2 mshit l ssou9", "?3 [0:75]", "B4 wah"]
   expect reports(stretch)
@@ -774,7 +749,7 @@ test "a damaged timestamp that shares its marks with a bracket is no side of an 
 }
 
 test "a damaged timestamp that shares its marks with a bracket doesn't end the overlap it's in" {
-  [stretch] = read("A: [mshit [0:75] l]\nB: [wah]", with_timestamp("[", "]")) else never
+  [stretch] = read("A: [mshit [0:75] l]\nB: [wah]", Reader(with_timestamp("[", "]"))) else never
   expect turns(stretch) == ["A1 mshit [0:75] l", "B2 wah"]
   expect words(stretch).size == 4 and words(stretch).all(word => word.overlaps == [0])
   expect reports(stretch) == ["1:11 bad_timestamp"]
@@ -796,7 +771,7 @@ test "an accent, a vowel mark or a joiner counts as a letter in an estimate" {
 
 test "an invisible continuation mark that's a word of its own is timed as a word" {
   reader = Reader(Notation { ..survey(), turn_breaks: "\u{200f}" })
-  expect spans(read_in_steps("<0:10>\nA: a \u{200f} b\n<0:11>", 40, reader))
+  expect spans(read("<0:10>\nA: a \u{200f} b\n<0:11>", reader.with_step(40)))
     == ["a 10000-10320", "\u{200f} 10320-10680", "b 10680-11000"]
 }
 
@@ -810,6 +785,6 @@ test "a timestamp that runs backward only takes the times of words whose bounds 
 }
 
 test "a step may part words that end together in different stretches" {
-  expect spans(read_in_steps("<0:10> A: a <0:12.010> b <0:12.010>", 40))
+  expect spans(read("<0:10> A: a <0:12.010> b <0:12.010>", with_step(40)))
     == ["a 10000-12000", "b 12010-12010"]
 }

@@ -2,12 +2,13 @@
 // has to be reported and come back as words, so that no name, bracket or other mark has any of it.
 
 import random
+import /overlap { Reader }
 import /src/notation { Brackets, Notation }
 import /src/samples { survey, with_corners, with_overlap, with_timestamp }
 import /src/stretches { Stretch }
 import /src/timelines { Word }
 import /src/warnings { Place }
-import ./scripts { read }
+import ./answers { read, words }
 
 const notations: List<Notation> = [
   // Each kind of separator is a speaker mark in one of these, and so is white space.
@@ -140,9 +141,7 @@ fn damaged_in(text: Str, notation: Notation) -> List<Damaged> {
 }
 
 fn word_at(stretches: [Stretch], place: Place) -> Word? {
-  timelines = stretches.flat_map(stretch => stretch.timelines)
-  words = timelines.flat_map(timeline => timeline.turns.flat_map(turn => turn.words))
-  words.first_where(word => {
+  stretches.flat_map(words).first_where(word => {
     word.place.line == place.line and 0 <= place.column - word.place.column < word.text.char_count()
   })
 }
@@ -158,7 +157,7 @@ test "a damaged timestamp is reported, and comes back as words" {
   var rng = random.new(1), count = 0
   for _ in 0..3000 {
     text = make_up(edit rng, notation)
-    stretches = read(text, notation, listed)
+    stretches = read(text, Reader.with_speakers(notation, listed))
     for damaged in damaged_in(text, notation) {
       expect damaged.kept.all(place => word_at(stretches, place) is not none)
       expect word_at(stretches, damaged.place) is some(word)
@@ -176,7 +175,7 @@ test "no other word is reported as a damaged timestamp" {
   var rng = random.new(1)
   for _ in 0..3000 {
     text = make_up(edit rng, notation)
-    stretches = read(text, notation, listed)
+    stretches = read(text, Reader.with_speakers(notation, listed))
     var expected =
       damaged_in(text, notation).filter_map(each => word_at(stretches, each.place)?.place)
     expected.dedup()
@@ -189,7 +188,7 @@ test "a bracket that's no part of a damaged timestamp never comes back in a word
   var rng = random.new(1)
   for _ in 0..3000 {
     text = make_up(edit rng, notation)
-    stretches = read(text, notation)
+    stretches = read(text, Reader(notation))
     kept = damaged_in(text, notation).flat_map(each => each.kept)
     for index, line in text.split('\n').list() {
       for at, c in line.char_list() {

@@ -2,10 +2,12 @@
 
 import random
 import unicode
+import /overlap { Reader }
 import /src/notation { Notation }
 import /src/samples { survey, with_timestamp }
 import /src/timelines { Timing }
-import ./scripts { Script, read }
+import ./answers { lined_up, read, words }
+import ./scripts { Script }
 
 // The list is Unicode's, and not the library's. The byte order mark is treated as they are.
 fn direction_marks() -> List<Char> {
@@ -40,7 +42,7 @@ fn conversation(notation: Notation) -> Text {
 // Shows all that's released but the columns, which count every character.
 fn as_seen(text: Str, notation: Notation, mark: Char) -> List<Text> {
   var seen = List<Text>()
-  for stretch in read(text, notation) {
+  for stretch in read(text, Reader(notation)) {
     seen.push("{stretch.start else -1} to {stretch.end else -1}, {stretch.overlaps.size} overlaps")
     for timeline in stretch.timelines {
       for turn in timeline.turns {
@@ -81,17 +83,14 @@ test "no direction mark moves a bracket out of line" {
   for mark in direction_marks() {
     for at in 0..=text.size {
       marked = "{text[..at]}{mark}{text[at..]}"
-      overlaps = read(marked, survey(), is_lined_up: true).flat_map(stretch => stretch.overlaps)
+      overlaps = read(marked, lined_up()).flat_map(stretch => stretch.overlaps)
       expect overlaps.map(overlap => overlap.sides().size) == [3]
     }
   }
 }
 
 fn timings(script: Script) -> List<Timing> {
-  timelines = script.read().flat_map(stretch => stretch.timelines)
-  timelines.flat_map(
-    timeline => timeline.turns.flat_map(turn => turn.words.map(word => word.timing))
-  )
+  script.read().flat_map(words).map(word => word.timing)
 }
 
 // Whether this byte is inside a name, or inside a mark of several characters.

@@ -8,7 +8,8 @@ import /src/notation { Notation }
 import /src/samples { survey }
 import /src/stretches { Stretch }
 import /src/timelines { Speaker, Word }
-import ./scripts { notations, read }
+import ./answers { read, words_in }
+import ./scripts { notations, reader_for }
 
 type Fragment =
   | name
@@ -90,7 +91,8 @@ test "a name may be listed just if a line can be typed that's read as that speak
       name =
         fragments.map(fragment => spell(fragment, notation)).join(["", "", "A", ":"][rng.below(4)])
       is_read = ["", "\u{a0}"].any(gap => {
-        spoken = read("{name}{gap}{notation.speaker_end} wah", notation).flat_map(words_by_speaker)
+        line = "{name}{gap}{notation.speaker_end} wah"
+        spoken = read(line, Reader(notation)).flat_map(words_by_speaker)
         spoken.any(((speaker, _)) => speaker == name)
       })
 
@@ -116,7 +118,7 @@ fn check(fragments: [Fragment], notation: Notation) {
 }
 
 fn check_text(text: Str, notation: Notation, listed: [Text], is_lined_up: Bool) {
-  stretches = read(text, notation, listed, is_lined_up)
+  stretches = read(text, reader_for(notation, listed, is_lined_up))
   spoken = stretches.flat_map(words_by_speaker)
   for _, own in spoken.group_by(((speaker, _)) => speaker) {
     expect own.map(((_, word)) => (word.place.line, word.place.column)).is_sorted()
@@ -142,9 +144,7 @@ fn check_speakers(stretch: Stretch, listed: [Text]) {
 }
 
 fn words_by_speaker(stretch: Stretch) -> List<(Speaker, Word)> {
-  stretch.timelines.flat_map(timeline => {
-    timeline.turns.flat_map(turn => turn.words.map(word => (timeline.speaker, word)))
-  })
+  stretch.timelines.flat_map(timeline => words_in(timeline).map(word => (timeline.speaker, word)))
 }
 
 // Each word is what was typed at its place, and no letter is left between the words.

@@ -4,6 +4,7 @@ import random
 import /src/stretches { Stretch }
 import /src/timelines { Estimate, Timeline, Word }
 import /src/warnings { Place }
+import ./answers { read, words_in }
 import ./model
 import ./model_steps
 import ./model_stretches
@@ -15,8 +16,7 @@ const seeds: u64 = 12_000
 
 fn words_of(stretches: [Stretch], speaker: Text?) -> List<Word> {
   timelines = stretches.flat_map(stretch => stretch.timelines)
-  own = timelines.filter(timeline => timeline.speaker == speaker)
-  own.flat_map(timeline => timeline.turns.flat_map(turn => turn.words))
+  timelines.filter(timeline => timeline.speaker == speaker).flat_map(words_in)
 }
 
 test "each speaker's words come back as they were typed, and in order" {
@@ -197,7 +197,7 @@ test "a step changes only estimates, and moves each as the model does" {
   for seed in 0..seeds {
     script = scripts.make_up(seed, is_lined_up)
     step = steps[Int(seed) % steps.size]
-    (plain, stepped) = (script.read(), script.read_in_steps(step))
+    (plain, stepped) = (script.read(), read(script.text, script.reader().with_step(step)))
     expect stepped.map(model_stretches.without_guesses)
       == plain.map(model_stretches.without_guesses)
 
@@ -215,7 +215,7 @@ test "no step puts a word outside its bounds, parts it from another, or has it b
   is_lined_up = each(false, true)
   for seed in 0..seeds {
     script = scripts.make_up(seed, is_lined_up)
-    stepped = script.read_in_steps(random.new(seed).between(2, 3000))
+    stepped = read(script.text, script.reader().with_step(random.new(seed).between(2, 3000)))
     for at, stretch in script.read() {
       times = stepped[at].timelines.map(estimates_in)
       for own in times {
@@ -235,7 +235,7 @@ test "no step puts a word outside its bounds, parts it from another, or has it b
 }
 
 fn estimates_in(timeline: Timeline) -> List<Estimate> {
-  timeline.turns.flat_map(turn => turn.words).filter_map(word => {
+  words_in(timeline).filter_map(word => {
     if word.timing is :estimated(time) { time } else { none }
   })
 }
@@ -268,7 +268,7 @@ test "a stretch is released by the call that ends its closing line, wherever the
     sections = model.sections(script).filter(each => model_stretches.expected(each) is not none)
     closing_lines = sections.filter_map(section => section.end?.place.line)
     for longest in [1, 8, 80] {
-      var reader = scripts.reader_for(script.notation, script.listed, is_lined_up)
+      var reader = script.reader()
       var released = List<Stretch>(), ended_lines = 0
       for chunk in cut_up(script.text, longest, seed) {
         released.append(reader.push(chunk))

@@ -6,6 +6,7 @@ import /src/notation { Brackets, Notation }
 import /src/samples { survey }
 import /src/stretches { Stretch }
 import /src/warnings { Place }
+import ./answers
 
 pub type Item = word(Text) | opens(Int) | closes(Int) | timestamp(Int) | resumes | breaks
 
@@ -37,24 +38,9 @@ pub data Script {
   text: Text,
 }
 
-pub fn Script.read(self) -> List<Stretch> { read(@text, @notation, @listed, @is_lined_up) }
+pub fn Script.reader(self) -> Reader { reader_for(@notation, @listed, @is_lined_up) }
 
-pub fn Script.read_in_steps(self, step: Int) -> List<Stretch> {
-  var reader = reader_for(@notation, @listed, @is_lined_up).with_step(step)
-  released = reader.push(@text)
-  released + reader.finish()
-}
-
-pub fn read(
-  text: Str,
-  notation: Notation,
-  listed: [Text] = [],
-  is_lined_up: Bool = false,
-) -> List<Stretch> {
-  var reader = reader_for(notation, listed, is_lined_up)
-  released = reader.push(text)
-  released + reader.finish()
-}
+pub fn Script.read(self) -> List<Stretch> { answers.read(@text, @reader()) }
 
 pub fn reader_for(notation: Notation, listed: [Text], is_lined_up: Bool) -> Reader {
   if is_lined_up {
