@@ -1,32 +1,7 @@
 import ./src/samples { survey, with_timestamp }
-import ./tests/answers { lined_up, read, with_speakers, with_step, words }
-
-// Shows each turn with its speaker and its first line, as in "A1 salam".
-fn turns(stretch: Stretch) -> List<Text> {
-  stretch.timelines.flat_map(timeline => timeline.turns.map(turn => {
-    "{timeline.speaker else "?"}{turn.first_line} {turn.spelling()}"
-  }))
-}
-
-// Shows each warning with its line, as in "2 no_speaker".
-fn problems(text: Str) -> List<Text> {
-  found = read(text).flat_map(stretch => stretch.warnings)
-  found.map(warning => "{warning.place.line} {warning.problem}")
-}
-
-// Shows each word with its times in seconds, as in "salam 1-3".
-fn timings(text: Str) -> List<Text> {
-  read(text).flat_map(words).map(word => match word.timing {
-    :estimated(time) => "{word.text} {time.start / 1000}-{time.end / 1000}"
-    else => "{word.text} {word.timing}"
-  })
-}
-
-// Shows the words of each overlap, as in "wah|la".
-fn overlaps(text: Str) -> List<Text> {
-  read(text).flat_map(stretch => List.filled_by(stretch.overlaps.size, overlap => {
-    words(stretch).filter(word => word.overlaps.has(overlap)).map(word => word.text).join("|")
-  }))
+import ./tests/answers {
+  lined_up, outline, overlaps, read, reports, spans, time_of, turns, with_speakers, with_step,
+  word_in, words,
 }
 
 test "each speaker gets a timeline of their own turns" {
@@ -53,17 +28,18 @@ test "a direction mark or a byte order mark hides nothing, and stays only after 
   mark = each("\u{200e}", "\u{200f}", "\u{61c}", "\u{feff}")
   text = "{mark}A{mark}:{mark} {mark}wa{mark}h={mark}\n{mark}<0:05>{mark}\nA: {mark}=la{mark}"
   expect read(text).map(turns) == [["A1 wa{mark}h"], ["A1 la{mark}"]]
-  expect problems(text).is_empty()
+  expect read(text).flat_map(reports).is_empty()
 }
 
 test "a line that an editor has wrapped in a change of direction is read as any other" {
   (open, close) = each(("\u{202b}", "\u{202c}"), ("\u{2067}", "\u{2069}"))
   text = "A: wah=\n{open}<0:05>{close}\n{open}A: =la={close}\nA: =safi"
-  expect read(text).map(turns) == [["A1 wah"], ["A1 la safi"]] and problems(text).is_empty()
+  expect read(text).map(turns) == [["A1 wah"], ["A1 la safi"]]
+    and read(text).flat_map(reports).is_empty()
 }
 
 test "a direction mark inside a timestamp doesn't make it a word" {
-  expect timings("A: wah <\u{200e}0:05> la") == ["wah before(5000)", "la after(5000)"]
+  expect read("A: wah <\u{200e}0:05> la").flat_map(spans) == ["wah before(5000)", "la after(5000)"]
 }
 
 test "a direction mark in a lengthened word doesn't make its start a name" {
@@ -92,25 +68,25 @@ test "an empty transcript has no stretches" {
 test "words with no speaker are kept, and given to nobody" {
   text = "  wah\nA: la\nsafi"
   expect read(text).map(turns) == [["?1 wah", "?3 safi", "A2 la"]]
-  expect problems(text) == ["1 no_speaker", "3 no_speaker"]
+  expect read(text).flat_map(reports) == ["1:1 no_speaker", "3:1 no_speaker"]
 }
 
 test "a paragraph with a speaker mark in it isn't taken for a name" {
   paragraph = "{"wah ".repeat(500)}gal: safi"
-  expect problems(paragraph) == ["1 no_speaker"]
+  expect read(paragraph).flat_map(reports) == ["1:1 no_speaker"]
   expect read(paragraph).map(turns) == [["?1 {paragraph}"]]
 }
 
 test "a damaged timestamp is reported, and kept as it was typed" {
   text = "A: wah <3\nA: <0:75> la<1:2O>"
   expect read(text).map(turns) == [["A1 wah <3", "A2 <0:75> la<1:2O>"]]
-  expect problems(text) == ["2 bad_timestamp", "2 bad_timestamp"]
+  expect read(text).flat_map(reports) == ["2:4 bad_timestamp", "2:11 bad_timestamp"]
 }
 
 test "an interrupted turn is joined" {
   text = "A: mshit l=\nB: fin?=\nA: =ssou9=\nB: =ah\nA: =lbare7\nA: safi"
   expect read(text).map(turns) == [["A1 mshit l ssou9 lbare7", "A6 safi", "B2 fin? ah"]]
-  expect problems(text).is_empty()
+  expect read(text).flat_map(reports).is_empty()
 }
 
 test "a turn may break off after a word that ends as the mark begins" {
@@ -122,72 +98,76 @@ test "a turn may break off after a word that ends as the mark begins" {
 test "a turn that goes on after a timestamp keeps its first line" {
   text = "A: mshit=\n<0:05>\nB: ah\nA: =lbare7"
   expect read(text).map(turns) == [["A1 mshit"], ["B3 ah", "A1 lbare7"]]
-  expect problems(text).is_empty()
+  expect read(text).flat_map(reports).is_empty()
 }
 
 test "an indented line resumes its turn with or without a mark" {
   text = "A: mshit=\n  {each("", "=")}lbare7\nA: safi"
   expect read(text).map(turns) == [["A1 mshit lbare7", "A3 safi"]]
-  expect problems(text).is_empty()
+  expect read(text).flat_map(reports).is_empty()
 }
 
 test "a continuation mark without its partner is reported, and joins nothing" {
   text = "A: wa7ed=\nB: =jouj\nA: tlata\nA: =rb3a="
   expect read(text).map(turns) == [["A1 wa7ed", "A3 tlata", "A4 rb3a", "B2 jouj"]]
-  expect problems(text)
-    == ["1 never_resumed", "2 nothing_to_resume", "4 nothing_to_resume", "4 never_resumed"]
+  expect read(text).flat_map(reports)
+    == ["1:9 never_resumed", "2:4 nothing_to_resume", "4:4 nothing_to_resume", "4:9 never_resumed"]
 }
 
 test "turns follow one another, and share the time by their letters" {
-  expect timings("<0:10>\nA: wa=\nB: شنو\nA: =salam\n<0:20>")
-    == ["wa 10-12", "salam 15-20", "شنو 12-15"]
+  expect read("<0:10>\nA: wa=\nB: شنو\nA: =salam\n<0:20>").flat_map(spans)
+    == ["wa 10000-12000", "salam 15000-20000", "شنو 12000-15000"]
 }
 
 test "words beyond the first or the last timestamp get a bound, and no estimate" {
-  expect timings("A: wah <0:05> la") == ["wah before(5000)", "la after(5000)"]
-  expect timings("A: wah") == ["wah unknown"]
+  expect read("A: wah <0:05> la").flat_map(spans) == ["wah before(5000)", "la after(5000)"]
+  expect read("A: wah").flat_map(spans) == ["wah unknown"]
 }
 
 test "equal timestamps are taken to be rounded, and aren't reported" {
   text = "<0:05> A: wah <0:05>"
-  expect timings(text) == ["wah 5-5"] and problems(text).is_empty()
+  expect read(text).flat_map(spans) == ["wah 5000-5000"] and read(text).flat_map(reports).is_empty()
 }
 
 test "a mistyped timestamp spoils only the stretches beside it" {
   text = "<0:01>\nA: wa7ed\n<20:00>\nA: jouj\n<0:03>\nA: tlata\n<0:04>"
-  expect timings(text) == ["wa7ed 1-1200", "jouj impossible", "tlata 3-4"]
-  expect problems(text) == ["5 time_runs_backward(3:1)"]
+  expect read(text).flat_map(spans) == ["wa7ed 1000-1200000", "jouj impossible", "tlata 3000-4000"]
+  expect read(text).flat_map(reports) == ["5:1 time_runs_backward(3:1)"]
 }
 
 test "timestamps that run backward are reported even with no words between them" {
-  expect problems("<0:09>\n<0:08>") == ["2 time_runs_backward(1:1)"]
+  expect read("<0:09>\n<0:08>").flat_map(reports) == ["2:1 time_runs_backward(1:1)"]
 }
 
 test "overlapping words begin and end together" {
   text = "<0:00>\nA: sa[lam] 3li\nB: [la]\nA: ah\n<0:10>"
-  expect overlaps(text) == ["lam|la"] and problems(text).is_empty()
-  expect timings(text) == ["sa 0-2", "lam 2-5", "3li 5-8", "ah 8-10", "la 2-5"]
+  expect read(text).flat_map(overlaps) == ["lam|la"] and read(text).flat_map(reports).is_empty()
+  expect read(text).flat_map(spans)
+    == ["sa 0-2000", "lam 2000-5000", "3li 5000-8000", "ah 8000-10000", "la 2000-5000"]
 }
 
 test "one turn may be overlapped by several others" {
   text = "A: [a] b\n  [c] [d]\nB: [e] [f]\nC: [g] [h]\nB: [i]"
-  expect overlaps(text) == ["a|e", "c|f", "d|g", "i|h"] and problems(text).is_empty()
+  expect read(text).flat_map(overlaps) == ["a|e", "c|f", "d|g", "i|h"]
+    and read(text).flat_map(reports).is_empty()
 }
 
 test "a second kind of bracket brings in a third voice" {
   text = "A: [\{a}]\nB: [b]\nC: \{c}"
-  expect overlaps(text) == ["a|b", "a|c"] and problems(text).is_empty()
+  expect read(text).flat_map(overlaps) == ["a|b", "a|c"] and read(text).flat_map(reports).is_empty()
 }
 
 test "three voices begin and end together, in whichever order their brackets are typed" {
   line = "A: {each("[\{", "\{[")}a{each("}]", "]}")}"
-  expect timings("<0:00>\n{line}\nB: [b]\nC: c <0:03> \{d} <0:05> e\n<0:10>")
-    == ["a 3-5", "b 3-5", "c 0-3", "d 3-5", "e 5-10"]
+  expect read("<0:00>\n{line}\nB: [b]\nC: c <0:03> \{d} <0:05> e\n<0:10>").flat_map(spans)
+    == ["a 3000-5000", "b 3000-5000", "c 0-3000", "d 3000-5000", "e 5000-10000"]
 }
 
 test "overlaps that begin together for one speaker, and apart for the other, are reported" {
-  expect problems("A: \{[a}]\nB: [b \{c}]") == ["2 crossed_overlap(1:5)", "2 crossed_overlap(1:4)"]
-  expect problems("A: [\{a}]\nB: [b \{c}]") == ["2 crossed_overlap(1:4)", "2 crossed_overlap(1:5)"]
+  expect read("A: \{[a}]\nB: [b \{c}]").flat_map(reports)
+    == ["2:4 crossed_overlap(1:5)", "2:7 crossed_overlap(1:4)"]
+  expect read("A: [\{a}]\nB: [b \{c}]").flat_map(reports)
+    == ["2:4 crossed_overlap(1:4)", "2:7 crossed_overlap(1:5)"]
 }
 
 test "a word's overlaps are in order, however its brackets were opened" {
@@ -197,66 +177,70 @@ test "a word's overlaps are in order, however its brackets were opened" {
 
 test "an overlap may go on in a resumed turn" {
   text = "A: [a=\nB: [b c]\nA: =d] e"
-  expect overlaps(text) == ["a|d|b|c"] and problems(text).is_empty()
+  expect read(text).flat_map(overlaps) == ["a|d|b|c"] and read(text).flat_map(reports).is_empty()
 }
 
 test "a stray bracket is reported at its own line, and takes no later one's partner" {
   text = "A: [a]\nB: b\nB: [c]\nA: [d]\nA: e]"
-  expect overlaps(text) == ["d|c"]
-  expect problems(text) == ["1 unpaired_bracket", "5 unopened_bracket"]
+  expect read(text).flat_map(overlaps) == ["d|c"]
+  expect read(text).flat_map(reports) == ["1:4 unpaired_bracket", "5:5 unopened_bracket"]
 }
 
 test "a forgotten closing bracket doesn't cost its partner the overlap" {
   text = "A: [a [b]\nB: [c] [d]"
-  expect overlaps(text) == ["a|c", "b|d"] and problems(text) == ["1 unclosed_bracket"]
+  expect read(text).flat_map(overlaps) == ["a|c", "b|d"]
+    and read(text).flat_map(reports) == ["1:4 unclosed_bracket"]
 }
 
 test "brackets are never paired across a closed stretch" {
-  expect overlaps("A: [a]\n<0:05>\nB: [b]").is_empty()
-  expect problems("A: [a]\n<0:05>\nB: [b]") == ["1 unpaired_bracket", "3 unpaired_bracket"]
-  expect problems("A: [a\n<0:05>\n  b]")
-    == ["1 unclosed_bracket", "1 unpaired_bracket", "3 unopened_bracket"]
+  expect read("A: [a]\n<0:05>\nB: [b]").flat_map(overlaps).is_empty()
+  expect read("A: [a]\n<0:05>\nB: [b]").flat_map(reports)
+    == ["1:4 unpaired_bracket", "3:4 unpaired_bracket"]
+  expect read("A: [a\n<0:05>\n  b]").flat_map(reports)
+    == ["1:4 unclosed_bracket", "1:4 unpaired_bracket", "3:4 unopened_bracket"]
 }
 
 test "a timestamp amid an overlap times both speakers, and leaves the stretch open" {
   text = "<0:00> A: wa7ed [jouj] tlata\n<0:03> B: [ah] <0:04>\n<0:09> A: safi"
   expect read(text).map(stretch => (stretch.start, stretch.end)) == [(0, 9000), (9000, none)]
-  expect timings(text) == ["wa7ed 0-3", "jouj 3-4", "tlata 4-9", "ah 3-4", "safi after(9000)"]
-  expect problems(text).is_empty()
+  expect read(text).flat_map(spans)
+    == ["wa7ed 0-3000", "jouj 3000-4000", "tlata 4000-9000", "ah 3000-4000", "safi after(9000)"]
+  expect read(text).flat_map(reports).is_empty()
 }
 
 test "timestamps that contradict each other through an overlap are reported" {
   text = "<0:00>\nA: [a] b <0:03> c\nB: d <0:05> e [f]\n<0:09>"
-  expect problems(text) == ["2 time_runs_backward(3:6)"]
-  expect timings(text)
-    == ["a impossible", "b impossible", "c 5-9", "d 0-3", "e impossible", "f impossible"]
+  expect read(text).flat_map(reports) == ["2:10 time_runs_backward(3:6)"]
+  expect read(text).flat_map(spans)
+    == ["a impossible", "b impossible", "c 5000-9000", "d 0-3000", "e impossible", "f impossible"]
 }
 
 test "overlaps that cross are reported, and the words around them keep their times" {
   text = "<0:00>\nA: aaa [b] \{c} ddd\nB: \{e} [f]\n<0:10>"
-  expect problems(text) == ["3 crossed_overlap(2:12)", "3 crossed_overlap(2:8)"]
-  expect timings(text)
-    == ["aaa 0-3", "b impossible", "c impossible", "ddd 7-10", "e impossible", "f impossible"]
+  expect read(text).flat_map(reports) == ["3:4 crossed_overlap(2:12)", "3:8 crossed_overlap(2:8)"]
+  expect read(text).flat_map(spans) == [
+    "aaa 0-3000", "b impossible", "c impossible", "ddd 7000-10000", "e impossible", "f impossible",
+  ]
 }
 
 test "overlaps that cross at only one end are reported" {
-  expect problems("A: [a \{b] c}\nB: \{d [e] f}")
-    == ["2 crossed_overlap(1:7)", "2 crossed_overlap(1:4)"]
-  expect problems("A: [a \{b] c}\nB: [d \{e} f]")
-    == ["2 crossed_overlap(1:4)", "2 crossed_overlap(1:7)"]
+  expect read("A: [a \{b] c}\nB: \{d [e] f}").flat_map(reports)
+    == ["2:4 crossed_overlap(1:7)", "2:7 crossed_overlap(1:4)"]
+  expect read("A: [a \{b] c}\nB: [d \{e} f]").flat_map(reports)
+    == ["2:4 crossed_overlap(1:4)", "2:7 crossed_overlap(1:7)"]
 }
 
 test "empty brackets come back as an overlap if they pair, and are reported if they don't" {
   released = read("<0:01>\nA: []\nB: []\n<0:02>")
   expect released.map(stretch => (stretch.start, stretch.end)) == [(1000, 2000)]
   expect released[0].overlaps.map(each => (each.first.speaker, each.second.speaker)) == [("A", "B")]
-  expect problems("A: []") == ["1 unpaired_bracket"]
+  expect read("A: []").flat_map(reports) == ["1:4 unpaired_bracket"]
 }
 
 test "a damaged timestamp before a name doesn't make a new speaker" {
   text = "<1.2.3> A: wah"
   expect read(text).map(turns) == [["?1 <1.2.3> A: wah"]]
-  expect problems(text) == ["1 bad_timestamp", "1 no_speaker"]
+  expect read(text).flat_map(reports) == ["1:1 bad_timestamp", "1:1 no_speaker"]
 }
 
 test "each warning says where it is and what's wrong" {
@@ -275,16 +259,6 @@ test "each warning says where it is and what's wrong" {
   ]
 }
 
-fn outlines(text: Str) -> List<Text> { read(text).map(outline) }
-
-// Shows a stretch's ends in seconds, and the places of its overlaps and warnings.
-fn outline(stretch: Stretch) -> Text {
-  ends = [stretch.start, stretch.end].map(end => end.map(time => "{time / 1000}") else "?")
-  joined = stretch.overlaps.map(each => each.sides().map(side => "{side.place}").join(" with "))
-  warnings = stretch.warnings.map(warning => "{warning.place} {warning.problem}")
-  ([ends.join("-")] + joined + warnings).join(", ")
-}
-
 test "a stray bracket doesn't pair past the timestamp that leads the next line" {
   (second, third) = each(
     ("<0:20> B: wah w [fin]", "<0:22> A: [f rbat]"),
@@ -293,16 +267,10 @@ test "a stray bracket doesn't pair past the timestamp that leads the next line" 
 
   top = "<0:10> A: mshit [l ssou9]\n{second}"
   text = "{top}\n{third}\n<0:25>"
-  expect outlines(text) == ["10-20, 1:17 unpaired_bracket", "20-25, 2:17 with 3:11"]
-  expect timings(text) == [
-    "mshit 10-14",
-    "l 14-15",
-    "ssou9 15-20",
-    "wah 20-21",
-    "w 21-22",
-    "fin 22-25",
-    "f 22-22",
-    "rbat 22-25",
+  expect read(text).map(outline) == ["10-20, 1:17 unpaired_bracket", "20-25, 2:17 with 3:11"]
+  expect read(text).flat_map(spans) == [
+    "mshit 10000-14545", "l 14545-15454", "ssou9 15454-20000", "wah 20000-21500", "w 21500-22000",
+    "fin 22000-25000", "f 22000-22600", "rbat 22600-25000",
   ]
 
   var reader = Reader(survey())
@@ -312,35 +280,37 @@ test "a stray bracket doesn't pair past the timestamp that leads the next line" 
 
 test "a leading timestamp closes the stretch unless its line begins inside an overlap" {
   line = each("<0:12> B: \{ah} [fin]", "<0:12> B: =ah [fin]", "B: = <0:12> ah [fin]")
-  expect outlines("<0:10> A: mshit [l ssou9]\n{line}")[0].starts_with("10-12, 1:17 unpaired")
+  stretches = read("<0:10> A: mshit [l ssou9]\n{line}")
+  expect outline(stretches[0]).starts_with("10-12, 1:17 unpaired")
 }
 
 test "a line begins inside an overlap if any bracket before its first letter answers one" {
   text = "<0:10> A: mshit [l ssou9]\n<0:12> B: \{[ah]}\nC: \{fin}\n<0:15>"
-  expect outlines(text) == ["10-15, 1:17 with 2:12, 2:11 with 3:4"]
-  expect timings(text).has("ah 12-15")
+  expect read(text).map(outline) == ["10-15, 1:17 with 2:12, 2:11 with 3:4"]
+  expect read(text).flat_map(spans).has("ah 12000-15000")
 }
 
 test "a line begins inside an overlap if it resumes a turn that has a bracket open" {
   text = "<0:10> A: mshit [l ssou9=\nB: [ah wakha]\n<0:12> A: =dyal rbat]\n<0:15>"
-  expect outlines(text) == ["10-15, 1:17 with 2:4"]
+  expect read(text).map(outline) == ["10-15, 1:17 with 2:4"]
   expect read(text).map(turns) == [["A1 mshit l ssou9 dyal rbat", "B2 ah wakha"]]
 
-  dyal = words(read(text)[0]).first_where(word => word.text == "dyal") else never
-  expect dyal.timing is :estimated(time) and (time.earliest, time.latest) == (12_000, 15_000)
+  dyal = time_of(read(text)[0], "dyal")
+  expect (dyal.earliest, dyal.latest) == (12_000, 15_000)
 }
 
 test "a timestamp after a letter or a bracket doesn't lead its line" {
   top = "<0:10> A: mshit [l ssou9]"
-  expect outlines("{top}\nB: wah <0:12> [fin]\n<0:15>") == ["10-15, 1:17 with 2:15"]
-  expect outlines("{top}\nB: ] <0:12> wah [fin]\n<0:15>")
+  expect read("{top}\nB: wah <0:12> [fin]\n<0:15>").map(outline) == ["10-15, 1:17 with 2:15"]
+  expect read("{top}\nB: ] <0:12> wah [fin]\n<0:15>").map(outline)
     == ["10-15, 1:17 with 2:17, 2:4 unopened_bracket"]
 }
 
 test "a timestamp doesn't lead a line that has no name" {
   top = "<0:10> A: mshit [l ssou9]"
-  expect outlines("{top}\n  <0:12> wah\nB: [fin]\n<0:15>") == ["10-15, 1:17 with 3:4"]
-  expect outlines("{top}\n<0:12> wah [fin]\n<0:15>") == ["10-15, 1:17 with 2:12, 2:1 no_speaker"]
+  expect read("{top}\n  <0:12> wah\nB: [fin]\n<0:15>").map(outline) == ["10-15, 1:17 with 3:4"]
+  expect read("{top}\n<0:12> wah [fin]\n<0:15>").map(outline)
+    == ["10-15, 1:17 with 2:12, 2:1 no_speaker"]
 }
 
 test "a list is refused for its first name that could never be read" {
@@ -388,7 +358,7 @@ const mistyped = "Amina: salam\namina: wah\n<0;05> 3ziz: ah\nw gal: safi"
 test "text that isn't on the list is kept as speech, and reported at the margin" {
   [stretch] = read(mistyped, with_speakers(listed)) else never
   expect turns(stretch) == ["Amina1 salam", "?2 amina: wah", "?3 <0;05> 3ziz: ah", "?4 w gal: safi"]
-  expect stretch.warnings.map(warning => "{warning.place} {warning.problem}")
+  expect reports(stretch)
     == ["2:1 no_speaker", "3:1 bad_timestamp", "3:1 no_speaker", "4:1 no_speaker"]
 }
 
@@ -403,15 +373,6 @@ test "with no list, or an empty one, names are guessed" {
   expect turns(stretch) == ["Amina1 salam", "amina2 wah", "?3 <0;05> 3ziz: ah", "w gal4 safi"]
   expect reports(stretch) == ["3:1 bad_timestamp", "3:1 no_speaker"]
   expect read(mistyped, with_speakers([])) == [stretch]
-}
-
-fn word_in(stretch: Stretch, text: Str) -> Word {
-  words(stretch).first_where(word => word.text == text) else panic("the word was typed")
-}
-
-fn time_of(stretch: Stretch, text: Str) -> timelines.Estimate {
-  :estimated(time) = word_in(stretch, text).timing else panic("the word has an estimate")
-  time
 }
 
 test "brackets that are lined up make one overlap of three voices" {
@@ -436,7 +397,7 @@ test "brackets that are lined up make one overlap of three voices" {
   }
 
   expect end <= time_of(stretch, "f").start
-  expect outlines(text) == ["10-20, 2:10 with 3:10, 4:10 with 5:11, 6:11 unpaired_bracket"]
+  expect read(text).map(outline) == ["10-20, 2:10 with 3:10, 4:10 with 5:11, 6:11 unpaired_bracket"]
 }
 
 test "a bracket joins only the one that it's under, and none if it's a space off" {
@@ -459,9 +420,9 @@ test "a bracket doesn't join by chance, or with its own speaker or another kind"
     A:       [safi]
     C:       \{ah}
     """
-  overlaps = "1:10 with 2:10, 3:10 with 4:10 with 5:10"
+  joined = "1:10 with 2:10, 3:10 with 4:10 with 5:10"
   expect read(text, lined_up()).map(outline)
-    == ["?-?, {overlaps}, 6:10 unpaired_bracket, 7:10 unpaired_bracket"]
+    == ["?-?, {joined}, 6:10 unpaired_bracket, 7:10 unpaired_bracket"]
 }
 
 test "brackets are lined up by their width, and their places still count characters" {
@@ -525,9 +486,9 @@ test "each side of a crossed overlap but the first is reported, and names the fi
     <0:20>
     """
   [stretch] = read(text, lined_up()) else never
-  overlaps = "2:4 with 4:4 with 5:4, 2:14 with 3:14"
+  joined = "2:4 with 4:4 with 5:4, 2:14 with 3:14"
   warnings = "3:14 crossed_overlap(2:14), 4:4 crossed_overlap(2:4), 5:4 crossed_overlap(2:4)"
-  expect outline(stretch) == "10-20, {overlaps}, {warnings}"
+  expect outline(stretch) == "10-20, {joined}, {warnings}"
   expect words(stretch).size == 6 and words(stretch).all(word => word.timing is :impossible)
 }
 
@@ -560,39 +521,32 @@ test "a lined-up reader refuses the same notations and lists" {
   expect Reader.lined_up(Notation { ..survey(), speaker_end: "" }, []) fails BadNotation.empty_mark
 }
 
-// Shows each word with its times in milliseconds, as in "salam 1000-3000".
-fn spans(stretches: [Stretch]) -> List<Text> {
-  stretches.flat_map(words).map(word => match word.timing {
-    :estimated(time) => "{word.text} {time.start}-{time.end}"
-    else => "{word.text} {word.timing}"
-  })
-}
-
 const three_words = "<0:10>\nA: mshit l ssou9\n<0:12>"
 
 test "a step moves estimates to its nearest multiples, and leaves their bounds" {
   [stretch] = read(three_words, with_step(40)) else never
-  expect spans([stretch]) == ["mshit 10000-10920", "l 10920-11080", "ssou9 11080-12000"]
+  expect spans(stretch) == ["mshit 10000-10920", "l 10920-11080", "ssou9 11080-12000"]
   for word in ["mshit", "l", "ssou9"] {
     expect time_of(stretch, word).earliest == 10_000 and time_of(stretch, word).latest == 12_000
   }
 }
 
 test "a step of 1 is the same as none" {
-  expect spans(read(three_words)) == ["mshit 10000-10909", "l 10909-11090", "ssou9 11090-12000"]
+  expect read(three_words).flat_map(spans)
+    == ["mshit 10000-10909", "l 10909-11090", "ssou9 11090-12000"]
   expect read(three_words, with_step(1)) == read(three_words)
 }
 
 test "a word that a step leaves no time for still comes back, with no warning" {
   [stretch] = read(three_words, with_step(1000)) else never
-  expect spans([stretch]) == ["mshit 10000-11000", "l 11000-11000", "ssou9 11000-12000"]
+  expect spans(stretch) == ["mshit 10000-11000", "l 11000-11000", "ssou9 11000-12000"]
   expect stretch.warnings.is_empty()
 }
 
 test "a time that's halfway between two multiples goes to the later one" {
   text = "<0:10>\nA: ah\nB: la\n<0:15>"
-  expect spans(read(text)) == ["ah 10000-12500", "la 12500-15000"]
-  expect spans(read(text, with_step(1000))) == ["ah 10000-13000", "la 13000-15000"]
+  expect read(text).flat_map(spans) == ["ah 10000-12500", "la 12500-15000"]
+  expect read(text, with_step(1000)).flat_map(spans) == ["ah 10000-13000", "la 13000-15000"]
 }
 
 test "a step works in a lined-up transcript, with or without a list" {
@@ -608,7 +562,7 @@ test "a step works in a lined-up transcript, with or without a list" {
     """
   [stretch] = read(text, lined_up(speakers).with_step(100)) else never
   expect outline(stretch) == "10-20, 2:10 with 3:10 with 4:10, 5:11 with 6:11"
-  expect spans([stretch]) == [
+  expect spans(stretch) == [
     "mshit 10000-12200",
     "l 12200-12600",
     "ssou9 12600-14800",
@@ -626,7 +580,8 @@ test "a step works in a lined-up transcript, with or without a list" {
 test "a step gives no estimate to a word that has none" {
   text = "A: salam\n<0:10>\nB: labas\n<0:05>\nA: safi"
   stretches = read(text, with_step(500))
-  expect spans(stretches) == ["salam before(10000)", "labas impossible", "safi after(5000)"]
+  expect stretches.flat_map(spans)
+    == ["salam before(10000)", "labas impossible", "safi after(5000)"]
   expect stretches.map(outline) == ["?-10", "10-5, 4:1 time_runs_backward(2:1)", "5-?"]
   expect stretches == read(text)
 }
@@ -638,7 +593,7 @@ test "a step below 1 is refused" {
 
 test "multiples are counted from 0:00, and no time is moved past a timestamp" {
   [stretch] = read("<0:10.010> A: mshit l ssou9 <0:12.030>", with_step(40)) else never
-  expect spans([stretch]) == ["mshit 10040-10920", "l 10920-11120", "ssou9 11120-12000"]
+  expect spans(stretch) == ["mshit 10040-10920", "l 10920-11120", "ssou9 11120-12000"]
   expect (stretch.start, stretch.end) == (10_010, 12_030)
   expect time_of(stretch, "l").earliest == 10_010 and time_of(stretch, "l").latest == 12_030
 }
@@ -650,16 +605,16 @@ test "words keep their times if there's no multiple between their timestamps" {
 
 test "an overlap's sides begin together when one has a timestamp before the nearest multiple" {
   text = "<0:10>\nA: wakha [l <0:11.9> ssou9]\nB: [ah]\n<0:15>"
-  expect spans(read(text))
+  expect read(text).flat_map(spans)
     == ["wakha 10000-11583", "l 11583-11900", "ssou9 11900-15000", "ah 11583-15000"]
-  expect spans(read(text, with_step(1000)))
+  expect read(text, with_step(1000)).flat_map(spans)
     == ["wakha 10000-11000", "l 11000-11000", "ssou9 12000-15000", "ah 11000-15000"]
 }
 
 test "an overlap's sides end together when one has a timestamp after the nearest multiple" {
   text = "<0:10>\nA: [ah <0:11.1> l]\nB: [fin] mshiti lbare7\n<0:13>"
-  expect spans(read(text)).has("fin 10000-11246")
-  expect spans(read(text, with_step(1000))) == [
+  expect read(text).flat_map(spans).has("fin 10000-11246")
+  expect read(text, with_step(1000)).flat_map(spans) == [
     "ah 10000-11000",
     "l 12000-12000",
     "fin 10000-12000",
@@ -671,13 +626,8 @@ test "an overlap's sides end together when one has a timestamp after the nearest
 test "a step that's given late applies to the stretches that are yet to be released" {
   var reader = Reader(survey())
   expect reader.push("<0:10>\nA: ah\n").is_empty()
-  expect spans(read("B: la\n<0:15>", reader.with_step(1000)))
+  expect read("B: la\n<0:15>", reader.with_step(1000)).flat_map(spans)
     == ["ah 10000-13000", "la 13000-15000"]
-}
-
-// Shows each warning with its place, as in "2:1 no_speaker".
-fn reports(stretch: Stretch) -> List<Text> {
-  stretch.warnings.map(warning => "{warning.place} {warning.problem}")
 }
 
 test "a timestamp with a space in it makes no speaker, and takes no later line" {
@@ -713,16 +663,16 @@ test "a timestamp between two closing brackets times both" {
   [stretch] = read("<0:00>\nA: [mshit \{l ssou9} <0:05>]\n{below}") else never
   expect reports(stretch) == ["2:21 time_runs_backward(3:15)"]
   for word in ["ssou9", "wakha", "fin"] { expect time_of(stretch, word).end == 5000 }
-  expect spans([stretch]) == spans(read("<0:00>\nA: [mshit \{l ssou9}] <0:05>\n{below}"))
+  expect spans(stretch) == read("<0:00>\nA: [mshit \{l ssou9}] <0:05>\n{below}").flat_map(spans)
 }
 
 test "a timestamp between two opening brackets times both" {
   below = "B: [b]\nC: mshit l ssou9 \{c}\n<0:10>"
   [stretch] = read("<0:00>\nA: x [<0:02>\{a}]\n{below}") else never
   expect stretch.warnings.is_empty()
-  for word in ["a", "b", "c"] { expect spans([stretch]).has("{word} 2000-10000") }
+  for word in ["a", "b", "c"] { expect spans(stretch).has("{word} 2000-10000") }
   for word in ["x", "ssou9"] { expect time_of(stretch, word).end == 2000 }
-  expect spans([stretch]) == spans(read("<0:00>\nA: x [\{<0:02>a}]\n{below}"))
+  expect spans(stretch) == read("<0:00>\nA: x [\{<0:02>a}]\n{below}").flat_map(spans)
 }
 
 test "closing brackets that each have a timestamp keep their own" {
@@ -734,8 +684,8 @@ test "closing brackets that each have a timestamp keep their own" {
 
 test "a mark that has the same time as a word's start doesn't keep that from a multiple" {
   text = "<0:10>\nA: [wah]\nB: [<0:10.1> <0:10.2> ah <0:10.3> la]\n<0:15>"
-  expect spans(read(text)) == ["wah 10100-15000", "ah 10200-10300", "la 10300-15000"]
-  expect spans(read(text, with_step(1000)))
+  expect read(text).flat_map(spans) == ["wah 10100-15000", "ah 10200-10300", "la 10300-15000"]
+  expect read(text, with_step(1000)).flat_map(spans)
     == ["wah 11000-15000", "ah 10200-10300", "la 11000-15000"]
 }
 
@@ -756,22 +706,23 @@ test "a damaged timestamp that shares its marks with a bracket doesn't end the o
 }
 
 test "a direction mark stays in its word, and moves no estimate" {
-  expect spans(read("<0:10>\nA: ah\u{200f}\nB: la\n<0:15>"))
+  expect read("<0:10>\nA: ah\u{200f}\nB: la\n<0:15>").flat_map(spans)
     == ["ah\u{200f} 10000-12500", "la 12500-15000"]
-  expect spans(read("<0:10>\n\u{202b}A: ah\u{202c}\nB: la\n<0:15>"))
+  expect read("<0:10>\n\u{202b}A: ah\u{202c}\nB: la\n<0:15>").flat_map(spans)
     == ["ah\u{202c} 10000-12500", "la 12500-15000"]
-  expect spans(read("<0:10>\nA: و\u{2069}\u{200e} mshit\n<0:16>"))
+  expect read("<0:10>\nA: و\u{2069}\u{200e} mshit\n<0:16>").flat_map(spans)
     == ["و\u{2069}\u{200e} 10000-11000", "mshit 11000-16000"]
 }
 
 test "an accent, a vowel mark or a joiner counts as a letter in an estimate" {
   letter = each("\u{301}", "\u{64f}", "\u{200d}")
-  expect timings("<0:10>\nA: ah{letter}\nB: la\n<0:15>") == ["ah{letter} 10-13", "la 13-15"]
+  expect read("<0:10>\nA: ah{letter}\nB: la\n<0:15>").flat_map(spans)
+    == ["ah{letter} 10000-13000", "la 13000-15000"]
 }
 
 test "an invisible continuation mark that's a word of its own is timed as a word" {
   reader = Reader(Notation { ..survey(), turn_breaks: "\u{200f}" })
-  expect spans(read("<0:10>\nA: a \u{200f} b\n<0:11>", reader.with_step(40)))
+  expect read("<0:10>\nA: a \u{200f} b\n<0:11>", reader.with_step(40)).flat_map(spans)
     == ["a 10000-10320", "\u{200f} 10320-10680", "b 10680-11000"]
 }
 
@@ -785,6 +736,6 @@ test "a timestamp that runs backward only takes the times of words whose bounds 
 }
 
 test "a step may part words that end together in different stretches" {
-  expect spans(read("<0:10> A: a <0:12.010> b <0:12.010>", with_step(40)))
+  expect read("<0:10> A: a <0:12.010> b <0:12.010>", with_step(40)).flat_map(spans)
     == ["a 10000-12000", "b 12010-12010"]
 }
