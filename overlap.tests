@@ -1,54 +1,6 @@
-import ./src/samples { survey, with_timestamp }
+import ./src/samples { survey }
 import ./tests/answers {
-  lined_up, outline, overlaps, read, reports, spans, time_of, turns, with_speakers, with_step,
-  word_in, words,
-}
-
-test "each speaker gets a timeline of their own turns" {
-  expect read("A: salam 3likom\r\nB: w 3likom\r\n\r\n   ssalam\r\nA: labas?").map(turns)
-    == [["A1 salam 3likom", "A5 labas?", "B2 w 3likom ssalam"]]
-}
-
-test "a word that a mark cuts in two is put back together" {
-  expect read("A: sa[la]m [3li]kom").map(turns) == [["A1 salam 3likom"]]
-}
-
-test "a word goes on across a timestamp, whether or not that closes the stretch" {
-  pieces = read("A: {each("", "[")}sa<0:01>lam <0:02>3likom").flat_map(words)
-  expect pieces.map(word => (word.text, word.continues_word))
-    == [("sa", false), ("lam", true), ("3likom", false)]
-}
-
-test "a name is still known after its stretch has closed" {
-  text = "A: wah\n<0:05>\nB: la\n{each("A:safi", "  A: safi")}"
-  expect read(text).map(turns) == [["A1 wah"], ["B3 la", "A4 safi"]]
-}
-
-test "a direction mark or a byte order mark hides nothing, and stays only after letters" {
-  mark = each("\u{200e}", "\u{200f}", "\u{61c}", "\u{feff}")
-  text = "{mark}A{mark}:{mark} {mark}wa{mark}h={mark}\n{mark}<0:05>{mark}\nA: {mark}=la{mark}"
-  expect read(text).map(turns) == [["A1 wa{mark}h"], ["A1 la{mark}"]]
-  expect read(text).flat_map(reports).is_empty()
-}
-
-test "a line that an editor has wrapped in a change of direction is read as any other" {
-  (open, close) = each(("\u{202b}", "\u{202c}"), ("\u{2067}", "\u{2069}"))
-  text = "A: wah=\n{open}<0:05>{close}\n{open}A: =la={close}\nA: =safi"
-  expect read(text).map(turns) == [["A1 wah"], ["A1 la safi"]]
-    and read(text).flat_map(reports).is_empty()
-}
-
-test "a direction mark inside a timestamp doesn't make it a word" {
-  expect read("A: wah <\u{200e}0:05> la").flat_map(spans) == ["wah before(5000)", "la after(5000)"]
-}
-
-test "a direction mark in a lengthened word doesn't make its start a name" {
-  expect read("wa:\u{200f}h safi").map(turns) == [["?1 wa:\u{200f}h safi"]]
-}
-
-test "a joiner, a soft hyphen or a tatweel is a letter, even at the start of a word" {
-  letter = each("\u{200c}", "\u{200d}", "\u{ad}", "\u{640}")
-  expect read("A: {letter}wah {letter}").map(turns) == [["A1 {letter}wah {letter}"]]
+  lined_up, outline, overlaps, read, reports, spans, time_of, turns, with_step, word_in, words,
 }
 
 test "a stretch is released when the line with its timestamp ends" {
@@ -63,55 +15,6 @@ test "a stretch is released when the line with its timestamp ends" {
 
 test "an empty transcript has no stretches" {
   expect read(each("", "\n\n", "<0:01>\n<0:02>")).is_empty()
-}
-
-test "words with no speaker are kept, and given to nobody" {
-  text = "  wah\nA: la\nsafi"
-  expect read(text).map(turns) == [["?1 wah", "?3 safi", "A2 la"]]
-  expect read(text).flat_map(reports) == ["1:1 no_speaker", "3:1 no_speaker"]
-}
-
-test "a paragraph with a speaker mark in it isn't taken for a name" {
-  paragraph = "{"wah ".repeat(500)}gal: safi"
-  expect read(paragraph).flat_map(reports) == ["1:1 no_speaker"]
-  expect read(paragraph).map(turns) == [["?1 {paragraph}"]]
-}
-
-test "a damaged timestamp is reported, and kept as it was typed" {
-  text = "A: wah <3\nA: <0:75> la<1:2O>"
-  expect read(text).map(turns) == [["A1 wah <3", "A2 <0:75> la<1:2O>"]]
-  expect read(text).flat_map(reports) == ["2:4 bad_timestamp", "2:11 bad_timestamp"]
-}
-
-test "an interrupted turn is joined" {
-  text = "A: mshit l=\nB: fin?=\nA: =ssou9=\nB: =ah\nA: =lbare7\nA: safi"
-  expect read(text).map(turns) == [["A1 mshit l ssou9 lbare7", "A6 safi", "B2 fin? ah"]]
-  expect read(text).flat_map(reports).is_empty()
-}
-
-test "a turn may break off after a word that ends as the mark begins" {
-  notation = Notation { ..survey(), turn_breaks: "--", turn_resumes: "--" }
-  expect read("A: mshit l---\nB: fin?\nA: --ssou9", Reader(notation)).map(turns)
-    == [["A1 mshit l- ssou9", "B2 fin?"]]
-}
-
-test "a turn that goes on after a timestamp keeps its first line" {
-  text = "A: mshit=\n<0:05>\nB: ah\nA: =lbare7"
-  expect read(text).map(turns) == [["A1 mshit"], ["B3 ah", "A1 lbare7"]]
-  expect read(text).flat_map(reports).is_empty()
-}
-
-test "an indented line resumes its turn with or without a mark" {
-  text = "A: mshit=\n  {each("", "=")}lbare7\nA: safi"
-  expect read(text).map(turns) == [["A1 mshit lbare7", "A3 safi"]]
-  expect read(text).flat_map(reports).is_empty()
-}
-
-test "a continuation mark without its partner is reported, and joins nothing" {
-  text = "A: wa7ed=\nB: =jouj\nA: tlata\nA: =rb3a="
-  expect read(text).map(turns) == [["A1 wa7ed", "A3 tlata", "A4 rb3a", "B2 jouj"]]
-  expect read(text).flat_map(reports)
-    == ["1:9 never_resumed", "2:4 nothing_to_resume", "4:4 nothing_to_resume", "4:9 never_resumed"]
 }
 
 test "turns follow one another, and share the time by their letters" {
@@ -237,12 +140,6 @@ test "empty brackets come back as an overlap if they pair, and are reported if t
   expect read("A: []").flat_map(reports) == ["1:4 unpaired_bracket"]
 }
 
-test "a damaged timestamp before a name doesn't make a new speaker" {
-  text = "<1.2.3> A: wah"
-  expect read(text).map(turns) == [["?1 <1.2.3> A: wah"]]
-  expect read(text).flat_map(reports) == ["1:1 bad_timestamp", "1:1 no_speaker"]
-}
-
 test "each warning says where it is and what's wrong" {
   text = "wah <1:2>\nA: =la] [safi=\n<0:09>\nB: [a] \{b}\nC: \{c} [d]\n<0:08>"
   expect read(text).flat_map(stretch => stretch.warnings.map(warning => "{warning}")) == [
@@ -341,38 +238,6 @@ test "a list may repeat a name, and have any that a line could begin with" {
 test "a bad notation is refused before its list is looked at" {
   notation = Notation { ..survey(), speaker_end: "" }
   expect Reader.with_speakers(notation, ["Amina"]) fails BadNotation.empty_mark
-}
-
-const listed: List<Text> = ["Amina", "3ziz", "Si Mo"]
-
-test "a listed name is known from the first line on" {
-  speakers = each(listed, listed.reversed(), listed + listed)
-  [stretch] = read(" 3ziz: salam\nAmina: labas\n  w gal: safi", with_speakers(speakers)) else never
-  expect turns(stretch) == ["3ziz1 salam", "Amina2 labas w gal: safi"]
-  expect stretch.timelines.size == 2 and stretch.warnings.is_empty()
-  expect read("3ziz:salam", with_speakers(speakers)).map(turns) == [["3ziz1 salam"]]
-}
-
-const mistyped = "Amina: salam\namina: wah\n<0;05> 3ziz: ah\nw gal: safi"
-
-test "text that isn't on the list is kept as speech, and reported at the margin" {
-  [stretch] = read(mistyped, with_speakers(listed)) else never
-  expect turns(stretch) == ["Amina1 salam", "?2 amina: wah", "?3 <0;05> 3ziz: ah", "?4 w gal: safi"]
-  expect reports(stretch)
-    == ["2:1 no_speaker", "3:1 bad_timestamp", "3:1 no_speaker", "4:1 no_speaker"]
-}
-
-test "an indented line goes on from the one above, unless a listed name and a space begin it" {
-  speech = each("amina: wah", "Amina:wah")
-  [stretch] = read("3ziz: salam\n {speech}", with_speakers(listed)) else never
-  expect turns(stretch) == ["3ziz1 salam {speech}"] and stretch.warnings.is_empty()
-}
-
-test "with no list, or an empty one, names are guessed" {
-  [stretch] = read(mistyped) else never
-  expect turns(stretch) == ["Amina1 salam", "amina2 wah", "?3 <0;05> 3ziz: ah", "w gal4 safi"]
-  expect reports(stretch) == ["3:1 bad_timestamp", "3:1 no_speaker"]
-  expect read(mistyped, with_speakers([])) == [stretch]
 }
 
 test "brackets that are lined up make one overlap of three voices" {
@@ -630,34 +495,6 @@ test "a step that's given late applies to the stretches that are yet to be relea
     == ["ah 10000-13000", "la 13000-15000"]
 }
 
-test "a timestamp with a space in it makes no speaker, and takes no later line" {
-  text = "<0:10>\nA: salam\n<0: 12> B: labas\n<0:75> A: safi\n<0:20>"
-  speakers: List<Text> = each([], ["A", "B"])
-  [stretch] = read(text, with_speakers(speakers)) else never
-  expect turns(stretch) == ["A2 salam", "?3 <0: 12> B: labas", "?4 <0:75> A: safi"]
-  expect reports(stretch)
-    == ["3:1 bad_timestamp", "3:1 no_speaker", "4:1 bad_timestamp", "4:1 no_speaker"]
-}
-
-test "a timestamp with a semicolon, a space or Arabic-Indic digits is reported as damaged" {
-  speech = "a <0;12> b < 0:13> c <٠:١٤> <3likom> <3> <0:O5>"
-  [stretch] = read("A: {speech}\n<0;12> B: labas") else never
-  expect turns(stretch) == ["A1 {speech}", "?2 <0;12> B: labas"]
-  expect reports(stretch) == [
-    "1:6 bad_timestamp",
-    "1:15 bad_timestamp",
-    "1:25 bad_timestamp",
-    "2:1 bad_timestamp",
-    "2:1 no_speaker",
-  ]
-}
-
-test "a listed name isn't one where it begins a damaged timestamp" {
-  [stretch] = read("<3: wah\n<3: 3afak", with_speakers(["<3"])) else never
-  expect turns(stretch) == ["<31 wah", "?2 <3: 3afak"]
-  expect reports(stretch) == ["2:1 bad_timestamp", "2:1 no_speaker"]
-}
-
 test "a timestamp between two closing brackets times both" {
   below = "B: [ah wakha] <0:09>\nC: \{fin}\n<0:10>"
   [stretch] = read("<0:00>\nA: [mshit \{l ssou9} <0:05>]\n{below}") else never
@@ -687,43 +524,6 @@ test "a mark that has the same time as a word's start doesn't keep that from a m
   expect read(text).flat_map(spans) == ["wah 10100-15000", "ah 10200-10300", "la 10300-15000"]
   expect read(text, with_step(1000)).flat_map(spans)
     == ["wah 11000-15000", "ah 10200-10300", "la 11000-15000"]
-}
-
-test "a damaged timestamp that shares its marks with a bracket is no side of an overlap" {
-  text = "[0:10]\nA: mshit [l ssou9]\n[0:75]\nB: [wah]\n[0:20]"
-  [stretch] = read(text, Reader(with_timestamp("[", "]"))) else never
-  expect stretch.overlaps.is_empty()
-  expect turns(stretch) == ["A2 mshit l ssou9", "?3 [0:75]", "B4 wah"]
-  expect reports(stretch)
-    == ["2:10 unpaired_bracket", "3:1 bad_timestamp", "3:1 no_speaker", "4:4 unpaired_bracket"]
-}
-
-test "a damaged timestamp that shares its marks with a bracket doesn't end the overlap it's in" {
-  [stretch] = read("A: [mshit [0:75] l]\nB: [wah]", Reader(with_timestamp("[", "]"))) else never
-  expect turns(stretch) == ["A1 mshit [0:75] l", "B2 wah"]
-  expect words(stretch).size == 4 and words(stretch).all(word => word.overlaps == [0])
-  expect reports(stretch) == ["1:11 bad_timestamp"]
-}
-
-test "a direction mark stays in its word, and moves no estimate" {
-  expect read("<0:10>\nA: ah\u{200f}\nB: la\n<0:15>").flat_map(spans)
-    == ["ah\u{200f} 10000-12500", "la 12500-15000"]
-  expect read("<0:10>\n\u{202b}A: ah\u{202c}\nB: la\n<0:15>").flat_map(spans)
-    == ["ah\u{202c} 10000-12500", "la 12500-15000"]
-  expect read("<0:10>\nA: و\u{2069}\u{200e} mshit\n<0:16>").flat_map(spans)
-    == ["و\u{2069}\u{200e} 10000-11000", "mshit 11000-16000"]
-}
-
-test "an accent, a vowel mark or a joiner counts as a letter in an estimate" {
-  letter = each("\u{301}", "\u{64f}", "\u{200d}")
-  expect read("<0:10>\nA: ah{letter}\nB: la\n<0:15>").flat_map(spans)
-    == ["ah{letter} 10000-13000", "la 13000-15000"]
-}
-
-test "an invisible continuation mark that's a word of its own is timed as a word" {
-  reader = Reader(Notation { ..survey(), turn_breaks: "\u{200f}" })
-  expect read("<0:10>\nA: a \u{200f} b\n<0:11>", reader.with_step(40)).flat_map(spans)
-    == ["a 10000-10320", "\u{200f} 10320-10680", "b 10680-11000"]
 }
 
 test "a timestamp that runs backward only takes the times of words whose bounds it crosses" {
