@@ -1,8 +1,9 @@
 // Text that begins like a timestamp, and is reported and kept as words.
 
 import /overlap { Reader }
-import /src/samples { with_timestamp }
-import /tests/answers { read, reports, turns, with_speakers, words }
+import /src/notation { Brackets, Notation }
+import /src/samples { with_overlap, with_timestamp }
+import /tests/answers { overlaps, read, reports, turns, with_speakers, words }
 
 test "a damaged timestamp is reported, and kept as it was typed" {
   text = "A: wah <3\nA: <0:75> la<1:2O>"
@@ -58,4 +59,23 @@ test "a damaged timestamp that shares its marks with a bracket doesn't end the o
   expect turns(stretch) == ["A1 mshit [0:75] l", "B2 wah"]
   expect words(stretch).size == 4 and words(stretch).all(word => word.overlaps == [0])
   expect reports(stretch) == ["1:11 bad_timestamp"]
+}
+
+test "a good timestamp that a longer bracket takes part of is reported as damaged" {
+  notation = Notation { ..with_overlap("[[", "]]"), timestamp: Brackets { open: "[", close: "]" } }
+  [stretch] = read("A: [[0:05]]\nB: [[wah]]", Reader(notation)) else never
+  expect turns(stretch) == ["A1 0:05", "B2 wah"] and overlaps(stretch) == ["0:05|wah"]
+  expect reports(stretch) == ["1:4 bad_timestamp"]
+}
+
+test "a word with two damaged timestamps gets one warning, at its start" {
+  [stretch] = read("A: a<0:75><0;12> b") else never
+  expect words(stretch).map(word => word.text) == ["a<0:75><0;12>", "b"]
+  expect reports(stretch) == ["1:4 bad_timestamp"]
+}
+
+test "a timestamp with no separator isn't damaged, and can be part of a name" {
+  [stretch] = read("<012> A: safi") else never
+  expect stretch.timelines.map(timeline => timeline.speaker) == ["<012> A"]
+  expect turns(stretch) == ["<012> A1 safi"] and stretch.warnings.is_empty()
 }

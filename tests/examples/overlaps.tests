@@ -1,6 +1,8 @@
 // Which brackets pair in a transcript that isn't lined up, and what's reported of the others.
 
-import /tests/answers { overlaps, read, reports, spans, words }
+import /overlap { Reader }
+import /src/samples { with_overlap }
+import /tests/answers { overlaps, read, reports, spans, turns, words }
 
 test "overlapping words begin and end together" {
   text = "<0:00>\nA: sa[lam] 3li\nB: [la]\nA: ah\n<0:10>"
@@ -34,6 +36,21 @@ test "a word's overlaps are in order, however its brackets were opened" {
 test "an overlap may go on in a resumed turn" {
   text = "A: [a=\nB: [b c]\nA: =d] e"
   expect read(text).flat_map(overlaps) == ["a|d|b|c"] and read(text).flat_map(reports).is_empty()
+}
+
+test "a resuming mark with no broken turn keeps its line in an overlap that's open" {
+  [stretch] = read("<0:10>\nA: [mshit\nB: [ah]\nA: =l] dar\n<0:19>") else never
+  expect turns(stretch) == ["A2 mshit", "A4 l dar", "B3 ah"]
+  expect overlaps(stretch) == ["mshit|l|ah"] and reports(stretch) == ["4:4 nothing_to_resume"]
+  expect spans(stretch)
+    == ["mshit 10000-15000", "l 15000-16000", "dar 16000-19000", "ah 10000-16000"]
+}
+
+test "a numbered bracket takes the digit that a word begins with" {
+  [stretch] = read("A: [3likom]", Reader(with_overlap("[3", "3]"))) else never
+  expect words(stretch).map(word => "{word.text} {word.place}") == ["likom 1:6"]
+  expect reports(stretch)
+    == ["1:4 unclosed_bracket", "1:4 unpaired_bracket", "1:11 unopened_bracket"]
 }
 
 test "a stray bracket is reported at its own line, and takes no later one's partner" {

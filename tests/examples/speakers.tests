@@ -55,3 +55,8 @@ test "with no list, or an empty one, names are guessed" {
   expect reports(stretch) == ["3:1 bad_timestamp", "3:1 no_speaker"]
   expect read(mistyped, with_speakers([])) == [stretch]
 }
+
+test "a line break that isn't LF is white space, so the next words go to the speaker before" {
+  [stretch] = read("A: salam{each("\u{2028}", "\u{b}", "\r")}B: labas") else never
+  expect turns(stretch) == ["A1 salam B: labas"] and stretch.warnings.is_empty()
+}

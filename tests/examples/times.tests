@@ -1,6 +1,6 @@
 // What timestamps say about the words and the brackets around them.
 
-import /tests/answers { read, reports, spans, time_of, words }
+import /tests/answers { overlaps, read, reports, spans, time_of, words }
 
 test "turns follow one another, and share the time by their letters" {
   expect read("<0:10>\nA: wa=\nB: شنو\nA: =salam\n<0:20>").flat_map(spans)
@@ -73,4 +73,19 @@ test "closing brackets that each have a timestamp keep their own" {
   [stretch] = read(text) else never
   expect stretch.warnings.is_empty()
   expect ["ssou9", "fin", "wakha"].map(word => time_of(stretch, word).end) == [5000, 5000, 9000]
+}
+
+test "a timestamp between a closing and an opening bracket times only the first" {
+  [stretch] = read("<0:00>\nA: [wah] <0:04> [la]\nB: [ah] safi [iyeh]\n<0:10>") else never
+  expect overlaps(stretch) == ["wah|ah", "la|iyeh"] and stretch.warnings.is_empty()
+  expect spans(stretch)
+    == ["wah 0-4000", "la 7000-10000", "ah 0-4000", "safi 4000-7000", "iyeh 7000-10000"]
+}
+
+test "a timestamp that closes a stretch doesn't time the bracket after it" {
+  [first, second] = read("<0:00>\nA: a <0:03> [b]\nB: c [d]\n<0:09>") else never
+  expect spans(first) == ["a 0-3000"]
+  expect spans(second) == ["b 6000-9000", "c 3000-6000", "d 6000-9000"]
+  expect overlaps(second) == ["b|d"]
+  expect first.warnings.is_empty() and second.warnings.is_empty()
 }

@@ -33,6 +33,15 @@ fn names_a_file_that_it_cannot_open() {
 }
 
 #[test]
+fn prints_only_its_usage_for_two_files() {
+    let output = run(&["souk.txt", "mshit.txt"]);
+    assert_eq!(output.status.code(), Some(1));
+    let usage = "usage: importer [--lined-up] [--speaker NAME]... [--step MS] [FILE]\n";
+    assert_eq!(String::from_utf8(output.stderr).unwrap(), usage);
+    assert!(output.stdout.is_empty());
+}
+
+#[test]
 fn takes_any_number_of_speakers_on_either_side_of_the_file() {
     let output =
         run(&["--speaker", "3ziz", "souk.txt", "--speaker", "Si Mo", "--speaker", "Amina"]);
@@ -83,6 +92,15 @@ fn gives_estimates_in_multiples_of_a_step() {
     let output = run(&["--step", "40", "mshit.txt"]);
     assert!(output.status.success());
     assert_eq!(String::from_utf8(output.stdout).unwrap(), include_str!("mshit.expected"));
+}
+
+#[test]
+fn takes_only_the_last_of_several_steps() {
+    for first in ["1000", "0"] {
+        let output = run(&["--step", first, "--step", "40", "mshit.txt"]);
+        assert!(output.status.success());
+        assert_eq!(String::from_utf8(output.stdout).unwrap(), include_str!("mshit.expected"));
+    }
 }
 
 #[test]
