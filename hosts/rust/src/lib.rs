@@ -17,28 +17,8 @@ pub fn survey_notation() -> Notation {
     }
 }
 
-/// Reads a transcript, and hands over each stretch as soon as it's closed. If `speakers` is
-/// empty, their names are guessed.
-pub fn import(
-    input: impl BufRead,
-    notation: &Notation,
-    speakers: &[String],
-    on_stretch: impl FnMut(Stretch) -> Result<(), Box<dyn Error>>,
-) -> Result<(), Box<dyn Error>> {
-    feed(Reader::with_speakers(notation, speakers)?, input, on_stretch)
-}
-
-/// Does as `import` does, for a transcript whose brackets are typed one under another.
-pub fn import_lined_up(
-    input: impl BufRead,
-    notation: &Notation,
-    speakers: &[String],
-    on_stretch: impl FnMut(Stretch) -> Result<(), Box<dyn Error>>,
-) -> Result<(), Box<dyn Error>> {
-    feed(Reader::lined_up(notation, speakers)?, input, on_stretch)
-}
-
-/// Does as `import` does, with a reader that the caller has made, such as one that has a step.
+/// Gives a transcript to the reader a line at a time, and hands over each stretch as soon as it's
+/// closed. The caller makes the reader, and so chooses the speakers, the layout and the step.
 pub fn feed(
     mut reader: Reader,
     mut input: impl BufRead,

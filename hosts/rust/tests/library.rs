@@ -1,11 +1,15 @@
 //! Calls the library as an importer would.
 
-use importer::{feed, import, import_lined_up, survey_notation};
+use importer::{feed, survey_notation};
 use stet_overlap::{stet, BadNotation, BadStep, Place, Problem, Reader, Stretch, Timing, Warning};
 
-fn read(text: &str) -> Vec<Stretch> {
+fn survey_reader() -> Reader {
+    Reader::new(&survey_notation()).unwrap()
+}
+
+fn read(reader: Reader, text: &str) -> Vec<Stretch> {
     let mut stretches = Vec::new();
-    import(text.as_bytes(), &survey_notation(), &[], |stretch| {
+    feed(reader, text.as_bytes(), |stretch| {
         stretches.push(stretch);
         Ok(())
     })
@@ -15,7 +19,7 @@ fn read(text: &str) -> Vec<Stretch> {
 
 #[test]
 fn spelling_survives_in_both_scripts() {
-    let stretches = read("أمينة: شْنُو كاين؟\n3ziz: wa::lo, l7am[dullah]");
+    let stretches = read(survey_reader(), "أمينة: شْنُو كاين؟\n3ziz: wa::lo, l7am[dullah]");
     let [amina, aziz] = &stretches[0].timelines[..] else { panic!("{stretches:?}") };
     assert_eq!(amina.speaker.as_deref(), Some("أمينة"));
     assert_eq!(amina.turns[0].spelling().unwrap(), "شْنُو كاين؟");
@@ -24,7 +28,7 @@ fn spelling_survives_in_both_scripts() {
 
 #[test]
 fn a_stretch_is_released_before_the_transcript_ends() {
-    let mut reader = Reader::new(&survey_notation()).unwrap();
+    let mut reader = survey_reader();
     assert!(reader.push("<0:01>\nA: wah\n<0:").unwrap().is_empty());
 
     let released = reader.push("02>\nB: la").unwrap();
@@ -43,7 +47,7 @@ fn an_ambiguous_notation_is_refused() {
 
 #[test]
 fn a_step_below_1_is_refused() {
-    let reader = Reader::new(&survey_notation()).unwrap();
+    let reader = survey_reader();
     let Err(stet::Error::Failed(why)) = reader.with_step(0) else { panic!("it was accepted") };
     assert_eq!(why, BadStep { step: 0 });
 }
@@ -51,13 +55,13 @@ fn a_step_below_1_is_refused() {
 #[test]
 fn text_that_is_not_utf8_is_refused_at_its_line() {
     let text = b"A: wah\nB: caf\xe9\n";
-    let error = import(&text[..], &survey_notation(), &[], |_| Ok(())).unwrap_err();
+    let error = feed(survey_reader(), &text[..], |_| Ok(())).unwrap_err();
     assert!(error.to_string().starts_with("line 2: "), "{error}");
 }
 
 #[test]
 fn a_bracket_is_not_paired_across_a_closed_stretch() {
-    let stretches = read("A: [wah]\n<0:05>\nB: [la]");
+    let stretches = read(survey_reader(), "A: [wah]\n<0:05>\nB: [la]");
     let unpaired =
         |line| [Warning { place: Place { line, column: 4 }, problem: Problem::UnpairedBracket }];
     assert_eq!(stretches[0].warnings, unpaired(1));
@@ -68,7 +72,9 @@ fn a_bracket_is_not_paired_across_a_closed_stretch() {
 #[test]
 fn a_stretch_of_300_000_words_is_timed_in_order() {
     let talk = "A: mshit [l] ssou9=\nB: [fin?]\nA: =shrit 7out\n".repeat(50_000);
-    let [stretch] = &read(&format!("<0:00>\n{talk}<40:00:00>"))[..] else { panic!("not one") };
+    let stretches = read(survey_reader(), &format!("<0:00>\n{talk}<40:00:00>"));
+
+    let [stretch] = &stretches[..] else { panic!("not one stretch") };
     assert_eq!((stretch.overlaps.len(), stretch.warnings.len()), (50_000, 0));
 
     let mut now = 0;
@@ -84,13 +90,8 @@ fn a_stretch_of_300_000_words_is_timed_in_order() {
 #[test]
 fn a_stretch_of_300_000_words_is_moved_to_a_step_in_order() {
     let talk = "A: mshit [l] ssou9=\nB: [fin?]\nA: =shrit 7out\n".repeat(50_000);
-    let reader = Reader::new(&survey_notation()).unwrap().with_step(3_600_000).unwrap();
-    let mut stretches = Vec::new();
-    feed(reader, format!("<0:01>\n{talk}<39:59:59>").as_bytes(), |each| {
-        stretches.push(each);
-        Ok(())
-    })
-    .unwrap();
+    let reader = survey_reader().with_step(3_600_000).unwrap();
+    let stretches = read(reader, &format!("<0:01>\n{talk}<39:59:59>"));
 
     let [stretch] = &stretches[..] else { panic!("not one stretch") };
     let mut now = 3_600_000;
@@ -106,12 +107,8 @@ fn a_stretch_of_300_000_words_is_moved_to_a_step_in_order() {
 fn an_overlap_of_100_000_voices_has_its_sides_in_order_and_one_time() {
     let names: Vec<String> = (0..100_000).map(|number| format!("{number:05}")).collect();
     let talk: String = names.iter().map(|name| format!("{name}: [wah]\n")).collect();
-    let mut stretches = Vec::new();
-    import_lined_up(format!("<0:10>\n{talk}<0:20>").as_bytes(), &survey_notation(), &[], |each| {
-        stretches.push(each);
-        Ok(())
-    })
-    .unwrap();
+    let reader = Reader::lined_up(&survey_notation(), &[]).unwrap();
+    let stretches = read(reader, &format!("<0:10>\n{talk}<0:20>"));
 
     let [stretch] = &stretches[..] else { panic!("not one stretch") };
     let [overlap] = &stretch.overlaps[..] else { panic!("not one overlap") };
