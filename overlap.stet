@@ -208,7 +208,7 @@ fn Reader.read_speech(edit self, line: Line) {
   claim if (old self).honors_layout() { @honors_layout() }
 
   if line.opening is :named(name) { @names.add(name) }
-  var warnings = line.bad_timestamps.map(place => Warning { place, problem: :bad_timestamp })
+  var warnings = line.damaged_timestamps.map(place => Warning { place, problem: :bad_timestamp })
   turn = @turns.follow(line, edit warnings)
   @draft.warn(warnings)
   @draft.begin_line(turn.speaker, line)

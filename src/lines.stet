@@ -1,6 +1,7 @@
 // Works out whose speech a line holds, and where each part of it is.
 
 import unicode
+import ./damage { has_damage, is_reported_as_damaged }
 import ./invisibles { first_visible, is_blank }
 import ./notation { Notation }
 import ./readings { Reading }
@@ -32,7 +33,7 @@ pub data Line {
   opening: Opening,
   // These cover all but the name and its mark.
   pieces: List<Piece>,
-  bad_timestamps: List<Place>,
+  damaged_timestamps: List<Place>,
   reading: ProofOnly<Reading>,
 }
 
@@ -112,7 +113,14 @@ pub fn read(
 
   (opening, found) = split_off_name(text, notation, known_names, listed)
   spec reading = Reading { text, opening, tokens: found }
-  var line = Line { number, opening, pieces: [], bad_timestamps: [], reading: proof_only(reading) }
+  var line = Line {
+    number,
+    opening,
+    pieces: [],
+    damaged_timestamps: [],
+    reading: proof_only(reading),
+  }
+
   var column = 1, position: Size = 0, counted = 0
   for at, token in found {
     invariant 0 <= counted <= text.size and column == 1 + text.bytes[..counted].char_count()
@@ -130,19 +138,10 @@ pub fn read(
       position,
     })
 
-    if has_bad_timestamp(text, token, notation) { line.bad_timestamps.push(place) }
+    if is_reported_as_damaged(token, text, notation) { line.damaged_timestamps.push(place) }
   }
 
   line
-}
-
-fn has_bad_timestamp(line: [u8], token: Token, notation: Notation) -> Bool {
-  if token.kind is :timestamp(_) { return false }
-  for at in token.start..token.end {
-    if notation.begins_like_timestamp(line[at..]) { return true }
-  }
-
-  false
 }
 
 fn split_off_name(
@@ -190,14 +189,6 @@ fn split_off_name(
   (if is_indented { :indented } else { :nameless }, whole)
 }
 
-// Whether a damaged timestamp begins in this part of the line. It may end beyond it, as "<0: 12>"
-// goes on past what looks like a name and its mark.
-fn has_damage(line: [u8], start: Size, end: Size, notation: Notation) -> Bool {
-  claim result or notation.is_undamaged(line, start, end)
-
-  any at in start..end { notation.damaged_timestamp_at(line[at..]) is not none }
-}
-
 // The mark after a name may be a letter too, as in "wa:h", so it takes two of three signs.
 table is_name(is_indented: Bool, is_spaced: Bool, is_known: Bool) -> Bool {
   false | true  | _    => true
@@ -217,7 +208,8 @@ pub fn can_be_name(text: Str, notation: Notation) -> Bool {
 
 fn is_plain(name: Str, notation: Notation) -> Bool {
   not name.is_empty() and tokens.split(name, 0, notation).all(token => {
-    token.kind is :letters | :space | :invisible and not has_bad_timestamp(name, token, notation)
+    token.kind is :letters | :space | :invisible
+      and not is_reported_as_damaged(token, name, notation)
   })
 }
 

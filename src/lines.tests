@@ -50,7 +50,7 @@ test "names are compared exactly" {
 
 test "a damaged timestamp is found even if it begins with an overlap's bracket" {
   line = read("A: [0:75] [wah]", 1, with_timestamp("[", "]"), Set(), Set())
-  expect line.bad_timestamps == [Place { line: 1, column: 4 }]
+  expect line.damaged_timestamps == [Place { line: 1, column: 4 }]
 }
 
 test "a line without speech is silent" {

@@ -90,24 +90,3 @@ pub spec fn Notation.is_timestamp(self, text: [u8], time: Millis) -> Bool {
     and times.has_only_a_time(inside)
     and if times.parse(times.visible(inside)) returns parsed { parsed == time }
 }
-
-// Whether `text` begins as a timestamp does, whether or not it goes on to be one.
-pub fn Notation.begins_like_timestamp(self, text: [u8]) -> Bool {
-  text.strip_prefix(@timestamp.open) is some(inside) and times.likeness_at(inside) is not none
-}
-
-// Returns the size of the damaged timestamp that `text` begins with, as far as the first digit
-// after its separator.
-pub fn Notation.damaged_timestamp_at(self, text: [u8]) -> Size? {
-  size = try times.likeness_at(try text.strip_prefix(@timestamp.open))
-  if @timestamp_at(text) is none { @timestamp.open.size + size } else { none }
-}
-
-// Whether no damaged timestamp begins in this part of the line.
-pub spec fn Notation.is_undamaged(self, line: [u8], start: Int, end: Int) -> Bool {
-  every at in start..end {
-    if 0 <= at <= line.size <= Size.max_items() {
-      if @damaged_timestamp_at(line[at..]) returns found { found is none }
-    }
-  }
-}

@@ -1,5 +1,6 @@
 // Says what it is to read a line faithfully. Only claims use this, and none of it is built.
 
+import ./damage { is_undamaged }
 import ./lines { Opening }
 import ./notation { Notation }
 import ./timelines { Said }
@@ -69,7 +70,7 @@ pub spec fn Reading.has_label_after(self, lead: Int, name: [u8], notation: Notat
     and covers(@tokens[lead..], end, @text.size)
     and start <= end <= @text.size
     and is_label(@text[start..end], name, notation.speaker_end)
-    and notation.is_undamaged(@text, start, end)
+    and is_undamaged(@text, start, end, notation)
 }
 
 spec fn is_wordless(token: Token) -> Bool { token.kind is :space | :invisible | :timestamp(_) }

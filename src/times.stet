@@ -1,6 +1,6 @@
 // Reads the times that timestamps hold.
 
-import ./invisibles { is_blank, is_in_invisible, is_invisible }
+import ./invisibles { is_in_invisible, is_invisible }
 
 // Milliseconds since the recording began.
 pub type Millis = Int where it >= 0
@@ -57,27 +57,4 @@ fn parse_fraction(text: [u8]) -> Int? {
   if text.skip(0, digits) < text.size { return none }
   kept = text.first_items(3)
   (try kept.parse_digits(10)) * 10.pow(3 - kept.size)
-}
-
-// If the text begins as a time does, with digits, a separator and another digit, returns the size
-// of those. This allows for slips that `parse` doesn't: white space, a semicolon and Arabic-Indic
-// digits.
-pub fn likeness_at(text: [u8]) -> Size? {
-  start = skip(text, 0, is_blank)
-  end = skip(text, start, c => is_digit(c) or is_invisible(c))
-  separator = skip(text, end, is_blank)
-  if start == end or text[separator..] is not [':' | ';' | '.' | ',', ..] { return none }
-
-  last = skip(text, separator + 1, is_blank)
-  (c, size) = try text.decode_char(last)
-  if is_digit(c) { last + size } else { none }
-}
-
-fn is_digit(c: Char) -> Bool { c is '0'..='9' | '\u{660}'..='\u{669}' }
-
-// Returns where a run of such characters ends.
-fn skip(text: [u8], start: Size, is_skipped: fn(Char) -> Bool) -> Size {
-  var end = start
-  while text.decode_char(end) is some((c, size)) and is_skipped(c) { end += size }
-  end
 }

@@ -20,9 +20,3 @@ test "a printed time reads back the same" (time: Millis) {
   printed = "{time / 60_000}:{(time / 1000 % 60).zero_pad(2)}.{(time % 1000).zero_pad(3)}"
   expect parse(printed) == time
 }
-
-test "a word that begins with a digit doesn't look like a time" {
-  start = each("1:2", "12.5", "0,1", "0;1", " 0 : 1", "٠:٩")
-  expect likeness_at(start + each("", "x", "5")) == start.size
-  expect likeness_at(each("", "3afak", "3:afak", "7.", ":10", "1 2:30", "0::1", "۴:۴")) is none
-}

@@ -1,6 +1,6 @@
 // Splits a line of speech into letters, white space and the notation's marks.
 
-import ./damage { Damage }
+import ./damage { Damage, is_undamaged }
 import ./invisibles { is_invisible }
 import ./notation { Notation }
 import ./times { Millis }
@@ -70,7 +70,7 @@ pub spec fn is_spelled(token: Token, line: [u8], notation: Notation) -> Bool {
 
 // Whether no damaged timestamp begins in the token, if it's a bracket.
 pub spec fn spares_damage(token: Token, line: [u8], notation: Notation) -> Bool {
-  if token.kind is :opens(_) | :closes(_) { notation.is_undamaged(line, token.start, token.end) }
+  if token.kind is :opens(_) | :closes(_) { is_undamaged(line, token.start, token.end, notation) }
 }
 
 spec fn spells(text: [u8], kind: Kind, notation: Notation) -> Bool {
@@ -90,17 +90,20 @@ spec fn spells(text: [u8], kind: Kind, notation: Notation) -> Bool {
 // then a single character.
 fn token_at(line: [u8], at: Size, notation: Notation, damage: Damage) -> (Kind, Size) {
   proved require at <= line.size
-  proved require not damage.is_before(at) or notation.is_undamaged(line, at, at + 1)
+  proved require not damage.is_before(at) or is_undamaged(line, at, at + 1, notation)
 
-  claim if result.0 is :opens(_) | :closes(_) { notation.is_undamaged(line, at, at + result.1) }
+  claim if result.0 is :opens(_) | :closes(_) { is_undamaged(line, at, at + result.1, notation) }
   claim at + result.1 <= line.size and spells(line[at..at + result.1], result.0, notation)
   claim result.0 is not :resumes | :breaks
 
   text = line[at..]
   if notation.timestamp_at(text) is some((time, size)) { return (:timestamp(time), size) }
-  if longest_mark(text, notation) is some((_, size))
-      and longest_mark(text[..damage.room(line, at, size, notation)], notation) is some(mark) {
-    return mark
+  if longest_mark(text, notation) is some((kind, size)) {
+    // Few characters begin a mark, so damage is only looked for inside one that has been found. If
+    // it's there, a shorter mark may still fit before it, as "[" does in "[[0:75]]".
+    room = damage.room(line, at, size, notation)
+    if room == size { return (kind, size) }
+    if longest_mark(text[..room], notation) is some(shorter) { return shorter }
   }
 
   (c, size) = text.decode_char(0) else panic("tokens end between characters")

@@ -68,7 +68,7 @@ pub fn sections(script: Script) -> List<Section> {
 }
 
 fn damaged_timestamps(row: Row) -> List<Warning> {
-  damaged = row.items.filter(typed => typed.looks_like_time)
+  damaged = row.items.filter(typed => typed.is_damaged)
   damaged.map(typed => Warning { place: typed.place, problem: :bad_timestamp })
 }
 

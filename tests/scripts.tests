@@ -13,14 +13,8 @@ pub type Item = word(Text) | opens(Int) | closes(Int) | timestamp(Int) | resumes
 // A `silent` line is blank, or has only timestamps.
 pub type Opening = named | indented | nameless | silent
 
-// `looks_like_time` is for a word that has a damaged timestamp in it.
-pub data Typed {
-  item: Item,
-  place: Place,
-  position: Int,
-  follows_space: Bool,
-  looks_like_time: Bool,
-}
+// `is_damaged` is for a word that has a damaged timestamp in it.
+pub data Typed { item: Item, place: Place, position: Int, follows_space: Bool, is_damaged: Bool }
 
 // What the typist meant by one line.
 pub data Row { opening: Opening, speaker: Text?, items: List<Typed> }
@@ -228,9 +222,9 @@ fn Typist.type_item(edit self, item: Item, may_space: Bool) {
   if may_space and not follows_word { @maybe_invisible() }
 
   place = Place { line: @line_number, column: @line.char_count() + 1 }
-  looks_like_time = item is :word(_) and damaged_times.any(time => text.contains(time))
+  is_damaged = item is :word(_) and damaged_times.any(time => text.contains(time))
   position = width(@line.char_list())
-  @items.push(Typed { item, place, position, follows_space, looks_like_time })
+  @items.push(Typed { item, place, position, follows_space, is_damaged })
   @line.add(text)
 }
 
