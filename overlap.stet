@@ -4,6 +4,7 @@ part src/reader_proofs
 
 import ./src/bounds { Stamp }
 import ./src/lines { Line, Piece }
+import ./src/names { can_be_name }
 import ./src/notation { BadNotation, Notation }
 import ./src/pairing { Layout, Pairing, Stance }
 import ./src/readings { Reading }
@@ -86,7 +87,7 @@ export fn Reader.lined_up(notation: Notation, speakers: [Text]) -> Reader
 fn new_reader(notation: Notation, speakers: [Text], layout: Layout) -> Reader {
   notation.validate()
   for name in speakers {
-    if not lines.can_be_name(name, notation) { fail BadName { name } }
+    if not can_be_name(name, notation) { fail BadName { name } }
   }
 
   Reader { notation, speakers: Set.of(speakers), draft: Draft(none, layout) }

@@ -1,18 +1,13 @@
 // Works out whose speech a line holds, and where each part of it is.
 
-import unicode
-import ./damage { has_damage, is_reported_as_damaged }
-import ./invisibles { first_visible, is_blank }
+import ./damage { is_reported_as_damaged }
+import ./names { longest_name }
 import ./notation { Notation }
 import ./readings { Reading }
 import ./timelines { Said }
 import ./tokens { Kind, Token }
 import ./warnings { Place }
 import ./widths
-
-// In characters. Each word and overlap has a copy of its speaker's name, so with no limit, memory
-// could grow with the square of a line's length.
-const longest_name = 200
 
 pub type Opening =
   // The line begins with this speaker's name.
@@ -95,8 +90,7 @@ pub fn Line.before_first_letter(self) -> [Piece] {
   @pieces[..(@pieces.find_where(piece => piece.kind is :letters) else @pieces.size)]
 }
 
-// `known_names` are those that earlier lines began with. If `listed` has any names, those are known
-// too, and no other text is a name.
+// `known_names` and `listed` are as `names.label_at` takes them.
 pub fn read(
   text: Str,
   number: Int,
@@ -154,72 +148,20 @@ fn split_off_name(
   claim if result.0 is :named(name) { name.char_count() <= longest_name }
   claim if result.0 is :named(name) { listed.is_empty() or listed.has(name) }
 
-  is_indented = first_visible(text) is some(first) and first.is_space()
-
   // Timestamps may come before the name.
   whole = tokens.split(text, 0, notation)
   lead = whole.find_where(token => token.kind is not :space | :invisible | :timestamp(_))
     else return (:silent, whole)
+  label = names.label_at(text, whole[lead].start, notation, known_names, listed)
+    else return (if names.is_indented(text) { :indented } else { :nameless }, whole)
 
-  (typed_name, rest) = text[whole[lead].start..].cut_text(notation.speaker_end)
-  name = trim_blanks(typed_name)
-  if rest is some(speech) and name.char_count() <= longest_name and is_plain(name, notation) {
-    is_spaced = has_space_at_join(notation.speaker_end, speech)
-    is_allowed = (listed.is_empty() or listed.has(name))
-      and not has_damage(text, whole[lead].start, text.size - speech.size, notation)
-    if is_allowed and is_name(is_indented, is_spaced, known_names.has(name) or listed.has(name)) {
-      spoken = tokens.split(text, text.size - speech.size, notation)
+  spoken = tokens.split(text, label.end, notation)
 
-      // The name and its mark fill the gap between the two runs of tokens.
-      spec label = text.bytes[whole[lead].start..text.size - speech.size]
+  // The label fills the gap between the two runs of tokens.
+  spec reading = Reading { text, opening: :named(label.name), tokens: whole[..lead] + spoken }
+  prove reading.tokens[..lead] == whole[..lead] and reading.tokens[lead..] == spoken
+  prove tokens.covers(whole[..lead], 0, whole[lead].start)
+  prove reading.has_label_after(lead, label.name, notation)
 
-      // The cut was at the first mark, so the label has no other.
-      prove label == typed_name.bytes + notation.speaker_end.bytes
-      prove every at in 0..typed_name.size { not appears_at(label, notation.speaker_end, at) }
-      prove readings.is_label(label, name, notation.speaker_end)
-      spec reading = Reading { text, opening: :named(name), tokens: whole[..lead] + spoken }
-      prove reading.tokens[..lead] == whole[..lead] and reading.tokens[lead..] == spoken
-      prove tokens.covers(whole[..lead], 0, whole[lead].start)
-      prove reading.has_label_after(lead, name, notation)
-
-      return (:named(name), whole[..lead] + spoken)
-    }
-  }
-
-  (if is_indented { :indented } else { :nameless }, whole)
-}
-
-// The mark after a name may be a letter too, as in "wa:h", so it takes two of three signs.
-table is_name(is_indented: Bool, is_spaced: Bool, is_known: Bool) -> Bool {
-  false | true  | _    => true
-  false | false | true => true
-  true  | true  | true => true
-  _     | _     | _    => false
-}
-
-// Whether any line could be read as beginning with this name.
-pub fn can_be_name(text: Str, notation: Notation) -> Bool {
-  text.char_count() <= longest_name
-    and is_plain(text, notation)
-    and trim_blanks(text) == text
-    and not text.contains(notation.speaker_end)
-    and not text.has('\n')
-}
-
-fn is_plain(name: Str, notation: Notation) -> Bool {
-  not name.is_empty() and tokens.split(name, 0, notation).all(token => {
-    token.kind is :letters | :space | :invisible
-      and not is_reported_as_damaged(token, name, notation)
-  })
-}
-
-fn has_space_at_join(mark: Str, speech: Str) -> Bool {
-  (mark.char_list().last() is some(last) and last.is_space())
-    or (first_visible(speech)?.is_space() else true)
-}
-
-fn trim_blanks(text: Str) -> Str {
-  claim any at in 0..=text.size { appears_at(text, result, at) }
-
-  unicode.trim_where(text, is_blank)
+  (:named(label.name), whole[..lead] + spoken)
 }

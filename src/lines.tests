@@ -36,6 +36,12 @@ test "a name may have a direction mark in it, but no other mark" {
   expect opening("l=7aj: safi") == :named("l=7aj")
 }
 
+test "a name has no timestamp that would be reported, and begins no damaged one" {
+  // The mark "=<" is letters here, and takes a good timestamp's opening mark.
+  expect opening("a=<1.5>: wah", Notation { ..survey(), turn_resumes: "=<" }) == :nameless
+  expect opening("<0: wah") == :named("<0") and opening("<0: 12> wah") == :nameless
+}
+
 test "a name may have 200 characters, in any script" {
   name = each("a", "ش").repeat(200)
   expect opening("{name}: wah") == :named(name)
