@@ -7,6 +7,7 @@ part order_proofs
 
 import graph
 import ./bounds { Link, Pin, Slot, Stamp }
+import ./marks { Edge, Mark, Marks }
 import ./steps { Step }
 import ./timelines { Estimate, Speaker, Timing }
 import ./times { Millis }
@@ -14,12 +15,6 @@ import ./warnings { Warning }
 
 // A word or an instant, by its number.
 pub type Event = Size
-
-// Which end of an overlap a bracket is.
-pub type Edge = opening | closing
-
-// The marks that make up an event, in the order typed. A row of brackets counts as one.
-type Marks = timestamp | bracket(Edge) | timestamp_then_bracket(Edge) | bracket_then_timestamp(Edge)
 
 pub type Order {
   // The length of each event. The first is the instant that the stretch begins.
@@ -29,11 +24,10 @@ pub type Order {
   exchange_start: Event = 0,
   // Each speaker's last event in this exchange.
   last_events: Map<Speaker, Event> = Map(),
-  // The last event's marks, if it has any and is on this line.
-  last_marks: Marks? = none,
-  // The brackets that share the timestamp of the event before them. Each is an event of its own,
-  // since a timestamp may yet follow it.
-  sharing: Set<Event> = Set(),
+  last_marks: Marks = :nothing,
+  // The instants that share a timestamp. They aren't tied until the stretch ends, since a later
+  // mark can part the last two.
+  shared: List<(Event, Event)> = [],
 }
   claim @exchange_start < @letters.size
   claim every _, last in @last_events { last < @letters.size }
@@ -68,7 +62,7 @@ pub spec fn Order.has_timestamp(self, time: Millis) -> Bool {
   any pin in @pins { pin.stamp.time == time }
 }
 
-pub fn Order.begin_line(edit self) { @last_marks = none }
+pub fn Order.begin_line(edit self) { @last_marks = :nothing }
 
 // Makes all that's added later follow all that has been added so far.
 pub fn Order.end_exchange(edit self) {
@@ -79,39 +73,41 @@ pub fn Order.end_exchange(edit self) {
   @letters.push(0)
   @links.push(Link { before: @exchange_start, after: end })
   for _, last in @last_events { @links.push(Link { before: last, after: end }) }
-  (@exchange_start, @last_events, @last_marks) = (end, Map(), none)
+  (@exchange_start, @last_events, @last_marks) = (end, Map(), :nothing)
 }
 
 pub fn Order.add_word(edit self, speaker: Speaker, letters: Size) -> Event {
-  @last_marks = none
+  @last_marks = :nothing
   @add_event(speaker, letters)
 }
 
-// Brackets in a row that face the same way mark one point in the speech, so they're one event. So
-// are a bracket and a timestamp beside it, which gives its time.
 pub fn Order.add_bracket(edit self, speaker: Speaker, edge: Edge) -> Event {
-  if @last_marks == :timestamp {
-    @last_marks = :timestamp_then_bracket(edge)
-  } else if @last_marks != :bracket(edge) and @last_marks != :timestamp_then_bracket(edge) {
-    event = @add_event(speaker, 0)
-    if @last_marks == :bracket_then_timestamp(edge) { @sharing.add(event) }
-    @last_marks = :bracket(edge)
-  }
-
-  @letters.size - 1
+  @add_mark(speaker, :bracket(edge))
 }
 
 pub fn Order.add_timestamp(edit self, speaker: Speaker, stamp: Stamp) {
-  if @last_marks is some(:bracket(edge)) {
-    // A bracket that has its own timestamp shares no other.
-    @sharing.swap_remove(@letters.size - 1)
-    @last_marks = :bracket_then_timestamp(edge)
-  } else {
-    _ = @add_event(speaker, 0)
-    @last_marks = :timestamp
-  }
+  event = @add_mark(speaker, :timestamp)
+  @pins.push(Pin { event, stamp })
+}
 
-  @pins.push(Pin { event: @letters.size - 1, stamp })
+// Returns the instant that the mark is at.
+fn Order.add_mark(edit self, speaker: Speaker, mark: Mark) -> Event {
+  last = @letters.size - 1
+  (placing, together) = marks.place(@last_marks, mark)
+  @last_marks = together
+  match placing {
+    :at_last_instant => last
+    :at_new_instant => @add_event(speaker, 0)
+    :starts_sharing => {
+      event = @add_event(speaker, 0)
+      @shared.push((last, event))
+      event
+    }
+    :ends_sharing => {
+      _ = @shared.pop()
+      last
+    }
+  }
 }
 
 // Says that two instants are the same.
@@ -154,7 +150,7 @@ pub fn Order.solve(take self, end: Stamp?, step: Step = 1) -> Solution {
     }
   }
 
-  for event in @sharing.keys() { @tie(event - 1, event) }
+  for (a, b) in copy @shared { @tie(a, b) }
   @end_exchange()
   if end is some(stamp) { @pins.push(Pin { event: @exchange_start, stamp }) }
 
