@@ -5,8 +5,9 @@
 
 part order_proofs
 
-import graph
 import ./bounds { Link, Pin, Slot, Stamp }
+import ./groups { Merged }
+import ./invisibles
 import ./marks { Edge, Mark, Marks }
 import ./steps { Step }
 import ./timelines { Estimate, Speaker, Timing }
@@ -16,9 +17,14 @@ import ./warnings { Warning }
 // A word or an instant, by its number.
 pub type Event = Size
 
+// How long a word is taken to be.
+pub type Letters = Size where it >= 1
+
+pub type EventKind = instant | word(Letters)
+
 pub type Order {
-  // The length of each event. The first is the instant that the stretch begins.
-  letters: List<Size> = [0],
+  // The first is the instant that the stretch begins.
+  events: List<EventKind> = [:instant],
   pins: List<Pin> = [],
   links: List<Link> = [],
   exchange_start: Event = 0,
@@ -29,13 +35,13 @@ pub type Order {
   // mark can part the last two.
   shared: List<(Event, Event)> = [],
 }
-  claim @exchange_start < @letters.size
-  claim every _, last in @last_events { last < @letters.size }
+  claim @exchange_start < @events.size
+  claim every _, last in @last_events { last < @events.size }
   // Every event follows an earlier one, so they all follow the first.
-  claim every event in 1..@letters.size { has_link_to(@links, event) }
+  claim every event in 1..@events.size { has_link_to(@links, event) }
   // Every event leads to a later one, or will when its exchange ends, so they all lead to the last.
-  claim every event in 0..@letters.size {
-    has_link_from(@links, event, @letters.size)
+  claim every event in 0..@events.size {
+    has_link_from(@links, event, @events.size)
       or event == @exchange_start
       or any _, last in @last_events { last == event }
   }
@@ -66,20 +72,24 @@ pub fn Order.begin_line(edit self) { @last_marks = :nothing }
 
 // Makes all that's added later follow all that has been added so far.
 pub fn Order.end_exchange(edit self) {
-  claim @letters.size == (old @letters).size + 1 and @exchange_start == (old @letters).size
+  claim @events.size == (old @events).size + 1 and @exchange_start == (old @events).size
   claim @last_events.is_empty() and @pins == old @pins
 
-  end = @letters.size
-  @letters.push(0)
+  end = @events.size
+  @events.push(:instant)
   @links.push(Link { before: @exchange_start, after: end })
   for _, last in @last_events { @links.push(Link { before: last, after: end }) }
   (@exchange_start, @last_events, @last_marks) = (end, Map(), :nothing)
 }
 
-pub fn Order.add_word(edit self, speaker: Speaker, letters: Size) -> Event {
+pub fn Order.add_word(edit self, speaker: Speaker, text: Str) -> Event {
   @last_marks = :nothing
-  @add_event(speaker, letters)
+  @add_event(speaker, :word(letters_in(text)))
 }
+
+// Invisible characters don't count. A word can be all invisible if a continuation mark is, and then
+// counts as one letter.
+fn letters_in(word: Str) -> Letters { Letters.of(invisibles.visible_count(word)) else 1 }
 
 pub fn Order.add_bracket(edit self, speaker: Speaker, edge: Edge) -> Event {
   @add_mark(speaker, :bracket(edge))
@@ -92,14 +102,14 @@ pub fn Order.add_timestamp(edit self, speaker: Speaker, stamp: Stamp) {
 
 // Returns the instant that the mark is at.
 fn Order.add_mark(edit self, speaker: Speaker, mark: Mark) -> Event {
-  last = @letters.size - 1
+  last = @events.size - 1
   (placing, together) = marks.place(@last_marks, mark)
   @last_marks = together
   match placing {
     :at_last_instant => last
-    :at_new_instant => @add_event(speaker, 0)
+    :at_new_instant => @add_event(speaker, :instant)
     :starts_sharing => {
-      event = @add_event(speaker, 0)
+      event = @add_event(speaker, :instant)
       @shared.push((last, event))
       event
     }
@@ -115,9 +125,9 @@ pub fn Order.tie(edit self, a: Event, b: Event) {
   @links.extend([Link { before: a, after: b }, Link { before: b, after: a }])
 }
 
-fn Order.add_event(edit self, speaker: Speaker, letters: Size) -> Event {
-  event = @letters.size
-  @letters.push(letters)
+fn Order.add_event(edit self, speaker: Speaker, kind: EventKind) -> Event {
+  event = @events.size
+  @events.push(kind)
   @links.push(Link { before: @last_events.get(speaker) else @exchange_start, after: event })
   @last_events[speaker] = event
   event
@@ -150,45 +160,42 @@ pub fn Order.solve(take self, end: Stamp?, step: Step = 1) -> Solution {
     }
   }
 
+  @end_stretch(end)
+  merged = groups.merge(@events, @pins, @links)
+  slots = slots_of(merged, step)
+  prove every pin in merged.pins {
+    (old self).has_timestamp(pin.stamp.time) or end?.time == pin.stamp.time
+  }
+
+  proof bounds.bounds_are_pinned(slots, merged.pins, merged.links)
+  proof ends_bound_every_event(merged.group_of.map(group => slots[group]), @links)
+
+  solution_of(merged, slots)
+}
+
+fn Order.end_stretch(edit self, end: Stamp?) {
   for (a, b) in copy @shared { @tie(a, b) }
   @end_exchange()
   if end is some(stamp) { @pins.push(Pin { event: @exchange_start, stamp }) }
-
-  // Events that lead to each other are merged into a group, which leaves no loops.
-  (groups, group_count) = group_events(@letters.size, @links)
-  var letters = List<Size>.filled(group_count, 0), sizes = List.filled(group_count, 0)
-  for event, group in groups {
-    letters[group] += @letters[event]
-    sizes[group] += 1
-  }
-
-  pins = @pins.map(pin => Pin { ..pin, event: groups[pin.event] })
-  var links = @links.map(link => Link { before: groups[link.before], after: groups[link.after] })
-  links.retain(link => link.before != link.after)
-  links.sort_by_int(link => link.after)
-
-  is_word = List.filled_by(group_count, group => sizes[group] == 1 and letters[group] > 0)
-  slots = steps.move_words(bounds.solve(letters, pins, links), is_word, links, step)
-  proof bounds.bounds_are_pinned(slots, pins, links)
-  proof ends_bound_every_event(groups.map(group => slots[group]), @links)
-
-  is_tangled = groups.map(group => sizes[group] > 1 and letters[group] > 0)
-  Solution {
-    timings: List.filled_by(groups.size, event => {
-      if is_tangled[event] { :impossible } else { timing_of(slots[groups[event]]) }
-    }),
-    is_tangled,
-    warnings: pins.filter_map(pin => running_backward(pin.stamp, slots[pin.event])),
-  }
 }
 
-// Returns each event's group, and how many groups there are. No link leads to a lower group.
-fn group_events(event_count: Size, links: [Link]) -> (List<Size>, Size) {
-  edges = links.map(link => (Int(link.after), Int(link.before)))
-  depends_on = graph.Graph.from_edges(event_count, edges)
-    else panic("a stretch has fewer than 2^30 words and marks")
-  components = depends_on.strongly_connected_components()
-  (components.labels.map(label => Size(label)), components.count)
+// Returns each group's bounds, and its estimate in multiples of the step.
+fn slots_of(merged: Merged, step: Step) -> List<Slot> {
+  letters = merged.groups.map(group => group.letters())
+  is_word = merged.groups.map(group => group is :word(_))
+  steps.move_words(bounds.solve(letters, merged.pins, merged.links), is_word, merged.links, step)
+}
+
+// Gives each event its group's times.
+fn solution_of(merged: Merged, slots: [Slot]) -> Solution {
+  is_tangled = merged.group_of.map(group => merged.groups[group] is :tangle(_))
+  Solution {
+    timings: List.filled_by(is_tangled.size, event => {
+      if is_tangled[event] { :impossible } else { timing_of(slots[merged.group_of[event]]) }
+    }),
+    is_tangled,
+    warnings: merged.pins.filter_map(pin => running_backward(pin.stamp, slots[pin.event])),
+  }
 }
 
 fn timing_of(slot: Slot) -> Timing {

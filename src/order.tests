@@ -8,9 +8,9 @@ fn estimated(earliest: Size, start: Size, end: Size, latest: Size) -> Timing {
 
 test "one exchange follows another" {
   var order = Order(stamp(0))
-  first = order.add_word("A", 3)
+  first = order.add_word("A", "wah")
   order.end_exchange()
-  second = order.add_word("B", 1)
+  second = order.add_word("B", "w")
   timings = order.solve(stamp(100)).timings
   expect timings[first] == estimated(0, 0, 75, 100)
     and timings[second] == estimated(0, 75, 100, 100)
@@ -18,9 +18,9 @@ test "one exchange follows another" {
 
 test "a timestamp beside a bracket bounds the other speaker too" {
   var order = Order(none)
-  before = order.add_word("A", 3)
+  before = order.add_word("A", "wah")
   bracket = order.add_bracket("A", :opening)
-  after = order.add_word("A", 3)
+  after = order.add_word("A", "wah")
   order.begin_line()
   order.add_timestamp("B", stamp(40))
   order.tie(bracket, order.add_bracket("B", :opening))
@@ -30,14 +30,14 @@ test "a timestamp beside a bracket bounds the other speaker too" {
 
 test "speakers in one exchange don't bound each other without a tie" {
   var order = Order(none)
-  word = order.add_word("A", 3)
+  word = order.add_word("A", "wah")
   order.add_timestamp("B", stamp(40))
   expect order.solve(none).timings[word] == :unknown
 }
 
 test "a timestamp that runs backward is reported with the one that it contradicts" {
   var order = Order(stamp(90, line: 1))
-  word = order.add_word("A", 3)
+  word = order.add_word("A", "wah")
   solution = order.solve(stamp(50, line: 3))
   expect solution.timings[word] == :impossible
   expect solution.warnings.map(warning => "{warning}")
@@ -47,9 +47,9 @@ test "a timestamp that runs backward is reported with the one that it contradict
 test "a word can't lie between two instants that are the same" {
   var order = Order(stamp(0))
   first = order.add_bracket("A", :opening)
-  inside = order.add_word("A", 3)
+  inside = order.add_word("A", "wah")
   order.tie(first, order.add_bracket("A", :opening))
-  outside = order.add_word("A", 3)
+  outside = order.add_word("A", "wah")
   solution = order.solve(stamp(100))
   expect solution.is_tangled[first] and solution.timings[inside] == :impossible
   expect solution.timings[outside] == estimated(0, 50, 100, 100)

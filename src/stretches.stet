@@ -1,7 +1,6 @@
 // Gathers what's said between one closing timestamp and the next.
 
 import ./bounds { Stamp }
-import ./invisibles
 import ./lines { Line, Piece }
 import ./order { Event, Order, Solution }
 import ./pairing { Bracket, Layout, Pairing, Stance }
@@ -207,8 +206,7 @@ pub fn Draft.add_word(edit self, turn: TurnId, piece: Piece, continues_word: Boo
       }
   }
 
-  // An event with no letters is an instant. A word can be all invisible if a continuation mark is.
-  event = @order.add_word(turn.speaker, max(invisibles.visible_count(piece.text), 1))
+  event = @order.add_word(turn.speaker, piece.text)
   brackets = @pairing.open_for(turn.speaker)
   @heard.push(Heard { turn, text: piece.text, place: piece.place, continues_word, event, brackets })
 }
