@@ -6,7 +6,7 @@ import ./src/bounds { Stamp }
 import ./src/lines { Line, Piece }
 import ./src/names { can_be_name }
 import ./src/notation { BadNotation, Notation }
-import ./src/pairing { Layout, Pairing, Stance }
+import ./src/pairing { Layout, Pairing }
 import ./src/readings { Reading }
 import ./src/steps { Step }
 import ./src/stretches { Draft, Overlap, Stretch }
@@ -214,7 +214,6 @@ fn Reader.read_speech(edit self, line: Line) {
   @draft.warn(warnings)
   @draft.begin_line(turn.speaker, line)
 
-  is_line_led_by_speech = line.is_led_by_speech()
   var is_in_word = false
   for at, piece in line.pieces {
     invariant @has_same_input(old self) and @turns.speaker() == turn.speaker
@@ -238,10 +237,7 @@ fn Reader.read_speech(edit self, line: Line) {
         is_in_word = true
       }
       :space => is_in_word = false
-      :opens(kind) => {
-        stance = Stance { position: piece.position, is_line_led_by_speech }
-        @draft.open_bracket(turn.speaker, kind, piece.place, stance)
-      }
+      :opens(kind) => @draft.open_bracket(turn.speaker, kind, piece.place, line.stance_of(piece))
       :closes(kind) => @draft.close_bracket(turn.speaker, kind, piece.place)
       :timestamp(time) => {
         stamp = Stamp { time, place: piece.place }

@@ -23,12 +23,21 @@ pub type Opening =
 // line.
 pub data Piece { kind: Kind, text: Str, place: Place, position: Size }
 
+// How an opening bracket stands on its line, which only matters if the transcript is lined up.
+pub data Stance {
+  position: Size,
+  // Whether the line has a letter of speech before its first opening bracket.
+  is_line_led_by_speech: Bool,
+}
+
 pub data Line {
   number: Int,
   opening: Opening,
   // These cover all but the name and its mark.
   pieces: List<Piece>,
   damaged_timestamps: List<Place>,
+  // This is worked out once, since each of a long line's brackets asks.
+  is_led_by_speech: Bool,
   reading: ProofOnly<Reading>,
 }
 
@@ -80,10 +89,8 @@ pub fn Line.has_leading_timestamp(self) -> Bool {
     and first.kind is :timestamp(_)
 }
 
-// Whether a letter comes before any opening bracket that the line has.
-pub fn Line.is_led_by_speech(self) -> Bool {
-  @pieces.first_where(piece => piece.kind is :letters | :opens(_)) is some(first)
-    and first.kind is :letters
+pub fn Line.stance_of(self, bracket: Piece) -> Stance {
+  Stance { position: bracket.position, is_line_led_by_speech: @is_led_by_speech }
 }
 
 pub fn Line.before_first_letter(self) -> [Piece] {
@@ -112,6 +119,7 @@ pub fn read(
     opening,
     pieces: [],
     damaged_timestamps: [],
+    is_led_by_speech: is_led_by_speech(found),
     reading: proof_only(reading),
   }
 
@@ -136,6 +144,12 @@ pub fn read(
   }
 
   line
+}
+
+// Whether a letter comes before any opening bracket that there is.
+fn is_led_by_speech(found: [Token]) -> Bool {
+  found.first_where(token => token.kind is :letters | :opens(_)) is some(first)
+    and first.kind is :letters
 }
 
 fn split_off_name(

@@ -1,6 +1,7 @@
 // Pairs the overlap brackets of one stretch. Each stretch has its own Pairing, so no bracket can
 // find a partner in another.
 
+import ./lines { Stance }
 import ./order { Event }
 import ./timelines { Speaker }
 import ./warnings { Place, Warning }
@@ -11,13 +12,6 @@ pub type Layout =
   | free
   // By typing one under another.
   | lined_up
-
-// How an opening bracket stands on its line, which only matters if the transcript is lined up.
-pub data Stance {
-  position: Size,
-  // Whether the line has a letter of speech before its first opening bracket.
-  is_line_led_by_speech: Bool,
-}
 
 // An opening bracket, with its closing one if that has been found.
 pub data Bracket {

@@ -1,9 +1,10 @@
 // Gathers what's said between one closing timestamp and the next.
 
 import ./bounds { Stamp }
-import ./lines { Line, Piece }
+import ./exchanges { stays_in_exchange }
+import ./lines { Line, Piece, Stance }
 import ./order { Event, Order, Solution }
-import ./pairing { Bracket, Layout, Pairing, Stance }
+import ./pairing { Bracket, Layout, Pairing }
 import ./steps { Step }
 import ./timelines { Said, Speaker, Spoken, Timeline, TurnId, Word }
 import ./times { Millis }
@@ -159,37 +160,15 @@ pub spec fn Draft.has_speaker(self, speaker: Speaker) -> Bool {
     or any bracket in @pairing.brackets { bracket.speaker == speaker }
 }
 
-// An exchange is a run of lines that may be simultaneous. Any other line begins a new one, and so
-// follows all that came before it.
 pub fn Draft.begin_line(edit self, speaker: Speaker, line: Line) {
   claim if line.starts_afresh() { not @is_amid_overlap() }
 
-  if not @is_in_exchange(speaker, line) {
+  if not stays_in_exchange(line, speaker, @pairing) {
     @order.end_exchange()
     @pairing.end_exchange()
   }
 
   @order.begin_line()
-}
-
-fn Draft.is_in_exchange(self, speaker: Speaker, line: Line) -> Bool {
-  // A leading timestamp closes the stretch unless its line begins inside an overlap, so a bracket
-  // later in that line has nothing above it to answer.
-  answering = if line.has_leading_timestamp() {
-    line.before_first_letter()
-  } else {
-    line.pieces[..]
-  }
-
-  is_line_led_by_speech = line.is_led_by_speech()
-  answers_bracket = answering.any(piece => {
-    stance = Stance { position: piece.position, is_line_led_by_speech }
-    piece.kind is :opens(kind) and @pairing.partner_for(kind, speaker, stance) is not none
-  })
-
-  resumes_bracket =
-    line.place_of(:resumes) is not none and not @pairing.open_for(speaker).is_empty()
-  line.opening is :indented or answers_bracket or resumes_bracket
 }
 
 // Whether another speaker's words may run on past this point, so that a timestamp here says nothing
