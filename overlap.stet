@@ -3,13 +3,14 @@
 part src/reader_proofs
 
 import ./src/bounds { Stamp }
+import ./src/drafts { Draft }
 import ./src/lines { Line, Piece }
 import ./src/names { can_be_name }
 import ./src/notation { BadNotation, Notation }
 import ./src/pairing { Layout, Pairing }
 import ./src/readings { Reading }
 import ./src/steps { Step }
-import ./src/stretches { Draft, Overlap, Stretch }
+import ./src/stretches { Overlap, Stretch }
 import ./src/timelines { Said, Speaker, TurnId, Word }
 import ./src/times { Millis }
 import ./src/transcripts { Transcript }
