@@ -1,10 +1,20 @@
 // What timestamps say about the words and the brackets around them.
 
-import /tests/answers { overlaps, read, reports, spans, time_of, words }
+import /tests/answers { overlaps, read, reports, spans, time_of, word_in, words }
 
 test "turns follow one another, and share the time by their letters" {
   expect read("<0:10>\nA: wa=\nB: شنو\nA: =salam\n<0:20>").flat_map(spans)
     == ["wa 10000-12000", "salam 15000-20000", "شنو 12000-15000"]
+}
+
+test "words before an answering bracket reach back to the start of the exchange" {
+  text = "<0:00>\nA: salam [3likom]\nB: [wah] mshit <0:50> l ssou9 [lbare7]\nC: ah [safi]\n<1:00>"
+  expect read(text).flat_map(spans).has("ah 0-54999")
+}
+
+test "one estimate can take most of another speaker's time" {
+  text = "<0:00>\nA: [ah] {"wah ".repeat(10)}<0:11>\nB: [mshit] l <0:10>\n<0:12>"
+  expect read(text).flat_map(spans).has("ah 0-8333")
 }
 
 test "words beyond the first or the last timestamp get a bound, and no estimate" {
@@ -21,6 +31,12 @@ test "a mistyped timestamp spoils only the stretches beside it" {
   text = "<0:01>\nA: wa7ed\n<20:00>\nA: jouj\n<0:03>\nA: tlata\n<0:04>"
   expect read(text).flat_map(spans) == ["wa7ed 1000-1200000", "jouj impossible", "tlata 3000-4000"]
   expect read(text).flat_map(reports) == ["5:1 time_runs_backward(3:1)"]
+}
+
+test "a timestamp after an overlap that's far too late leaves the rest of its stretch impossible" {
+  [stretch] = read("<0:00>\nA: [a]\nB: [b] <40:00>\nA: [c]\nB: [d] <0:08>\nA: e\n<0:12>") else never
+  for word in ["c", "d", "e"] { expect word_in(stretch, word).timing is :impossible }
+  expect reports(stretch) == ["5:8 time_runs_backward(3:8)", "7:1 time_runs_backward(3:8)"]
 }
 
 test "timestamps that run backward are reported even with no words between them" {

@@ -26,6 +26,19 @@ fn prints_the_timelines_and_warnings_of_a_file() {
 }
 
 #[test]
+fn the_readme_shows_what_is_printed() {
+    let readme = include_str!("../../../README.md");
+    let shown = [
+        include_str!("../souk.txt"),
+        include_str!("souk.expected"),
+        include_str!("mshit.expected"),
+    ];
+    for text in shown {
+        assert!(readme.contains(&format!("```text\n{text}```")), "{text}");
+    }
+}
+
+#[test]
 fn names_a_file_that_it_cannot_open() {
     let output = run(&["missing.txt"]);
     assert_eq!(output.status.code(), Some(1));
