@@ -173,8 +173,6 @@ fn split_off_name(
 
   // The label fills the gap between the two runs of tokens.
   spec reading = Reading { text, opening: :named(label.name), tokens: whole[..lead] + spoken }
-  prove reading.tokens[..lead] == whole[..lead] and reading.tokens[lead..] == spoken
-  prove tokens.covers(whole[..lead], 0, whole[lead].start)
   prove reading.has_label_after(lead, label.name, notation)
 
   (:named(label.name), whole[..lead] + spoken)

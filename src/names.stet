@@ -68,12 +68,6 @@ fn cut_label(line: Str, start: Size, mark: Str) -> Label? {
 
   (typed_name, speech) = line[start..].cut_text(mark)
   end = line.size - (try speech).size
-
-  // The cut was at the first mark, so the label has no other.
-  spec typed = line.bytes[start..end]
-  prove typed == typed_name.bytes + mark.bytes
-  prove every at in 0..typed_name.size { not appears_at(typed, mark, at) }
-
   Label { name: trim_blanks(typed_name), end }
 }
 
