@@ -21,7 +21,7 @@
 
 ### Names
 - A name has at most 200 characters and no overlap bracket or timestamp in it, and neither begins by resuming a turn nor ends by breaking one off. No damaged timestamp begins in it or in its mark, so even if `<3` is listed, `<3: 3afak` has no name. Names are trimmed of white space and invisible characters, and compared exactly. Such text before a line's first speaker mark is a name if two of these hold: it's at the margin, white space follows the mark, and it's listed or has been a name before.
-- A list is refused for a name that breaks that rule by itself, is empty, would be trimmed, or holds the speaker mark or a line break. A bad notation is reported first. Repeating a name changes nothing, and the list's order only decides which bad name an error gives. A listed speaker who says nothing in a stretch has no timeline there.
+- A list is refused for a name that has what the rule above forbids, is empty, would be trimmed, or holds the speaker mark, a line break or a damaged timestamp. A bad notation is reported first. Repeating a name changes nothing, and the list's order only decides which bad name an error gives. A listed speaker who says nothing in a stretch has no timeline there.
 - A line with no name that isn't indented under another gets a warning, and its words go to a timeline with no speaker. All such lines count as one speaker's, so two of them never share an overlap.
 
 ### Turns
