@@ -45,6 +45,8 @@ fn damage_at(text: [u8], notation: Notation) -> Size? {
 
 // Whether a damaged timestamp begins in this part of the line. It may end beyond it.
 pub fn has_damage(line: [u8], start: Size, end: Size, notation: Notation) -> Bool {
+  require end <= line.size
+
   claim result or is_undamaged(line, start, end, notation)
 
   any at in start..end { damage_at(line[at..], notation) is not none }
@@ -63,6 +65,8 @@ pub spec fn is_undamaged(line: [u8], start: Int, end: Int, notation: Notation) -
 // purpose. A good timestamp's time is lost too if a longer mark takes its opening one, as "[[" does
 // in "[[0:05]]", so that's also reported.
 pub fn is_reported_as_damaged(token: Token, line: [u8], notation: Notation) -> Bool {
+  require token.end <= line.size
+
   token.kind is not :timestamp(_)
     and any at in token.start..token.end { parts_at(line[at..], notation) is not none }
 }
